@@ -1,0 +1,72 @@
+// Rectangles on a grid of whole millimeters. x grows to the right, and y grows down the plan.
+//
+// The point (x, y) stands for the square millimeter to the right of x and below y. So a rectangle
+// has the points on its left and top sides, and not those on its right and bottom ones.
+
+// A coordinate. The range is far wider than any plan, and keeps every area inside an Int.
+pub type Mm = Int where -1_000_000_000 <= it <= 1_000_000_000
+
+pub data Point { x: Mm, y: Mm }
+pub data Rect { left: Mm, top: Mm, right: Mm, bottom: Mm } where left < right and top < bottom
+
+pub fn Rect.new(left: Mm, top: Mm, width: Int, height: Int) -> Rect {
+  Rect { left, top, right: left + width, bottom: top + height }
+}
+
+pub fn Rect.width(self) -> Int { @right - @left }
+pub fn Rect.height(self) -> Int { @bottom - @top }
+pub fn Rect.area(self) -> Int { @width() * @height() }
+
+pub fn Rect.has(self, point: Point) -> Bool {
+  @left <= point.x < @right and @top <= point.y < @bottom
+}
+
+pub fn Rect.overlaps(self, other: Rect) -> Bool {
+  @left < other.right and other.left < @right and @top < other.bottom and other.top < @bottom
+}
+
+pub fn Rect.intersection(self, other: Rect) -> Rect? {
+  claim every point: Point {
+    (result is some(common) and common.has(point)) == (@has(point) and other.has(point))
+  }
+
+  if not @overlaps(other) { return none }
+  Rect {
+    left: max(@left, other.left),
+    top: max(@top, other.top),
+    right: min(@right, other.right),
+    bottom: min(@bottom, other.bottom),
+  }
+}
+
+// Returns the smallest rectangle that holds both.
+pub fn Rect.hull(self, other: Rect) -> Rect {
+  Rect {
+    left: min(@left, other.left),
+    top: min(@top, other.top),
+    right: max(@right, other.right),
+    bottom: max(@bottom, other.bottom),
+  }
+}
+
+// How many of the rectangles lie on this point.
+pub spec fn layers(rects: [Rect], point: Point) -> Int { rects.count(rect => rect.has(point)) }
+
+// Returns what's left around the hole, as up to four rectangles.
+pub fn Rect.minus(self, hole: Rect) -> List<Rect> {
+  claim every point: Point {
+    layers(result, point) == if @has(point) and not hole.has(point) { 1 } else { 0 }
+  }
+
+  gap = @intersection(hole) else return [self]
+  var rest = List<Rect>()
+  if @top < gap.top { rest.push(Rect { ..self, bottom: gap.top }) }
+  if @left < gap.left { rest.push(Rect { ..gap, left: @left, right: gap.left }) }
+  if gap.right < @right { rest.push(Rect { ..gap, left: gap.right, right: @right }) }
+  if gap.bottom < @bottom { rest.push(Rect { ..self, top: gap.bottom }) }
+  rest
+}
+
+expect Rect(0, 0, 10, 10).intersection(Rect(10, 0, 10, 10)) is none
+expect Rect(0, 0, 10, 10).minus(Rect(4, -5, 20, 20)) == [Rect(0, 0, 4, 10)]
+expect Rect(0, 0, 10, 10).minus(Rect(4, 4, 2, 2)).sum(rect => rect.area()) == 96

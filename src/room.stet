@@ -1,0 +1,72 @@
+// A room is drawn as rectangles, each of which adds floor, takes it away or hides it.
+import ./geometry { Point, Rect }
+import ./region { Region }
+
+pub type Effect = adds_floor | removes_floor | hides_floor
+
+pub table Kind | effect: Effect {
+  room         | :adds_floor
+  alcove       | :adds_floor
+  doorway      | :adds_floor
+  wall         | :removes_floor
+  tub          | :hides_floor
+  fixture      | :hides_floor
+}
+
+// Nothing is drawn further than this from the plan's origin. It's far beyond any bathroom, and
+// bounds the number of tiles that each key has to lay again.
+pub const max_distance = 20_000
+
+pub type Position = Int where -max_distance <= it <= max_distance
+pub type Extent = Int where 1 <= it <= max_distance
+
+pub data Shape { kind: Kind, left: Position, top: Position, width: Extent, depth: Extent }
+
+pub fn Shape.rect(self) -> Rect { Rect(@left, @top, @width, @depth) }
+
+// The last shape that adds or removes floor at a point decides, so a doorway can go through a wall.
+spec fn is_floor(shapes: [Shape], point: Point) -> Bool {
+  last = shapes.last() else return false
+  if last.kind.effect is not :hides_floor and last.rect().has(point) {
+    last.kind.effect is :adds_floor
+  } else {
+    is_floor(shapes[..shapes.size - 1], point)
+  }
+}
+
+// Returns all that's to be tiled, which includes what's under the fixtures.
+pub fn floor_of(shapes: [Shape]) -> Region {
+  claim every point: Point { result.has(point) == is_floor(shapes, point) }
+
+  var floor = Region()
+  for at, shape in shapes {
+    invariant every point: Point { floor.has(point) == is_floor(shapes[..at], point) }
+
+    match shape.kind.effect {
+      :adds_floor => floor = floor.plus(shape.rect())
+      :removes_floor => floor = floor.without(shape.rect())
+      :hides_floor => {}
+    }
+  }
+
+  floor
+}
+
+// What a new plan starts with.
+pub const sample_bathroom: List<Shape> = [
+  Shape { kind: :room, left: 0, top: 0, width: 2450, depth: 1850 },
+  Shape { kind: :alcove, left: 2450, top: 0, width: 620, depth: 940 },
+  Shape { kind: :doorway, left: 1400, top: 1850, width: 760, depth: 120 },
+  Shape { kind: :tub, left: 0, top: 0, width: 750, depth: 1700 },
+]
+
+expect floor_of(sample_bathroom).area() == 2450 * 1850 + 620 * 940 + 760 * 120
+
+test "a doorway opens a wall that was drawn before it" {
+  floor = floor_of([
+    Shape { kind: :room, left: 0, top: 0, width: 300, depth: 100 },
+    Shape { kind: :wall, left: 100, top: 0, width: 10, depth: 100 },
+    Shape { kind: :doorway, left: 100, top: 20, width: 10, depth: 60 },
+  ])
+  expect floor.area() == 300 * 100 - 10 * 40
+}
