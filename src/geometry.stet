@@ -33,6 +33,14 @@ pub fn Rect.overlaps(self, other: Rect) -> Bool {
   @left < other.right and other.left < @right and @top < other.bottom and other.top < @bottom
 }
 
+// Whether the two share a length of side. Meeting at a corner isn't enough.
+pub fn Rect.adjoins(self, other: Rect) -> Bool {
+  @moved(1, 0).overlaps(other)
+    or @moved(-1, 0).overlaps(other)
+    or @moved(0, 1).overlaps(other)
+    or @moved(0, -1).overlaps(other)
+}
+
 pub fn Rect.intersection(self, other: Rect) -> Rect? {
   claim every point: Point {
     (result is some(common) and common.has(point)) == (@has(point) and other.has(point))

@@ -15,6 +15,10 @@ pub fn Region.has(self, point: Point) -> Bool {
 
 pub fn Region.area(self) -> Int { @parts.sum(part => part.area()) }
 
+pub fn Region.area_in(self, rect: Rect) -> Int {
+  @parts.sum(part => if part.intersection(rect) is some(common) { common.area() } else { 0 })
+}
+
 // Returns none if the region is empty.
 pub fn Region.bounds(self) -> Rect? {
   var bounds = try @parts.first()
@@ -41,6 +45,84 @@ pub fn Region.plus(self, rect: Rect) -> Region {
   claim every point: Point { result.has(point) == (@has(point) or rect.has(point)) }
 
   Region { parts: @without(rect).parts + [rect] }
+}
+
+pub fn Region.within(self, rect: Rect) -> Region {
+  claim every point: Point { result.has(point) == (@has(point) and rect.has(point)) }
+
+  var parts = List<Rect>()
+  for at, part in @parts {
+    invariant every point: Point {
+      layers(parts, point) == if rect.has(point) { layers(@parts[..at], point) } else { 0 }
+    }
+
+    if part.intersection(rect) is some(common) { parts.push(common) }
+  }
+
+  Region { parts }
+}
+
+// Returns all of the rectangle that isn't in the region.
+pub fn Region.missing_from(self, rect: Rect) -> Region {
+  claim every point: Point { result.has(point) == (rect.has(point) and not @has(point)) }
+
+  var rest = Region().plus(rect)
+  for at, part in @parts {
+    invariant every point: Point {
+      rest.has(point) == (rect.has(point) and layers(@parts[..at], point) == 0)
+    }
+
+    rest = rest.without(part)
+  }
+
+  rest
+}
+
+// Returns the strips, a millimeter thick, that lie just outside the region.
+pub fn Region.rim(self) -> List<Rect> {
+  @parts.flat_map(part => {
+    sides = [
+      Rect(part.left, part.top - 1, part.width(), 1),
+      Rect(part.left, part.bottom, part.width(), 1),
+      Rect(part.left - 1, part.top, 1, part.height()),
+      Rect(part.right, part.top, 1, part.height()),
+    ]
+    sides.flat_map(side => @missing_from(side).parts)
+  })
+}
+
+// Splits the region into the pieces that hold together.
+pub fn Region.pieces(self) -> List<Region> {
+  claim every point: Point { result.count(piece => piece.has(point)) == Int(@has(point)) }
+
+  var pieces = List<Region>(), loose = copy @parts
+  while not loose.is_empty() {
+    invariant every point: Point {
+      pieces.count(piece => piece.has(point)) + layers(loose, point) == layers(@parts, point)
+    }
+
+    pieces.push(Region { parts: remove_joined(edit loose) })
+  }
+
+  pieces
+}
+
+// Removes and returns the last rectangle, and all that are joined to it.
+fn remove_joined(edit loose: List<Rect>) -> List<Rect> {
+  claim every point: Point {
+    layers(result, point) + layers(loose, point) == layers(old loose, point)
+  }
+
+  var joined: List<Rect> = [loose.pop() else return []]
+  while loose.find_where(rect => joined.any(part => part.adjoins(rect))) is some(at) {
+    invariant every point: Point {
+      layers(joined, point) + layers(loose, point) == layers(old loose, point)
+    }
+
+    joined.push(loose.remove(at))
+  }
+
+  joined
 }
 
 test "overlapping rectangles are counted once" {

@@ -52,6 +52,16 @@ pub fn floor_of(shapes: [Shape]) -> Region {
   floor
 }
 
+// What a pattern needs to know about a room, worked out once for all of its offsets.
+pub type Site { pub readonly floor: Region, pub readonly rim: List<Rect> }
+
+pub fn Site.new(shapes: [Shape]) -> Site {
+  claim every point: Point { result.floor.has(point) == is_floor(shapes, point) }
+
+  floor = floor_of(shapes)
+  Site { floor, rim: floor.rim() }
+}
+
 // What a new plan starts with.
 pub const sample_bathroom: List<Shape> = [
   Shape { kind: :room, left: 0, top: 0, width: 2450, depth: 1850 },

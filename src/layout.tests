@@ -1,0 +1,74 @@
+import ./room { Shape }
+import ./samples { SmallPattern, SmallShape, high, low, shape, small_room, squares }
+
+fn lay(shapes: [Shape]) -> Layout { Layout(Site(shapes), squares) }
+
+test "a room that fits the tiles has no cuts, even if it ends in a joint" {
+  for width in 603..=606 {
+    layout = lay([shape(:room, 0, 0, width, 300)])
+    expect layout.whole_tiles == 2 and layout.cuts.is_empty()
+    expect layout.grout_area == (width - 600) * 300
+  }
+}
+
+test "one more millimeter needs a cut" {
+  expect lay([shape(:room, 0, 0, 607, 300)]).cuts.map(cut => cut.bounds) == [Rect(606, 0, 1, 300)]
+}
+
+test "a corner notches a tile, a post pierces it and a partition splits it" {
+  tile = shape(:room, 0, 0, 300, 300)
+  areas = [
+    shape(:wall, 200, 200, 100, 100),
+    shape(:wall, 9, 9, 10, 10),
+    shape(:wall, 50, 0, 50, 300),
+  ].map(wall => lay([tile, wall]).cuts.map(cut => cut.shape.area()))
+  expect areas == [[80_000], [89_900], [15_000, 60_000]]
+}
+
+test "parts that only meet at a corner are two pieces" {
+  expect lay([shape(:room, 0, 0, 100, 100), shape(:alcove, 100, 100, 100, 100)]).cuts.size == 2
+}
+
+expect lay([]).whole_tiles == 0
+
+fn is_drawn_as_floor(shapes: [Shape], x: Int, y: Int) -> Bool {
+  var is_floor = false
+  for drawn in shapes {
+    if 0 <= x - drawn.left < drawn.width and 0 <= y - drawn.top < drawn.depth {
+      if drawn.kind is :room | :alcove | :doorway { is_floor = true }
+      if drawn.kind is :wall { is_floor = false }
+    }
+  }
+
+  is_floor
+}
+
+test "each millimeter of floor has a whole tile, one piece or grout" (
+  extras: List<SmallShape>,
+  small: SmallPattern,
+) {
+  shapes = small_room(extras)
+  pattern = small.pattern()
+  layout = Layout(Site(shapes), pattern)
+  var grout = 0, uncut = Map<Slot, Int>()
+  for y in low..high {
+    for x in low..high {
+      point = Point { x, y }
+      slot = pattern.slot_at(point)
+      pieces = layout.cuts.count(cut => cut.shape.has(point))
+      if not is_drawn_as_floor(shapes, x, y) {
+        expect pieces == 0
+      } else if not pattern.tile_in(slot).has(point) {
+        expect pieces == 0
+        grout += 1
+      } else {
+        expect pieces <= 1
+        if pieces == 0 { uncut.increment(slot) }
+      }
+    }
+  }
+
+  whole = pattern.tile.length * pattern.tile.width
+  expect uncut.values().all(area => area == whole) and uncut.size == layout.whole_tiles
+  expect layout.cuts.all(cut => cut.shape.area() < whole) and grout == layout.grout_area
+}

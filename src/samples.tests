@@ -1,0 +1,48 @@
+// Rooms and patterns for tests. The generated ones are small, so that a model can look at every
+// square millimeter, and so that walls often meet tiles' edges and each other.
+import ./pattern { Pattern, Style, Tile }
+import ./room { Kind, Shape }
+
+pub type Small = Int where 0 <= it <= 60
+pub type Tiny = Int where 0 <= it <= 4
+
+pub data SmallShape { kind: Kind, left: Small, top: Small, width: Small, depth: Small }
+
+pub data SmallPattern {
+  style: Style,
+  extra_length: Small,
+  extra_width: Tiny,
+  grout: Tiny,
+  is_turned: Bool,
+  start_x: i8,
+  start_y: i8,
+}
+
+// Every small room lies between these two coordinates, both ways.
+pub const low = -20
+pub const high = 101
+
+pub fn small_room(extras: [SmallShape]) -> List<Shape> {
+  [shape(:room, 0, 0, 70, 55)] + extras.first_items(6).map(extra => {
+    shape(extra.kind, extra.left + low, extra.top + low, extra.width + 1, extra.depth + 1)
+  })
+}
+
+pub fn SmallPattern.pattern(self) -> Pattern {
+  width = 20 + @extra_width
+  Pattern {
+    style: @style,
+    tile: Tile { length: width + @extra_length, width },
+    grout: @grout,
+    is_turned: @is_turned,
+    start_x: @start_x,
+    start_y: @start_y,
+  }
+}
+
+pub fn shape(kind: Kind, left: Int, top: Int, width: Int, depth: Int) -> Shape {
+  Shape { kind, left, top, width, depth }
+}
+
+// Tiles of 300 by 300 mm, with 3 mm of grout.
+pub const squares = Pattern { style: :straight, tile: Tile { length: 300, width: 300 }, grout: 3 }
