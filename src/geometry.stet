@@ -25,6 +25,11 @@ pub fn Rect.moved(self, dx: Int, dy: Int) -> Rect {
   Rect { left: @left + dx, top: @top + dy, right: @right + dx, bottom: @bottom + dy }
 }
 
+// Swaps x and y, so that code for rows also works for columns.
+pub fn Rect.transposed(self) -> Rect {
+  Rect { left: @top, top: @left, right: @bottom, bottom: @right }
+}
+
 pub fn Rect.contains(self, other: Rect) -> Bool {
   @left <= other.left and other.right <= @right and @top <= other.top and other.bottom <= @bottom
 }

@@ -78,6 +78,17 @@ pub fn Region.missing_from(self, rect: Rect) -> Region {
   rest
 }
 
+pub fn Region.covers(self, rect: Rect) -> Bool {
+  claim result == every point: Point {
+    if rect.has(point) { @has(point) }
+  }
+
+  rest = @missing_from(rect)
+  gap = rest.parts.first() else return true
+  prove rest.has(Point { x: gap.left, y: gap.top })
+  false
+}
+
 // Returns the strips, a millimeter thick, that lie just outside the region.
 pub fn Region.rim(self) -> List<Rect> {
   @parts.flat_map(part => {

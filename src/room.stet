@@ -52,14 +52,38 @@ pub fn floor_of(shapes: [Shape]) -> Region {
   floor
 }
 
+spec fn is_hidden(shapes: [Shape], point: Point) -> Bool {
+  any shape in shapes {
+    shape.kind.effect is :hides_floor and shape.rect().has(point)
+  }
+}
+
+fn fixtures_of(shapes: [Shape]) -> Region {
+  claim every point: Point { result.has(point) == is_hidden(shapes, point) }
+
+  var fixtures = Region()
+  for at, shape in shapes {
+    invariant every point: Point { fixtures.has(point) == is_hidden(shapes[..at], point) }
+
+    if shape.kind.effect is :hides_floor { fixtures = fixtures.plus(shape.rect()) }
+  }
+
+  fixtures
+}
+
 // What a pattern needs to know about a room, worked out once for all of its offsets.
-pub type Site { pub readonly floor: Region, pub readonly rim: List<Rect> }
+pub type Site {
+  pub readonly floor: Region,
+  pub readonly rim: List<Rect>,
+  pub readonly fixtures: Region,
+}
 
 pub fn Site.new(shapes: [Shape]) -> Site {
   claim every point: Point { result.floor.has(point) == is_floor(shapes, point) }
+  claim every point: Point { result.fixtures.has(point) == is_hidden(shapes, point) }
 
   floor = floor_of(shapes)
-  Site { floor, rim: floor.rim() }
+  Site { floor, rim: floor.rim(), fixtures: fixtures_of(shapes) }
 }
 
 // What a new plan starts with.

@@ -1,0 +1,87 @@
+// Finds the cuts that are too thin, and which of those would show.
+import ./geometry { Point, Rect }
+import ./layout { Cut }
+import ./region { Region }
+
+// A part of a piece that the saw has left narrower than its tile, such as one leg of an L.
+pub data Strip { rect: Rect, width: Int }
+
+pub type Verdict = sound | hidden_sliver | sliver
+
+// `narrowest` is the narrowest strip that shows, or the tile's length if none does.
+pub data Score { slivers: Int, hidden_slivers: Int, narrowest: Int }
+
+// Returns each stretch from one side of the piece to the other, both across and down.
+pub fn strips_of(cut: Cut) -> List<Strip> {
+  var strips = List<Strip>()
+  for rect in runs_across(cut.shape.parts) {
+    if rect.width() < cut.tile.width() { strips.push(Strip { rect, width: rect.width() }) }
+  }
+
+  for run in runs_across(cut.shape.parts.map(part => part.transposed())) {
+    rect = run.transposed()
+    if rect.height() < cut.tile.height() { strips.push(Strip { rect, width: rect.height() }) }
+  }
+
+  strips
+}
+
+// Divides the same area again, into rectangles that each reach as far left and right as it does.
+fn runs_across(parts: [Rect]) -> List<Rect> {
+  if parts.size == 1 { return copy parts }
+
+  var levels = (parts.map(part => part.top) + parts.map(part => part.bottom)).sorted()
+  levels.dedup()
+  from_left = parts.sorted_by(part => part.left)
+  var runs = List<Rect>()
+  for at in 1..levels.size {
+    top = levels[at - 1]
+    for part in from_left {
+      if not (part.top <= top < part.bottom) { continue }
+      if runs.last() is some(run) and run.top == top and run.right == part.left {
+        runs[runs.size - 1] = Rect { ..run, right: part.right }
+      } else {
+        runs.push(Rect { ..part, top, bottom: levels[at] })
+      }
+    }
+  }
+
+  runs
+}
+
+spec fn shows(strip: Strip, fixtures: Region) -> Bool {
+  any point: Point { strip.rect.has(point) and not fixtures.has(point) }
+}
+
+pub fn judge(strips: [Strip], fixtures: Region, min_width: Int) -> Verdict {
+  claim (result is :sound) == every strip in strips { strip.width >= min_width }
+  claim (result is :sliver)
+    == any strip in strips { strip.width < min_width and shows(strip, fixtures) }
+
+  if strips.all(strip => strip.width >= min_width) { return :sound }
+  for strip in strips {
+    if strip.width < min_width and not fixtures.covers(strip.rect) { return :sliver }
+  }
+
+  :hidden_sliver
+}
+
+pub fn score(cuts: [Cut], fixtures: Region, min_width: Int, tile_length: Int) -> Score {
+  var total = Score { slivers: 0, hidden_slivers: 0, narrowest: tile_length }
+  for cut in cuts {
+    strips = strips_of(cut)
+    match judge(strips, fixtures, min_width) {
+      :sound => {}
+      :hidden_sliver => total.hidden_slivers += 1
+      :sliver => total.slivers += 1
+    }
+
+    for strip in strips {
+      if strip.width < total.narrowest and not fixtures.covers(strip.rect) {
+        total.narrowest = strip.width
+      }
+    }
+  }
+
+  total
+}

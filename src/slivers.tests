@@ -1,0 +1,78 @@
+import ./layout { Layout }
+import ./room { Shape, Site }
+import ./samples { SmallPattern, SmallShape, Small, shape, small_room, squares }
+
+fn score_of(shapes: [Shape]) -> Score {
+  site = Site(shapes)
+  score(Layout(site, squares).cuts, site.fixtures, 50, 300)
+}
+
+test "a cut is a sliver below the least width, and not at it" {
+  expect score_of([shape(:room, 0, 0, 352, 300)]) is Score { slivers: 1, narrowest: 49, .. }
+  expect score_of([shape(:room, 0, 0, 353, 300)]) is Score { slivers: 0, narrowest: 50, .. }
+}
+
+test "the thin leg of an L is a sliver, and a small notch isn't" {
+  tile = shape(:room, 0, 0, 300, 300)
+  expect score_of([tile, shape(:wall, 20, 100, 280, 200)])
+    is Score { slivers: 1, narrowest: 20, .. }
+  expect score_of([tile, shape(:wall, 290, 290, 10, 10)]).slivers == 0
+}
+
+test "a seam between two drawn shapes isn't a cut" {
+  expect score_of([shape(:room, 0, 0, 10, 300), shape(:alcove, 10, 0, 200, 300)]).narrowest == 210
+}
+
+test "a sliver is discounted only if all of it is hidden, by one fixture or several" {
+  floor = shape(:room, 0, 0, 320, 300)
+  tub = shape(:tub, 200, 0, 120, 299)
+  expect score_of([floor, tub]) == Score { slivers: 1, hidden_slivers: 0, narrowest: 17 }
+  expect score_of([floor, tub, shape(:fixture, 303, 299, 17, 1)])
+    == Score { slivers: 0, hidden_slivers: 1, narrowest: 300 }
+}
+
+// Walks from the point both ways until it leaves the piece, and returns the distance.
+fn distance_through(cut: Cut, point: Point, dx: Int, dy: Int) -> Int {
+  var distance = 1
+  for way in [1, -1] {
+    var next = Point { x: point.x + way * dx, y: point.y + way * dy }
+    while cut.shape.has(next) {
+      distance += 1
+      next = Point { x: next.x + way * dx, y: next.y + way * dy }
+    }
+  }
+
+  distance
+}
+
+fn slow_verdict(cut: Cut, shapes: [Shape], min_width: Int) -> Verdict {
+  var verdict = Verdict.sound
+  for y in cut.bounds.top..cut.bounds.bottom {
+    for x in cut.bounds.left..cut.bounds.right {
+      point = Point { x, y }
+      if not cut.shape.has(point) { continue }
+      is_thin = distance_through(cut, point, 1, 0) < min(min_width, cut.tile.width())
+        or distance_through(cut, point, 0, 1) < min(min_width, cut.tile.height())
+      if not is_thin { continue }
+      if not shapes.any(drawn => drawn.kind is :tub | :fixture and drawn.rect().has(point)) {
+        return :sliver
+      }
+
+      verdict = :hidden_sliver
+    }
+  }
+
+  verdict
+}
+
+test "each verdict matches measuring through every millimeter of the piece" (
+  extras: List<SmallShape>,
+  small: SmallPattern,
+  min_width: Small,
+) {
+  shapes = small_room(extras)
+  site = Site(shapes)
+  for cut in Layout(site, small.pattern()).cuts {
+    expect judge(strips_of(cut), site.fixtures, min_width) == slow_verdict(cut, shapes, min_width)
+  }
+}
