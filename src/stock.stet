@@ -1,0 +1,113 @@
+// One tile on the saw. It lies with its length across, and its top left corner at (0, 0).
+import ./geometry { Rect }
+import ./pattern { Tile }
+
+// The width that the saw's blade turns to dust.
+pub type Kerf = Int where 0 <= it <= 20
+
+pub type QuarterTurns = Int where 0 <= it <= 3
+
+// Where the cut with this index comes from, after it's turned clockwise from how it's laid.
+pub data Placement { cut: Size, turns: QuarterTurns, area: Rect }
+
+pub type Stock {
+  pub readonly outline: Rect,
+  pub readonly kerf: Kerf,
+  pub readonly pieces: List<Placement>,
+  pub readonly offcuts: List<Rect>,
+}
+  // The pieces really fit, with room for the saw between any two.
+  claim every piece in @pieces { @outline.contains(piece.area) }
+  claim every i, a in @pieces {
+    every j, b in @pieces { i == j or are_apart(a.area, b.area, @kerf) }
+  }
+
+  // The offcuts are really left over, after the saw has taken its share.
+  claim every offcut in @offcuts { @outline.contains(offcut) }
+  claim every offcut in @offcuts {
+    every piece in @pieces { are_apart(offcut, piece.area, @kerf) }
+  }
+  claim every i, a in @offcuts {
+    every j, b in @offcuts { i == j or are_apart(a, b, @kerf) }
+  }
+
+// A straight cut of this width can pass between the two.
+spec fn are_apart(a: Rect, b: Rect, kerf: Int) -> Bool {
+  a.right + kerf <= b.left
+    or b.right + kerf <= a.left
+    or a.bottom + kerf <= b.top
+    or b.bottom + kerf <= a.top
+}
+
+pub fn Stock.new(tile: Tile, kerf: Kerf) -> Stock {
+  outline = Rect(0, 0, tile.length, tile.width)
+  Stock { outline, kerf, pieces: [], offcuts: [outline] }
+}
+
+// Saws a piece out of one of the offcuts, and keeps what's left of that.
+pub fn Stock.saw(edit self, offcut: Size, piece: Placement) {
+  require offcut < @offcuts.size and @offcuts[offcut].contains(piece.area)
+
+  claim @pieces == old @pieces + [piece] and @outline == old @outline and @kerf == old @kerf
+
+  source = @offcuts.remove(offcut)
+  @offcuts.append(leftovers(source, piece.area, @kerf))
+  @pieces.push(piece)
+}
+
+// What's left once `piece` is sawn out is inside the source, and clear of the saw.
+spec fn is_left_over(rests: [Rect], source: Rect, piece: Rect, kerf: Int) -> Bool {
+  (every rest in rests { source.contains(rest) and are_apart(rest, piece, kerf) })
+    and every i, a in rests {
+      every j, b in rests { i == j or are_apart(a, b, kerf) }
+    }
+}
+
+// A saw cuts all the way through, so the first cut goes either across or down. This takes the way
+// that leaves the largest offcut.
+fn leftovers(source: Rect, piece: Rect, kerf: Kerf) -> List<Rect> {
+  require source.contains(piece)
+
+  claim is_left_over(result, source, piece, kerf)
+
+  across = saw_across_first(source, piece, kerf)
+  down = saw_across_first(source.transposed(), piece.transposed(), kerf)
+  if largest_area(across) >= largest_area(down) {
+    across
+  } else {
+    down.map(rest => rest.transposed())
+  }
+}
+
+fn largest_area(rects: [Rect]) -> Int { rects.map(rect => rect.area()).max() else 0 }
+
+fn saw_across_first(source: Rect, piece: Rect, kerf: Kerf) -> List<Rect> {
+  require source.contains(piece)
+
+  claim is_left_over(result, source, piece, kerf)
+
+  var rests = List<Rect>()
+  if source.top < piece.top - kerf { rests.push(Rect { ..source, bottom: piece.top - kerf }) }
+  if piece.bottom + kerf < source.bottom { rests.push(Rect { ..source, top: piece.bottom + kerf }) }
+  if source.left < piece.left - kerf {
+    rests.push(Rect { ..piece, left: source.left, right: piece.left - kerf })
+  }
+
+  if piece.right + kerf < source.right {
+    rests.push(Rect { ..piece, left: piece.right + kerf, right: source.right })
+  }
+
+  rests
+}
+
+test "the saw takes its width from the offcuts, and spares the largest" {
+  var stock = Stock(Tile { length: 600, width: 300 }, 3)
+  stock.saw(0, Placement { cut: 0, turns: 0, area: Rect(0, 0, 100, 100) })
+  expect stock.offcuts == [Rect(103, 0, 497, 300), Rect(0, 103, 100, 197)]
+}
+
+test "shaving less than the saw's width leaves nothing" {
+  var stock = Stock(Tile { length: 600, width: 300 }, 3)
+  stock.saw(0, Placement { cut: 0, turns: 0, area: Rect(0, 0, 598, 300) })
+  expect stock.offcuts.is_empty()
+}
