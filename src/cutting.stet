@@ -1,0 +1,124 @@
+// Decides which tile each piece is cut from, using an offcut wherever one will do.
+import ./geometry { Rect }
+import ./layout { Cut }
+import ./pattern { Tile }
+import ./stock { Kerf, Placement, QuarterTurns, Stock }
+
+// With `keeps_edges`, a piece has a factory edge wherever a whole tile in its place would, so that
+// sawn edges only face walls.
+pub data Saw { kerf: Kerf, keeps_edges: Bool }
+
+// Returns where a part of a cut lies in its own tile, once that's turned clockwise and has its top
+// left corner at (0, 0).
+pub fn in_own_tile(cut: Cut, part: Rect, turns: QuarterTurns) -> Rect {
+  left = part.left - cut.tile.left
+  top = part.top - cut.tile.top
+  right = cut.tile.right - part.right
+  bottom = cut.tile.bottom - part.bottom
+  match turns {
+    0 => Rect(left, top, part.width(), part.height())
+    1 => Rect(bottom, left, part.height(), part.width())
+    2 => Rect(right, bottom, part.width(), part.height())
+    3 => Rect(top, right, part.height(), part.width())
+  }
+}
+
+// The grain runs along a tile, so a piece can only be turned in ways that lay its tile lengthwise.
+fn allowed_turns(cut: Cut) -> List<QuarterTurns> {
+  if cut.tile.width() == cut.tile.height() { return [0, 1, 2, 3] }
+  if cut.tile.width() > cut.tile.height() { [0, 2] } else { [1, 3] }
+}
+
+spec fn has_size_of(piece: Placement, cut: Cut) -> Bool {
+  if piece.turns % 2 == 0 {
+    piece.area.width() == cut.bounds.width() and piece.area.height() == cut.bounds.height()
+  } else {
+    piece.area.width() == cut.bounds.height() and piece.area.height() == cut.bounds.width()
+  }
+}
+
+// Returns a corner of the offcut that can give a piece like `wanted`, which is in its own tile.
+fn fit(wanted: Rect, offcut: Rect, outline: Rect, keeps_edges: Bool) -> Rect? {
+  claim if result is some(area) {
+    offcut.contains(area) and area.width() == wanted.width() and area.height() == wanted.height()
+  }
+
+  if wanted.width() > offcut.width() or wanted.height() > offcut.height() { return none }
+  if not keeps_edges {
+    return Rect(offcut.left, offcut.top, wanted.width(), wanted.height())
+  }
+
+  is_on_edge_across = wanted.left == outline.left or wanted.right == outline.right
+  is_on_edge_down = wanted.top == outline.top or wanted.bottom == outline.bottom
+  area = Rect(
+    if is_on_edge_across { wanted.left } else { offcut.left },
+    if is_on_edge_down { wanted.top } else { offcut.top },
+    wanted.width(),
+    wanted.height(),
+  )
+  if offcut.contains(area) { area } else { none }
+}
+
+data Source { tile: Size, offcut: Size, piece: Placement }
+
+// Returns the smallest offcut that can give this cut, so that larger ones are saved.
+fn best_source(stocks: [Stock], index: Size, cut: Cut, keeps_edges: Bool) -> Source? {
+  claim if result is some(source) { source.piece.cut == index and has_size_of(source.piece, cut) }
+
+  var best: Source? = none, best_area = Int.max_value()
+  for turns in allowed_turns(cut) {
+    wanted = in_own_tile(cut, cut.bounds, turns)
+    for tile, stock in stocks {
+      for offcut, rect in stock.offcuts {
+        if rect.area() < best_area and fit(wanted, rect, stock.outline, keeps_edges) is some(area) {
+          best = Source { tile, offcut, piece: Placement { cut: index, turns, area } }
+          best_area = rect.area()
+        }
+      }
+    }
+  }
+
+  best
+}
+
+spec fn times_sawn(stocks: [Stock], cut: Int) -> Int {
+  stocks.sum(stock => stock.pieces.count(piece => piece.cut == cut))
+}
+
+// It's the tiler's tile and saw, and each piece is as large as the cut that it's for.
+spec fn is_as_ordered(stock: Stock, cuts: [Cut], tile: Tile, saw: Saw) -> Bool {
+  stock.outline.width() == tile.length
+    and stock.outline.height() == tile.width
+    and stock.kerf == saw.kerf
+    and every piece in stock.pieces {
+      piece.cut < cuts.size and has_size_of(piece, cuts[piece.cut])
+    }
+}
+
+// Returns the tiles to saw. The largest pieces go first, as their offcuts can give the small ones.
+pub fn plan_cutting(cuts: [Cut], tile: Tile, saw: Saw) -> List<Stock> {
+  claim every cut in 0..cuts.size { times_sawn(result, cut) == 1 }
+  claim every stock in result { is_as_ordered(stock, cuts, tile, saw) }
+
+  order = List.filled_by(cuts.size, index => index).sorted_by(index => -cuts[index].bounds.area())
+  var stocks = List<Stock>()
+  for at, index in order {
+    invariant every cut: Int {
+      times_sawn(stocks, cut) == order[..at].count(each => each == cut)
+    }
+
+    invariant every stock in stocks { is_as_ordered(stock, cuts, tile, saw) }
+
+    if best_source(stocks, index, cuts[index], saw.keeps_edges) is some(source) {
+      stocks[source.tile].saw(source.offcut, source.piece)
+    } else {
+      var fresh = Stock(tile, saw.kerf)
+      source = best_source([fresh], index, cuts[index], saw.keeps_edges)
+        else panic("a piece always fits in a whole tile")
+      fresh.saw(source.offcut, source.piece)
+      stocks.push(fresh)
+    }
+  }
+
+  stocks
+}
