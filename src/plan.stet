@@ -1,0 +1,29 @@
+// All that the tiler has drawn and chosen.
+import ./boxes { SparesPercent, TilesPerBox }
+import ./cutting { Saw }
+import ./pattern { Pattern, Tile }
+import ./room { Shape }
+
+pub type MinWidth = Int where 0 <= it <= 3600
+
+pub data Plan {
+  shapes: List<Shape>,
+  pattern: Pattern,
+  // A cut that's narrower than this is a sliver.
+  min_width: MinWidth,
+  saw: Saw,
+  spares_percent: SparesPercent,
+  tiles_per_box: TilesPerBox,
+}
+
+// What a new plan starts as.
+pub fn Plan.sample() -> Plan {
+  Plan {
+    shapes: room.sample_bathroom,
+    pattern: Pattern { style: :straight, tile: Tile { length: 600, width: 300 }, grout: 3 },
+    min_width: 60,
+    saw: Saw { kerf: 2, keeps_edges: true },
+    spares_percent: 10,
+    tiles_per_box: 8,
+  }
+}
