@@ -5,6 +5,7 @@ import ./layout { Layout }
 import ./plan { Plan }
 import ./room { Site }
 import ./slivers { Score, Verdict }
+import ./starting { StartingLines }
 import ./stock { Stock }
 
 // `verdicts` has one for each of the layout's cuts.
@@ -12,6 +13,7 @@ pub type Job {
   pub readonly plan: Plan,
   pub readonly site: Site,
   pub readonly layout: Layout,
+  pub readonly lines: StartingLines?,
   pub readonly verdicts: List<Verdict>,
   pub readonly score: Score,
   pub readonly stocks: List<Stock>,
@@ -29,7 +31,8 @@ pub fn Job.new(take plan: Plan) -> Job {
   score = slivers.score(layout.cuts, site.fixtures, plan.min_width, plan.pattern.tile.length)
   stocks = cutting.plan_cutting(layout.cuts, plan.pattern.tile, plan.saw)
   order = boxes.order_for(layout.whole_tiles + stocks.size, plan.spares_percent, plan.tiles_per_box)
-  Job { plan, site, layout, verdicts, score, stocks, order }
+  lines = starting.starting_lines(site.floor, plan.pattern)
+  Job { plan, site, layout, lines, verdicts, score, stocks, order }
 }
 
 // How many more tiles it would take to cut every piece from its own.
