@@ -7,6 +7,13 @@ import ./room { Site }
 // One piece to cut. `tile` is where the whole tile would lie if the walls weren't in its way.
 pub data Cut { tile: Rect, shape: Region, bounds: Rect }
 
+pub fn Cut.is_notched(self) -> Bool { @shape.area() < @bounds.area() }
+
+// Returns the piece as rectangles, with no seams in it if it's a plain one.
+pub fn Cut.parts(self) -> List<Rect> {
+  if @is_notched() { @shape.parts } else { [@bounds] }
+}
+
 // A cut's number is its position in `cuts` plus one, and they're in reading order.
 pub type Layout {
   pub readonly whole_tiles: Int,

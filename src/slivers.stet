@@ -13,12 +13,13 @@ pub data Score { slivers: Int, hidden_slivers: Int, narrowest: Int }
 
 // Returns each stretch from one side of the piece to the other, both across and down.
 pub fn strips_of(cut: Cut) -> List<Strip> {
+  parts = cut.parts()
   var strips = List<Strip>()
-  for rect in runs_across(cut.shape.parts) {
+  for rect in runs_across(parts) {
     if rect.width() < cut.tile.width() { strips.push(Strip { rect, width: rect.width() }) }
   }
 
-  for run in runs_across(cut.shape.parts.map(part => part.transposed())) {
+  for run in runs_across(parts.map(part => part.transposed())) {
     rect = run.transposed()
     if rect.height() < cut.tile.height() { strips.push(Strip { rect, width: rect.height() }) }
   }

@@ -1,0 +1,232 @@
+// Draws the floor from above. Everything has its own character as well as its own color, so the
+// picture can also be printed.
+import extra/tui { Color, Frame, Style }
+import ./geometry { Point, Rect }
+import ./job { Job }
+import ./pattern { Slot }
+import ./slivers
+import ./viewport { Viewport }
+
+pub const whole_style = Style { color: :numbered(248), background: :numbered(238) }
+pub const cut_style = Style { color: :numbered(223), background: :numbered(94) }
+pub const fixture_style = Style { color: :numbered(110), background: :numbered(24) }
+pub const sliver_style = Style { color: :numbered(196), bold: true }
+pub const hidden_style = Style { color: :numbered(174) }
+pub const line_style = Style { color: :cyan, bold: true }
+const wall_style = Style { bold: true }
+const sliver_number_style = Style { color: :numbered(231), background: :numbered(160), bold: true }
+const highlight: Color = :numbered(28)
+
+// The lines that leave the middle of a character: 0 for none, 1 for a joint and 2 for a wall.
+data Arms { up: Int = 0, right: Int = 0, down: Int = 0, left: Int = 0 }
+
+// Every combination of arms, as a number in base 3.
+const line_glyphs: List<Char> = (
+  " ╴╸╷┐┑╻┒┓╶─╾┌┬┭┎┰┱╺╼━┍┮┯┏┲┳" + "╵┘┙│┤┥╽┧┪└┴┵├┼┽┟╁╅┕┶┷┝┾┿┢╆╈" + "╹┚┛╿┦┩┃┨┫┖┸┹┞╀╃┠╂╉┗┺┻┡╄╇┣╊╋"
+).char_list()
+
+fn Arms.glyph(self) -> Char { line_glyphs[@up * 27 + @right * 9 + @down * 3 + @left] }
+
+// A character shows its mark if it has one, or else its arms, or else its fill.
+data Spot {
+  fill: Char = ' ',
+  arms: Arms = Arms {},
+  mark: Char? = none,
+  is_label: Bool = false,
+  style: Style = Style {},
+}
+
+type Picture { view: Viewport, spots: List<Spot> }
+
+// Returns all that's drawn, or a square meter if nothing is.
+pub fn extent(job: Job) -> Rect {
+  var extent = job.plan.shapes.first()?.rect() else Rect(0, 0, 1000, 1000)
+  for shape in job.plan.shapes { extent = extent.hull(shape.rect()) }
+  extent
+}
+
+pub fn draw(job: Job, view: Viewport, highlighted: [Rect]) -> Frame {
+  var picture = Picture { view, spots: List.filled(view.columns * view.rows, Spot {}) }
+  picture.draw_tiles(job)
+  for strip in job.site.rim { picture.draw_wall(job, strip) }
+  picture.draw_starting_lines(job)
+  picture.draw_slivers(job)
+  if shows_joints(job, view) { picture.number_cuts(job) }
+  picture.name_shapes(job)
+  for rect in highlighted {
+    picture.paint(view.inside(rect), spot => {
+      spot.fill = '╳'
+      spot.style.background = highlight
+    })
+  }
+
+  picture.frame()
+}
+
+// Joints that are closer than this would only be a blur.
+pub fn shows_joints(job: Job, view: Viewport) -> Bool {
+  job.plan.pattern.tile.width + job.plan.pattern.grout >= view.row_height()
+}
+
+// Changes those of the characters that are in view.
+fn Picture.paint(edit self, characters: Rect, change: fn(edit Spot)) {
+  for row in max(characters.top, 0)..min(characters.bottom, @view.rows) {
+    for column in max(characters.left, 0)..min(characters.right, @view.columns) {
+      change(edit @spots[row * @view.columns + column])
+    }
+  }
+}
+
+fn slot_on_floor(job: Job, point: Point) -> Slot? {
+  if job.site.floor.has(point) { job.plan.pattern.slot_at(point) } else { none }
+}
+
+fn joint_between(a: Slot?, b: Slot?) -> Int { Int(a is not none and b is not none and a != b) }
+
+// A character has a joint between any two of its corners that are on different tiles.
+fn joints_at(job: Job, view: Viewport, column: Int, row: Int) -> Arms {
+  top_left = slot_on_floor(job, view.corner_of(column, row))
+  top_right = slot_on_floor(job, view.corner_of(column + 1, row))
+  bottom_left = slot_on_floor(job, view.corner_of(column, row + 1))
+  bottom_right = slot_on_floor(job, view.corner_of(column + 1, row + 1))
+  Arms {
+    up: joint_between(top_left, top_right),
+    right: joint_between(top_right, bottom_right),
+    down: joint_between(bottom_left, bottom_right),
+    left: joint_between(top_left, bottom_left),
+  }
+}
+
+fn Picture.draw_tiles(edit self, job: Job) {
+  for row in 0..@view.rows {
+    for column in 0..@view.columns {
+      middle = @view.middle_of(column, row)
+      arms = if shows_joints(job, @view) { joints_at(job, @view, column, row) } else { Arms {} }
+      edit spot = @spots[row * @view.columns + column]
+      spot.arms = arms
+      if job.site.fixtures.has(middle) {
+        (spot.fill, spot.style) = ('·', fixture_style)
+      } else if slot_on_floor(job, middle) is some(slot) {
+        tile = job.plan.pattern.tile_in(slot)
+        spot.style = if job.site.floor.area_in(tile) == tile.area() {
+          whole_style
+        } else {
+          cut_style
+        }
+      }
+    }
+  }
+}
+
+// Draws whichever sides of a strip of the rim have floor along them.
+fn Picture.draw_wall(edit self, job: Job, strip: Rect) {
+  floor = job.site.floor
+  for (dy, y) in [(-1, strip.top), (1, strip.bottom)] {
+    for edge in floor.within(Rect(strip.left, y + min(dy, 0), strip.width(), 1)).parts {
+      row = @view.row_of(y)
+      for column in @view.column_of(edge.left)..@view.column_of(edge.right) {
+        @paint(Rect(column, row, 1, 1), spot => (spot.arms.right, spot.style) = (2, wall_style))
+        @paint(Rect(column + 1, row, 1, 1), spot => (spot.arms.left, spot.style) = (2, wall_style))
+      }
+    }
+  }
+
+  for (dx, x) in [(-1, strip.left), (1, strip.right)] {
+    for edge in floor.within(Rect(x + min(dx, 0), strip.top, 1, strip.height())).parts {
+      column = @view.column_of(x)
+      for row in @view.row_of(edge.top)..@view.row_of(edge.bottom) {
+        @paint(Rect(column, row, 1, 1), spot => (spot.arms.down, spot.style) = (2, wall_style))
+        @paint(Rect(column, row + 1, 1, 1), spot => (spot.arms.up, spot.style) = (2, wall_style))
+      }
+    }
+  }
+}
+
+fn Picture.draw_starting_lines(edit self, job: Job) {
+  lines = job.lines else return
+
+  // Joints are drawn at the edges of cells, so the lines have to be too.
+  cell = job.plan.pattern.cell(lines.slot)
+  column = @view.column_of(cell.left)
+  row = @view.row_of(cell.top)
+  across = Rect { ..@view.inside(lines.across), top: row, bottom: row + 1 }
+  down = Rect { ..@view.inside(lines.down), left: column, right: column + 1 }
+  @paint(across, spot => (spot.mark, spot.style.color) = ('═', line_style.color))
+  @paint(down, spot => (spot.mark, spot.style.color) = ('║', line_style.color))
+  @paint(Rect(column, row, 1, 1), spot => spot.mark = '╬')
+}
+
+// The slivers that show are drawn last, so that a hidden one can't cover them.
+fn Picture.draw_slivers(edit self, job: Job) {
+  for (verdict, mark, style) in [
+    (slivers.Verdict.hidden_sliver, '▒', hidden_style),
+    (slivers.Verdict.sliver, '█', sliver_style),
+  ] {
+    for index, cut in job.layout.cuts {
+      if job.verdicts[index] != verdict { continue }
+      for strip in slivers.strips_of(cut) {
+        if strip.width >= job.plan.min_width { continue }
+        @paint(@view.inside(strip.rect), spot => (spot.mark, spot.style) = (mark, style))
+      }
+    }
+  }
+}
+
+fn Picture.number_cuts(edit self, job: Job) {
+  for index, cut in job.layout.cuts {
+    largest = cut.parts().max_by(part => part.area()) else panic("a piece is never empty")
+    if job.verdicts[index] is :sliver {
+      @label(largest, "{index + 1}!", sliver_number_style)
+    } else {
+      @label(largest, "{index + 1}", none)
+    }
+  }
+}
+
+fn Picture.name_shapes(edit self, job: Job) {
+  for shape in job.plan.shapes {
+    if shape.kind is :doorway | :tub | :fixture { @label(shape.rect(), shape.kind.name, none) }
+  }
+}
+
+// Writes ASCII text in the middle of a rectangle, or else on the row above or below. It's left out
+// if it would run into other labels there.
+fn Picture.label(edit self, rect: Rect, text: Str, style: Style?) {
+  inside = @view.inside(rect)
+  middle =
+    Rect(inside.left + (inside.width() - text.size).floor_div(2), inside.middle().y, text.size, 1)
+  for dy in [0, -1, 1] {
+    place = middle.moved(0, dy)
+    var is_free = inside.top <= place.top < inside.bottom
+    @paint(Rect(place.left - 1, place.top, text.size + 2, 1), spot => if spot.is_label {
+      is_free = false
+    })
+
+    if not is_free { continue }
+    for at, letter in text.bytes {
+      @paint(Rect(place.left + at, place.top, 1, 1), spot => {
+        spot = Spot {
+          mark: Char(letter),
+          is_label: true,
+          style: style else label_style(spot.style),
+        }
+      })
+    }
+
+    return
+  }
+}
+
+fn label_style(under: Style) -> Style {
+  if under.background is :usual { Style {} } else { Style { ..under, color: :numbered(231) } }
+}
+
+fn Picture.frame(self) -> Frame {
+  var frame = Frame.new((@view.columns, @view.rows))
+  for at, spot in @spots {
+    glyph = spot.mark else if spot.arms == Arms {} { spot.fill } else { spot.arms.glyph() }
+    frame.put(at % @view.columns, at / @view.columns, "{glyph}", spot.style)
+  }
+
+  frame
+}
