@@ -1,6 +1,65 @@
 // The state of the interface, and what the tiler can do to it. It knows nothing about the screen.
-import ./room { Shape }
+import ./job { Job }
+import ./pattern { Pattern, Style }
+import ./plan { Plan }
+import ./room { max_distance }
 
-pub type App { pub readonly shapes: List<Shape> }
+// How far an arrow key moves something.
+pub table Step | mm: Int {
+  fine         | 1
+  medium       | 10
+  coarse       | 100
+}
 
-pub fn App.new() -> App { App { shapes: room.sample_bathroom } }
+pub type App {
+  pub readonly job: Frozen<Job>,
+  pub readonly step: Step = :medium,
+  // Says why the last key did nothing, if it didn't.
+  pub notice: Text = "",
+  past: List<Frozen<Plan>> = [],
+}
+
+pub fn App.new(take plan: Plan) -> App { App { job: Frozen.of(Job(plan)) } }
+
+// Every change goes through here, so that it can be undone, and the cuts are never out of date.
+fn App.change(edit self, take plan: Plan) {
+  if plan == @job.plan { return }
+  @past.push(Frozen.of(@job.plan))
+  @job = Frozen.of(Job(plan))
+}
+
+pub fn App.undo(edit self) {
+  plan = @past.pop() else {
+    @notice = "There's nothing to undo."
+    return
+  }
+
+  @job = Frozen.of(Job(plan))
+}
+
+pub fn App.change_step(edit self, by: Int) {
+  if Step.all.get(Int(@step) + by) is some(step) { @step = step }
+}
+
+fn App.set_pattern(edit self, pattern: Pattern) { @change(Plan { ..@job.plan, pattern }) }
+
+const too_far = "That would be over {max_distance} mm from the plan's origin."
+
+// Slides the pattern by one step.
+pub fn App.slide(edit self, right: Int, down: Int) {
+  pattern = @job.plan.pattern.slid(right * @step.mm, down * @step.mm) else {
+    @notice = too_far
+    return
+  }
+
+  @set_pattern(pattern)
+}
+
+pub fn App.turn(edit self) {
+  @set_pattern(Pattern { ..@job.plan.pattern, is_turned: not @job.plan.pattern.is_turned })
+}
+
+pub fn App.next_style(edit self) {
+  style = Style.all[(Int(@job.plan.pattern.style) + 1) % Style.all.size]
+  @set_pattern(Pattern { ..@job.plan.pattern, style })
+}

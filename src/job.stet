@@ -28,7 +28,7 @@ pub fn Job.new(take plan: Plan) -> Job {
   layout = Layout(site, plan.pattern)
   verdicts =
     layout.cuts.map(cut => slivers.judge(slivers.strips_of(cut), site.fixtures, plan.min_width))
-  score = slivers.score(layout.cuts, site.fixtures, plan.min_width, plan.pattern.tile.length)
+  score = slivers.score(layout.cuts, site.fixtures, plan.min_width)
   stocks = cutting.plan_cutting(layout.cuts, plan.pattern.tile, plan.saw)
   order = boxes.order_for(layout.whole_tiles + stocks.size, plan.spares_percent, plan.tiles_per_box)
   lines = starting.starting_lines(site.floor, plan.pattern)

@@ -7,6 +7,7 @@ import screen_io { ScreenIo }
 import terminal
 import extra/term_ui as ui
 import ./app { App }
+import ./plan { Plan }
 import ./view
 
 // Slides a tile pattern under a room's outline.
@@ -30,7 +31,7 @@ fn run_on_screen(edit app: App) -> ui.Ending {
 
 fn main() -> u8 {
   _ = cli.read<Options>("tiles") catch e { return cli.report(e) }
-  var app = App.new()
+  var app = App(Plan.sample())
   ending = run_on_screen(edit app) catch e {
     return io.report(1, "tiles: can't use the terminal: {e}")
   }

@@ -41,6 +41,15 @@ data Span { first: Int, last: Int }
 
 fn Span.has(self, number: Int) -> Bool { @first <= number <= @last }
 
+// Returns none if the starting point would leave the plan.
+pub fn Pattern.slid(self, dx: Int, dy: Int) -> Pattern? {
+  Pattern {
+    ..self,
+    start_x: try Position.of(@start_x + dx),
+    start_y: try Position.of(@start_y + dy),
+  }
+}
+
 fn Pattern.long(self) -> Int { @tile.length + @grout }
 fn Pattern.short(self) -> Int { @tile.width + @grout }
 

@@ -8,8 +8,8 @@ pub data Strip { rect: Rect, width: Int }
 
 pub type Verdict = sound | hidden_sliver | sliver
 
-// `narrowest` is the narrowest strip that shows, or the tile's length if none does.
-pub data Score { slivers: Int, hidden_slivers: Int, narrowest: Int }
+// `narrowest` is the narrowest strip that shows, if any does.
+pub data Score { slivers: Int, hidden_slivers: Int, narrowest: Int? }
 
 // Returns each stretch from one side of the piece to the other, both across and down.
 pub fn strips_of(cut: Cut) -> List<Strip> {
@@ -67,8 +67,8 @@ pub fn judge(strips: [Strip], fixtures: Region, min_width: Int) -> Verdict {
   :hidden_sliver
 }
 
-pub fn score(cuts: [Cut], fixtures: Region, min_width: Int, tile_length: Int) -> Score {
-  var total = Score { slivers: 0, hidden_slivers: 0, narrowest: tile_length }
+pub fn score(cuts: [Cut], fixtures: Region, min_width: Int) -> Score {
+  var total = Score { slivers: 0, hidden_slivers: 0, narrowest: none }
   for cut in cuts {
     strips = strips_of(cut)
     match judge(strips, fixtures, min_width) {
@@ -78,9 +78,8 @@ pub fn score(cuts: [Cut], fixtures: Region, min_width: Int, tile_length: Int) ->
     }
 
     for strip in strips {
-      if strip.width < total.narrowest and not fixtures.covers(strip.rect) {
-        total.narrowest = strip.width
-      }
+      is_narrowest = strip.width < (total.narrowest else Int.max_value())
+      if is_narrowest and not fixtures.covers(strip.rect) { total.narrowest = strip.width }
     }
   }
 

@@ -4,18 +4,18 @@ import ./samples { SmallPattern, SmallShape, Small, shape, small_room, squares }
 
 fn score_of(shapes: [Shape]) -> Score {
   site = Site(shapes)
-  score(Layout(site, squares).cuts, site.fixtures, 50, 300)
+  score(Layout(site, squares).cuts, site.fixtures, 50)
 }
 
 test "a cut is a sliver below the least width, and not at it" {
-  expect score_of([shape(:room, 0, 0, 352, 300)]) is Score { slivers: 1, narrowest: 49, .. }
-  expect score_of([shape(:room, 0, 0, 353, 300)]) is Score { slivers: 0, narrowest: 50, .. }
+  expect score_of([shape(:room, 0, 0, 352, 300)]) is Score { slivers: 1, narrowest: some(49), .. }
+  expect score_of([shape(:room, 0, 0, 353, 300)]) is Score { slivers: 0, narrowest: some(50), .. }
 }
 
 test "the thin leg of an L is a sliver, and a small notch isn't" {
   tile = shape(:room, 0, 0, 300, 300)
   expect score_of([tile, shape(:wall, 20, 100, 280, 200)])
-    is Score { slivers: 1, narrowest: 20, .. }
+    is Score { slivers: 1, narrowest: some(20), .. }
   expect score_of([tile, shape(:wall, 290, 290, 10, 10)]).slivers == 0
 }
 
@@ -28,7 +28,7 @@ test "a sliver is discounted only if all of it is hidden, by one fixture or seve
   tub = shape(:tub, 200, 0, 120, 299)
   expect score_of([floor, tub]) == Score { slivers: 1, hidden_slivers: 0, narrowest: 17 }
   expect score_of([floor, tub, shape(:fixture, 303, 299, 17, 1)])
-    == Score { slivers: 0, hidden_slivers: 1, narrowest: 300 }
+    == Score { slivers: 0, hidden_slivers: 1, narrowest: none }
 }
 
 // Walks from the point both ways until it leaves the piece, and returns the distance.

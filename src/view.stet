@@ -1,13 +1,119 @@
 // What the screen shows, and what each key does.
 import extra/term_ui as ui
+import extra/tui { Key, Run, Style }
 import ./app { App }
-import ./room
+import ./geometry { Rect }
+import ./job { Job }
+import ./picture
+import ./viewport { Viewport }
+
+const side_width = 26
+const dim = Style { dim: true }
+const bold = Style { bold: true }
+const warning = Style { color: :red, bold: true }
+
+const arrows: List<(Key, Int, Int)> = [(:left, -1, 0), (:right, 1, 0), (:up, 0, -1), (:down, 0, 1)]
 
 pub fn show(edit app: App) {
-  ui.panel("Room", height: :fill, () => {
-    ui.label("Floor: {room.floor_of(app.shapes).area().with_commas()} mm²")
+  // A notice lasts until the next key.
+  ui.intercept_keys(_ => {
+    app.notice.clear()
+    false
   })
 
-  if ui.is_pressed(:char('q'), help: "quit") { ui.quit() }
-  ui.key_help()
+  layout_screen(edit app)
+  if ui.is_pressed(:char('u')) { app.undo() }
+  if ui.is_pressed(:char('q')) { ui.quit() }
+  if app.notice.is_empty() {
+    help([("u", "undo"), ("q", "quit")])
+  } else {
+    ui.text(app.notice, style: warning)
+  }
+}
+
+// The built-in `key_help` would list each arrow by itself, and not fit on a row.
+fn help(keys: [(Str, Str)]) {
+  ui.styled_text(keys.flat_map(((key, action)) => {
+    [Run { text: key, style: bold }, Run { text: " {action}  ", style: dim }]
+  }))
+}
+
+fn fact(name: Str, value: Str, style: Style = Style {}) {
+  ui.row(() => {
+    ui.label(name, style: dim)
+    ui.label(value, style: style, align: :right, width: :fill)
+  })
+}
+
+fn step_keys(edit app: App) {
+  if ui.is_pressed(:char('+')) or ui.is_pressed(:char('=')) { app.change_step(1) }
+  if ui.is_pressed(:char('-')) { app.change_step(-1) }
+}
+
+fn floor_picture(job: Job, highlighted: [Rect]) {
+  ui.canvas((edit frame) => {
+    view = Viewport.fitting(picture.extent(job), frame.columns, frame.rows)
+    frame.put_frame(0, 0, picture.draw(job, view, highlighted))
+  })
+}
+
+fn layout_screen(edit app: App) {
+  ui.row(height: :fill, gap: 1, () => {
+    floor_picture(app.job, [])
+    ui.column(width: :fixed(side_width), () => {
+      summary(app.job)
+      ui.spacer()
+      legend()
+    })
+  })
+
+  for (key, right, down) in arrows {
+    if ui.is_pressed(key) { app.slide(right, down) }
+  }
+
+  step_keys(edit app)
+  if ui.is_pressed(:char('p')) { app.next_style() }
+  if ui.is_pressed(:char('t')) { app.turn() }
+  help([("←↑↓→", "slide"), ("+-", "by {app.step.mm} mm"), ("p", "pattern"), ("t", "turn")])
+}
+
+fn summary(job: Job) {
+  pattern = job.plan.pattern
+  fact("Pattern", pattern.style.title)
+  fact("Turned", if pattern.is_turned { "90°" } else { "0°" })
+  fact("Tile", "{pattern.tile.length} × {pattern.tile.width}")
+  fact("Start", "{pattern.start_x}, {pattern.start_y}")
+  ui.separator()
+  slivers_style = if job.score.slivers > 0 { warning } else { Style { color: :green, bold: true } }
+  fact("Slivers under {job.plan.min_width}", "{job.score.slivers}", slivers_style)
+  fact("Hidden slivers", "{job.score.hidden_slivers}")
+  fact("Narrowest in view", narrowest_text(job.score.narrowest))
+  ui.separator()
+  fact("Whole tiles", "{job.layout.whole_tiles}")
+  fact("Cut pieces", "{job.layout.cuts.size}")
+  fact("  from tiles", "{job.stocks.size}")
+  fact("Spares, {job.plan.spares_percent}%", "{job.order.spares}")
+  fact("Boxes of {job.plan.tiles_per_box}", "{job.order.boxes}", bold)
+}
+
+fn narrowest_text(narrowest: Int?) -> Text {
+  if narrowest is some(width) { "{width} mm" } else { "no cut" }
+}
+
+fn legend() {
+  legend_row("██", picture.sliver_style, "sliver", "▒▒", picture.hidden_style, "hidden sliver")
+  legend_row("12", picture.cut_style, "cut   ", "··", picture.fixture_style, "under fixture")
+  legend_row("  ", picture.whole_style, "whole ", "═╬", picture.line_style, "start lines")
+}
+
+fn legend_row(a: Str, a_style: Style, a_name: Str, b: Str, b_style: Style, b_name: Str) {
+  ui.styled_text(
+    runs: [
+      Run { text: a, style: a_style },
+      Run { text: " {a_name} ", style: dim },
+      Run { text: b, style: b_style },
+      Run { text: " {b_name}", style: dim },
+    ],
+    wraps: false,
+  )
 }

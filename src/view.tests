@@ -1,11 +1,52 @@
 // A Session runs the view with no terminal.
+import ./plan { Plan }
 
-// Returns the text on the screen after these keys are typed.
-fn screen_after(keys: Str) -> Text {
-  var app = App.new(), session = ui.Session.new((40, 10))
-  session.send_keys(keys)
-  frame = session.render((edit provider) => with ui.View = edit provider { show(edit app) })
-  frame.text()
+const up = "\x1b[A"
+const down = "\x1b[B"
+const right = "\x1b[C"
+const left = "\x1b[D"
+
+fn render(edit session: ui.Session, edit app: App) -> Text {
+  session.render((edit provider) => with ui.View = edit provider { show(edit app) }).text()
 }
 
-expect screen_after("").contains("Floor: 5,206,500 mm²")
+// Returns the state and the screen after these keys are typed at the sample bathroom.
+fn after(keys: Str) -> (App, Text) {
+  var app = App(Plan.sample()), session = ui.Session.new((80, 24))
+  session.send_keys(keys, uses_alt: false)
+  screen = render(edit session, edit app)
+  (app, screen)
+}
+
+fn plan_after(keys: Str) -> Plan { after(keys).0.job.plan }
+
+// Whether the screen shows this text, with any number of spaces between its words.
+fn shows(keys: Str, text: Str) -> Bool {
+  after(keys).1.lines().any(line => line.words().list().join(" ").contains(text))
+}
+
+test "the sample bathroom starts with slivers" {
+  expect shows("", "Slivers under 60 12") and shows("", "Boxes of 8 5") and shows("", "q quit")
+}
+
+test "the arrows slide the pattern by the chosen step, and the cuts follow" {
+  expect shows("{right}{right}{up}", "Start 20, -10")
+  expect shows("+{left}++{down}--{down}-{right}", "Start -99, 101")
+  expect shows("+{left}{up}", "Slivers under 60 0")
+}
+
+test "p goes round the patterns, and t turns" {
+  expect shows("p", "staggered 1/2") and shows("pppt", "herringbone") and shows("t", "Turned 90°")
+  expect plan_after("pppptt") == Plan.sample()
+}
+
+test "u undoes each change in turn" {
+  expect plan_after("p{left}tu") == plan_after("p{left}")
+  expect plan_after("p{left}tuuu") == Plan.sample()
+  expect shows("puu", "nothing to undo") and not shows("ut", "nothing to undo")
+}
+
+test "the start can't leave the plan" {
+  keys = "+" + left.repeat(201)
+  expect shows(keys, "Start -20000, 0") and shows(keys, "over 20000 mm")
+}
