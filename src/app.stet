@@ -3,6 +3,7 @@ import ./job { Job }
 import ./pattern { Pattern, Style }
 import ./plan { Plan }
 import ./room { max_distance }
+import ./suggest { Suggestion }
 
 // How far an arrow key moves something.
 pub table Step | mm: Int {
@@ -14,6 +15,9 @@ pub table Step | mm: Int {
 pub type App {
   pub readonly job: Frozen<Job>,
   pub readonly step: Step = :medium,
+  // While there are suggestions, the screen shows one of them in place of the job.
+  pub readonly suggestions: List<Suggestion> = [],
+  pub readonly previewed: Size = 0,
   // Says why the last key did nothing, if it didn't.
   pub notice: Text = "",
   past: List<Frozen<Plan>> = [],
@@ -25,7 +29,12 @@ pub fn App.new(take plan: Plan) -> App { App { job: Frozen.of(Job(plan)) } }
 fn App.change(edit self, take plan: Plan) {
   if plan == @job.plan { return }
   @past.push(Frozen.of(@job.plan))
+  @lay_out(plan)
+}
+
+fn App.lay_out(edit self, take plan: Plan) {
   @job = Frozen.of(Job(plan))
+  @suggestions.clear()
 }
 
 pub fn App.undo(edit self) {
@@ -34,7 +43,7 @@ pub fn App.undo(edit self) {
     return
   }
 
-  @job = Frozen.of(Job(plan))
+  @lay_out(plan)
 }
 
 pub fn App.change_step(edit self, by: Int) {
@@ -63,3 +72,19 @@ pub fn App.next_style(edit self) {
   style = Style.all[(Int(@job.plan.pattern.style) + 1) % Style.all.size]
   @set_pattern(Pattern { ..@job.plan.pattern, style })
 }
+
+pub fn App.suggest(edit self) {
+  @suggestions = suggest.suggestions(@job)
+  @previewed = 0
+  if @suggestions.is_empty() { @notice = "No better offset was found nearby." }
+}
+
+pub fn App.preview_next(edit self) {
+  if not @suggestions.is_empty() { @previewed = (@previewed + 1) % @suggestions.size }
+}
+
+pub fn App.take_suggestion(edit self) {
+  if @suggestions.get(@previewed) is some(chosen) { @change(chosen.job.plan) }
+}
+
+pub fn App.drop_suggestions(edit self) { @suggestions.clear() }

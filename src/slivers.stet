@@ -3,8 +3,11 @@ import ./geometry { Point, Rect }
 import ./layout { Cut }
 import ./region { Region }
 
+pub type Way = across | down
+
 // A part of a piece that the saw has left narrower than its tile, such as one leg of an L.
-pub data Strip { rect: Rect, width: Int }
+// `way` is the way that its width is measured.
+pub data Strip { rect: Rect, way: Way, width: Int }
 
 pub type Verdict = sound | hidden_sliver | sliver
 
@@ -16,12 +19,16 @@ pub fn strips_of(cut: Cut) -> List<Strip> {
   parts = cut.parts()
   var strips = List<Strip>()
   for rect in runs_across(parts) {
-    if rect.width() < cut.tile.width() { strips.push(Strip { rect, width: rect.width() }) }
+    if rect.width() < cut.tile.width() {
+      strips.push(Strip { rect, way: :across, width: rect.width() })
+    }
   }
 
   for run in runs_across(parts.map(part => part.transposed())) {
     rect = run.transposed()
-    if rect.height() < cut.tile.height() { strips.push(Strip { rect, width: rect.height() }) }
+    if rect.height() < cut.tile.height() {
+      strips.push(Strip { rect, way: :down, width: rect.height() })
+    }
   }
 
   strips
@@ -67,10 +74,12 @@ pub fn judge(strips: [Strip], fixtures: Region, min_width: Int) -> Verdict {
   :hidden_sliver
 }
 
-pub fn score(cuts: [Cut], fixtures: Region, min_width: Int) -> Score {
+// With `only`, this leaves out the strips that are narrow the other way.
+pub fn score(cuts: [Cut], fixtures: Region, min_width: Int, only: Way? = none) -> Score {
   var total = Score { slivers: 0, hidden_slivers: 0, narrowest: none }
   for cut in cuts {
-    strips = strips_of(cut)
+    var strips = strips_of(cut)
+    if only is some(way) { strips.retain(strip => strip.way == way) }
     match judge(strips, fixtures, min_width) {
       :sound => {}
       :hidden_sliver => total.hidden_slivers += 1

@@ -21,7 +21,7 @@ pub fn show(edit app: App) {
     false
   })
 
-  layout_screen(edit app)
+  if app.suggestions.is_empty() { layout_screen(edit app) } else { suggestions_screen(edit app) }
   if ui.is_pressed(:char('u')) { app.undo() }
   if ui.is_pressed(:char('q')) { ui.quit() }
   if app.notice.is_empty() {
@@ -57,15 +57,22 @@ fn floor_picture(job: Job, highlighted: [Rect]) {
   })
 }
 
-fn layout_screen(edit app: App) {
+fn side_by_side(main: fn(), side: fn()) {
   ui.row(height: :fill, gap: 1, () => {
-    floor_picture(app.job, [])
-    ui.column(width: :fixed(side_width), () => {
+    main()
+    ui.column(width: :fixed(side_width), children: side)
+  })
+}
+
+fn layout_screen(edit app: App) {
+  side_by_side(
+    () => floor_picture(app.job, []),
+    () => {
       summary(app.job)
       ui.spacer()
       legend()
-    })
-  })
+    },
+  )
 
   for (key, right, down) in arrows {
     if ui.is_pressed(key) { app.slide(right, down) }
@@ -74,7 +81,40 @@ fn layout_screen(edit app: App) {
   step_keys(edit app)
   if ui.is_pressed(:char('p')) { app.next_style() }
   if ui.is_pressed(:char('t')) { app.turn() }
-  help([("←↑↓→", "slide"), ("+-", "by {app.step.mm} mm"), ("p", "pattern"), ("t", "turn")])
+  if ui.is_pressed(:char('s')) { app.suggest() }
+  help([
+    ("←↑↓→", "slide"),
+    ("+-", "by {app.step.mm} mm"),
+    ("p", "pattern"),
+    ("t", "turn"),
+    ("s", "suggest"),
+  ])
+}
+
+fn suggestions_screen(edit app: App) {
+  previewed = app.suggestions[app.previewed].job
+  side_by_side(
+    () => floor_picture(previewed, []),
+    () => {
+      summary(previewed)
+      ui.separator()
+      ui.label("Slivers: {previewed.score.slivers} instead of {app.job.score.slivers}")
+      for index, suggestion in app.suggestions {
+        style = Style { reverse: index == app.previewed }
+        move = "{distance_text(suggestion.dx, '←', '→')} {distance_text(suggestion.dy, '↑', '↓')}"
+        ui.label("{suggestion.merit.title.pad_end(14)} {move}", style: style)
+      }
+    },
+  )
+
+  if ui.is_pressed(:up) or ui.is_pressed(:down) or ui.is_pressed(:char('s')) { app.preview_next() }
+  if ui.is_pressed(:enter) { app.take_suggestion() }
+  if ui.is_pressed(:escape) { app.drop_suggestions() }
+  help([("↑↓", "preview"), ("Enter", "move there"), ("Esc", "stay")])
+}
+
+fn distance_text(mm: Int, back: Char, forward: Char) -> Text {
+  "{if mm < 0 { back } else { forward }}{mm.abs()}"
 }
 
 fn summary(job: Job) {

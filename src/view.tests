@@ -1,5 +1,6 @@
 // A Session runs the view with no terminal.
 import ./plan { Plan }
+import ./slivers
 
 const up = "\x1b[A"
 const down = "\x1b[B"
@@ -49,4 +50,16 @@ test "u undoes each change in turn" {
 test "the start can't leave the plan" {
   keys = "+" + left.repeat(201)
   expect shows(keys, "Start -20000, 0") and shows(keys, "over 20000 mm")
+}
+
+test "a suggestion is previewed, and only changes the plan when it's taken" {
+  expect shows("s", "Slivers under 60 0") and shows("s", "instead of 12")
+  expect plan_after("s") == Plan.sample() and shows("s\x1b", "Slivers under 60 12")
+  expect after("s\r").0.job.score == slivers.Score { slivers: 0, hidden_slivers: 0, narrowest: 60 }
+  expect after("s{down}\r").0.job.score.narrowest == 165
+  expect shows("s{down}\rs", "No better offset") and plan_after("s\ru") == Plan.sample()
+}
+
+test "undo drops suggestions that were made for another plan" {
+  expect plan_after("psu\r") == Plan.sample()
 }

@@ -1,0 +1,106 @@
+// Looks for better starting points near the present one.
+import ./job { Job }
+import ./layout
+import ./pattern { Pattern }
+import ./plan { Plan }
+import ./slivers { Score, Way }
+
+// "Nearby" is up to half a tile each way, but no further than this.
+const max_reach = 300
+
+// How many of the nearest slides one way, and of the widest, are combined with those the other way.
+const shortlist_size = 6
+
+pub table Merit | title: Str {
+  smallest_move | "smallest move"
+  widest_cuts   | "widest cuts"
+}
+
+// `job` is the present one, with its pattern slid by `dx` and `dy`.
+pub data Suggestion { merit: Merit, dx: Int, dy: Int, job: Frozen<Job> }
+
+data Trial { dx: Int, dy: Int, pattern: Pattern, score: Score }
+
+fn Trial.distance_squared(self) -> Int { @dx * @dx + @dy * @dy }
+
+// No cut at all is better than any cut.
+fn width_of(score: Score) -> Int { score.narrowest else Int.max_value() }
+
+// Fewer slivers show, or as many do and the narrowest cut that shows is wider.
+fn is_better(score: Score, than: Score) -> Bool {
+  if score.slivers != than.slivers { return score.slivers < than.slivers }
+  width_of(score) > width_of(than)
+}
+
+fn ranked(trials: [Trial], merit: Merit) -> List<Trial> {
+  trials.sorted_by(trial => {
+    width = if merit is :widest_cuts { width_of(trial.score) } else { 0 }
+    (trial.score.slivers, -width, trial.distance_squared())
+  })
+}
+
+fn try_slide(job: Job, dx: Int, dy: Int, only: Way? = none) -> Trial? {
+  pattern = try job.plan.pattern.slid(dx, dy)
+  cuts = layout.find_cuts(job.site, pattern)
+  Trial { dx, dy, pattern, score: slivers.score(cuts, job.site.fixtures, job.plan.min_width, only) }
+}
+
+fn reach_of(pattern: Pattern) -> Int { min((pattern.tile.length + pattern.grout) / 2, max_reach) }
+
+// Tries every millimeter one way, with the other held at `held`, and returns the best distances.
+// A sliver that only sliding the other way can mend is left out, since it would mask the rest.
+fn shortlist(job: Job, way: Way, held: Int) -> Set<Int> {
+  reach = reach_of(job.plan.pattern)
+  var trials = List<Trial>()
+  for by in -reach..=reach {
+    (dx, dy) = if way is :across { (by, held) } else { (held, by) }
+    if try_slide(job, dx, dy, only: way) is some(trial) { trials.push(trial) }
+  }
+
+  var distances = Set.of([0])
+  for merit in Merit.all {
+    for trial in ranked(trials, merit).first_items(shortlist_size) {
+      distances.add(if way is :across { trial.dx } else { trial.dy })
+    }
+  }
+
+  distances
+}
+
+// Sliding across mostly changes the cuts at the side walls, and sliding down those at the others.
+// So this searches each way by itself and combines the best, and then again from the best pair.
+fn search(job: Job) -> List<Trial> {
+  var trials = List<Trial>(), x = 0, y = 0
+  for _ in 0..2 {
+    down = shortlist(job, :down, x)
+    for dx in shortlist(job, :across, y) {
+      for dy in down {
+        if try_slide(job, dx, dy) is some(trial) { trials.push(trial) }
+      }
+    }
+
+    best = ranked(trials, :widest_cuts)[0]  // Staying put is always among them.
+    (x, y) = (best.dx, best.dy)
+  }
+
+  trials
+}
+
+// Returns the offsets with the fewest slivers that were found, or none if nothing is better.
+pub fn suggestions(job: Job) -> List<Suggestion> {
+  claim every suggestion in result { is_better(suggestion.job.score, job.score) }
+  claim every suggestion in result { suggestion.job.score.slivers <= job.score.slivers }
+
+  trials = search(job).filter(trial => is_better(trial.score, job.score))
+  var found = List<Suggestion>()
+  for merit in Merit.all {
+    trial = ranked(trials, merit).first() else break
+    if found.any(other => other.dx == trial.dx and other.dy == trial.dy) { continue }
+
+    moved = Job(Plan { ..job.plan, pattern: trial.pattern })
+    if moved.score != trial.score { panic("a trial is scored as its whole job is") }
+    found.push(Suggestion { merit, dx: trial.dx, dy: trial.dy, job: Frozen.of(moved) })
+  }
+
+  found
+}

@@ -1,0 +1,40 @@
+import ./pattern { Style }
+import ./samples { Small, SmallPattern, SmallShape, shape, small_room, squares }
+
+fn moves_for(width: Int) -> List<(Merit, Int, Int, Int?)> {
+  job = Job(Plan { ..Plan.sample(), shapes: [shape(:room, 0, 0, width, 300)], pattern: squares })
+  suggestions(job).map(each => (each.merit, each.dx, each.dy, each.job.score.narrowest))
+}
+
+test "a sliver is widened just enough, or shared evenly between the two walls" {
+  // Three tiles and their joints take 909 mm, which leaves 20.
+  expect moves_for(929) == [(:smallest_move, -40, 0, 60), (:widest_cuts, -140, 0, 160)]
+}
+
+test "nothing is suggested for a floor with no cuts, or for no floor" {
+  expect moves_for(906).is_empty()
+  expect suggestions(Job(Plan { ..Plan.sample(), shapes: [] })).is_empty()
+}
+
+test "the sample bathroom can be rid of slivers in every pattern" {
+  sample = Plan.sample()
+  pattern = Pattern { ..sample.pattern, style: each(Style.all), is_turned: each(false, true) }
+  job = Job(Plan { ..sample, pattern })
+  found = suggestions(job)
+  expect job.score.slivers > 0 and not found.is_empty()
+  expect found.all(suggestion => suggestion.job.score.slivers == 0)
+}
+
+test "a suggestion only slides the pattern, by as much as it says" (
+  extras: List<SmallShape>,
+  small: SmallPattern,
+  min_width: Small,
+) {
+  shapes = small_room(extras.first_items(2))
+  plan = Plan { ..Plan.sample(), shapes, pattern: small.pattern(), min_width }
+  for found in suggestions(Job(plan)) {
+    expect found.job.plan.pattern == plan.pattern.slid(found.dx, found.dy)
+    expect Plan { ..found.job.plan, pattern: plan.pattern } == plan
+    expect 2 * max(found.dx.abs(), found.dy.abs()) <= plan.pattern.tile.length + plan.pattern.grout
+  }
+}
