@@ -1,9 +1,11 @@
 // The state of the interface, and what the tiler can do to it. It knows nothing about the screen.
+import ./geometry { Rect }
 import ./job { Job }
 import ./pattern { Pattern, Style }
 import ./plan { Plan }
-import ./room { max_distance }
+import ./room { Kind, Shape, max_distance }
 import ./suggest { Suggestion }
+import ./viewport { Camera }
 
 // How far an arrow key moves something.
 pub table Step | mm: Int {
@@ -12,9 +14,18 @@ pub table Step | mm: Int {
   coarse       | 100
 }
 
+pub table Screen | key: Char | title: Str {
+  layout         | '1'       | "Layout"
+  room           | '2'       | "Room"
+}
+
 pub type App {
   pub readonly job: Frozen<Job>,
   pub readonly step: Step = :medium,
+  pub readonly screen: Screen = :layout,
+  pub camera: Camera = Camera {},
+  pub readonly shape_index: Size = 0,
+  pub is_resizing: Bool = false,
   // While there are suggestions, the screen shows one of them in place of the job.
   pub readonly suggestions: List<Suggestion> = [],
   pub readonly previewed: Size = 0,
@@ -35,6 +46,7 @@ fn App.change(edit self, take plan: Plan) {
 fn App.lay_out(edit self, take plan: Plan) {
   @job = Frozen.of(Job(plan))
   @suggestions.clear()
+  @shape_index = min(@shape_index, max(@job.plan.shapes.size - 1, 0))
 }
 
 pub fn App.undo(edit self) {
@@ -88,3 +100,60 @@ pub fn App.take_suggestion(edit self) {
 }
 
 pub fn App.drop_suggestions(edit self) { @suggestions.clear() }
+
+pub fn App.go_to(edit self, screen: Screen) {
+  @screen = screen
+  @camera.recenter()
+  @suggestions.clear()
+}
+
+// Returns none if nothing is drawn.
+pub fn App.shape(self) -> Shape? { @job.plan.shapes.get(@shape_index) }
+
+pub fn App.select_shape(edit self, by: Int) {
+  count = @job.plan.shapes.size
+  if count > 0 { @shape_index = (@shape_index + by).floor_mod(count) }
+  @camera.recenter()
+}
+
+pub fn App.add_shape(edit self, kind: Kind) {
+  var plan: Plan = @job.plan
+  plan.shapes.push(room.new_shape(kind, plan.shapes))
+  @change(plan)
+  @shape_index = @job.plan.shapes.size - 1
+  @camera.recenter()
+}
+
+pub fn App.remove_shape(edit self) {
+  if @shape() is none { return }
+  var plan: Plan = @job.plan
+  _ = plan.shapes.remove(@shape_index)
+  @change(plan)
+}
+
+fn App.set_shape(edit self, shape: Shape) {
+  var plan: Plan = @job.plan
+  plan.shapes[@shape_index] = shape
+  @change(plan)
+}
+
+pub fn App.move_shape(edit self, right: Int, down: Int) {
+  shape = @shape() else return
+  @place_shape(shape.kind, shape.rect().moved(right * @step.mm, down * @step.mm))
+}
+
+// Moves the shape's right or bottom side by one step.
+pub fn App.resize_shape(edit self, right: Int, down: Int) {
+  shape = @shape() else return
+  width = shape.width + right * @step.mm
+  depth = shape.depth + down * @step.mm
+  if min(width, depth) < 1 {
+    @notice = "That would leave nothing of it."
+  } else {
+    @place_shape(shape.kind, Rect(shape.left, shape.top, width, depth))
+  }
+}
+
+fn App.place_shape(edit self, kind: Kind, rect: Rect) {
+  if Shape.from_rect(kind, rect) is some(shape) { @set_shape(shape) } else { @notice = too_far }
+}

@@ -38,13 +38,6 @@ data Spot {
 
 type Picture { view: Viewport, spots: List<Spot> }
 
-// Returns all that's drawn, or a square meter if nothing is.
-pub fn extent(job: Job) -> Rect {
-  var extent = job.plan.shapes.first()?.rect() else Rect(0, 0, 1000, 1000)
-  for shape in job.plan.shapes { extent = extent.hull(shape.rect()) }
-  extent
-}
-
 pub fn draw(job: Job, view: Viewport, highlighted: [Rect]) -> Frame {
   var picture = Picture { view, spots: List.filled(view.columns * view.rows, Spot {}) }
   picture.draw_tiles(job)
@@ -55,7 +48,7 @@ pub fn draw(job: Job, view: Viewport, highlighted: [Rect]) -> Frame {
   picture.name_shapes(job)
   for rect in highlighted {
     picture.paint(view.inside(rect), spot => {
-      spot.fill = '╳'
+      spot.fill = '░'
       spot.style.background = highlight
     })
   }

@@ -4,7 +4,10 @@ import ./samples { SmallPattern, SmallShape, shape, small_room, squares }
 
 fn drawn(shapes: [Shape], columns: Size, rows: Size) -> List<Text> {
   job = Job(Plan { ..Plan.sample(), shapes, pattern: squares })
-  draw(job, Viewport.fitting(extent(job), columns, rows), []).text().lines().map(line => copy line)
+  draw(job, Viewport.fitting(job.plan.extent(), columns, rows), [])
+    .text()
+    .lines()
+    .map(line => copy line)
 }
 
 test "walls, joints, starting lines, cuts and both kinds of sliver are drawn" {
@@ -35,5 +38,5 @@ test "any room can be drawn at any size" (
   rows: samples.Small,
 ) {
   job = Job(Plan { ..Plan.sample(), shapes: small_room(extras), pattern: small.pattern() })
-  expect draw(job, Viewport.fitting(extent(job), columns, rows), []).rows == rows
+  expect draw(job, Viewport.fitting(job.plan.extent(), columns, rows), []).rows == rows
 }

@@ -1,6 +1,7 @@
 // All that the tiler has drawn and chosen.
 import ./boxes { SparesPercent, TilesPerBox }
 import ./cutting { Saw }
+import ./geometry { Rect }
 import ./pattern { Pattern, Tile }
 import ./room { Shape }
 
@@ -26,4 +27,11 @@ pub fn Plan.sample() -> Plan {
     spares_percent: 10,
     tiles_per_box: 8,
   }
+}
+
+// Returns all that's drawn, or a square meter if nothing is.
+pub fn Plan.extent(self) -> Rect {
+  var extent = @shapes.first()?.rect() else Rect(0, 0, 1000, 1000)
+  for shape in @shapes { extent = extent.hull(shape.rect()) }
+  extent
 }

@@ -2,7 +2,11 @@
 import ./geometry { Point, Rect }
 import ./region { Region }
 
-pub type Effect = adds_floor | removes_floor | hides_floor
+pub table Effect | title: Str {
+  adds_floor     | "adds floor"
+  removes_floor  | "isn't tiled"
+  hides_floor    | "hides tiles"
+}
 
 pub table Kind | effect: Effect {
   room         | :adds_floor
@@ -18,9 +22,19 @@ pub table Kind | effect: Effect {
 pub const max_distance = 20_000
 
 pub type Position = Int where -max_distance <= it <= max_distance
-pub type Extent = Int where 1 <= it <= max_distance
+pub type Extent = Int where 1 <= it <= 2 * max_distance
 
 pub data Shape { kind: Kind, left: Position, top: Position, width: Extent, depth: Extent }
+  where left + width <= max_distance and top + depth <= max_distance, "goes off the plan"
+
+// Returns none if any of it would be off the plan.
+pub fn Shape.from_rect(kind: Kind, rect: Rect) -> Shape? {
+  if not Rect(-max_distance, -max_distance, 2 * max_distance, 2 * max_distance).contains(rect) {
+    return none
+  }
+
+  Shape { kind, left: rect.left, top: rect.top, width: rect.width(), depth: rect.height() }
+}
 
 pub fn Shape.rect(self) -> Rect { Rect(@left, @top, @width, @depth) }
 
@@ -84,6 +98,23 @@ pub fn Site.new(shapes: [Shape]) -> Site {
 
   floor = floor_of(shapes)
   Site { floor, rim: floor.rim(), fixtures: fixtures_of(shapes) }
+}
+
+// Returns a shape of the usual size, somewhere likely in the first room, for the tiler to adjust.
+pub fn new_shape(kind: Kind, shapes: [Shape]) -> Shape {
+  room = shapes.first_where(shape => shape.kind is :room)?.rect() else Rect(0, 0, 2000, 2000)
+  rect = match kind {
+    :room => Rect(if shapes.is_empty() { 0 } else { room.right }, room.top, 2000, 2000)
+    :alcove => Rect(room.right, room.top, 600, 900)
+    :doorway => Rect(room.middle().x - 380, room.bottom, 760, 120)
+    :wall => Rect(room.middle().x, room.top, 100, 600)
+    :tub => Rect(room.left, room.top, 750, 1700)
+    :fixture => Rect(room.right - 600, room.top, 600, 450)
+  }
+
+  // Beside a room at the very edge of the plan, there's no space.
+  Shape.from_rect(kind, rect)
+    else Shape { kind, left: 0, top: 0, width: rect.width(), depth: rect.height() }
 }
 
 // What a new plan starts with.

@@ -1,11 +1,12 @@
 // What the screen shows, and what each key does.
 import extra/term_ui as ui
 import extra/tui { Key, Run, Style }
-import ./app { App }
+import ./app { App, Screen }
 import ./geometry { Rect }
 import ./job { Job }
 import ./picture
-import ./viewport { Viewport }
+import ./room { Kind }
+import ./viewport { Camera }
 
 const side_width = 26
 const dim = Style { dim: true }
@@ -21,14 +22,32 @@ pub fn show(edit app: App) {
     false
   })
 
-  if app.suggestions.is_empty() { layout_screen(edit app) } else { suggestions_screen(edit app) }
+  screen_tabs(edit app)
+  match app.screen {
+    :layout if app.suggestions.is_empty() => layout_screen(edit app)
+    :layout => suggestions_screen(edit app)
+    :room => room_screen(edit app)
+  }
+
+  camera_keys(edit app)
   if ui.is_pressed(:char('u')) { app.undo() }
   if ui.is_pressed(:char('q')) { ui.quit() }
-  if app.notice.is_empty() {
-    help([("u", "undo"), ("q", "quit")])
-  } else {
+  if not app.notice.is_empty() {
     ui.text(app.notice, style: warning)
+  } else if app.camera.zoom == 1 {
+    help([("z", "zoom"), ("u", "undo"), ("q", "quit")])
+  } else {
+    help([("z", "zoom {app.camera.zoom}×"), ("hjkl", "look around"), ("u", "undo"), ("q", "quit")])
   }
+}
+
+fn screen_tabs(edit app: App) {
+  ui.row(
+    () => for screen in Screen.all {
+      ui.label(" {screen.key} {screen.title} ", style: Style { reverse: screen == app.screen })
+      if ui.is_pressed(:char(screen.key)) { app.go_to(screen) }
+    }
+  )
 }
 
 // The built-in `key_help` would list each arrow by itself, and not fit on a row.
@@ -50,10 +69,19 @@ fn step_keys(edit app: App) {
   if ui.is_pressed(:char('-')) { app.change_step(-1) }
 }
 
-fn floor_picture(job: Job, highlighted: [Rect]) {
+fn camera_keys(edit app: App) {
+  if ui.is_pressed(:char('z')) { app.camera.zoom_in() }
+  for (letter, right, down) in [('h', -1, 0), ('j', 0, 1), ('k', 0, -1), ('l', 1, 0)] {
+    if ui.is_pressed(:char(Char(letter))) { app.camera.pan(right, down, app.job.plan.extent()) }
+  }
+}
+
+fn floor_picture(job: Job, camera: Camera, highlighted: [Rect]) {
+  extent = job.plan.extent()
   ui.canvas((edit frame) => {
-    view = Viewport.fitting(picture.extent(job), frame.columns, frame.rows)
+    view = camera.view(extent, highlighted.first() else extent, frame.columns, frame.rows)
     frame.put_frame(0, 0, picture.draw(job, view, highlighted))
+    if not picture.shows_joints(job, view) { frame.put(0, 0, "Zoom in to see the joints.", dim) }
   })
 }
 
@@ -66,7 +94,7 @@ fn side_by_side(main: fn(), side: fn()) {
 
 fn layout_screen(edit app: App) {
   side_by_side(
-    () => floor_picture(app.job, []),
+    () => floor_picture(app.job, app.camera, []),
     () => {
       summary(app.job)
       ui.spacer()
@@ -94,7 +122,7 @@ fn layout_screen(edit app: App) {
 fn suggestions_screen(edit app: App) {
   previewed = app.suggestions[app.previewed].job
   side_by_side(
-    () => floor_picture(previewed, []),
+    () => floor_picture(previewed, app.camera, []),
     () => {
       summary(previewed)
       ui.separator()
@@ -156,4 +184,53 @@ fn legend_row(a: Str, a_style: Style, a_name: Str, b: Str, b_style: Style, b_nam
     ],
     wraps: false,
   )
+}
+
+fn room_screen(edit app: App) {
+  selected: List<Rect> = if app.shape() is some(shape) { [shape.rect()] } else { [] }
+  side_by_side(() => floor_picture(app.job, app.camera, selected), () => shape_list(app))
+  for (key, right, down) in arrows {
+    if ui.is_pressed(key) {
+      if app.is_resizing { app.resize_shape(right, down) } else { app.move_shape(right, down) }
+    }
+  }
+
+  step_keys(edit app)
+  if ui.is_pressed(:char(' ')) { app.is_resizing = not app.is_resizing }
+  if ui.is_pressed(:char('n')) { app.select_shape(1) }
+  if ui.is_pressed(:char('b')) { app.select_shape(-1) }
+  if ui.is_pressed(:char('x')) or ui.is_pressed(:delete) { app.remove_shape() }
+  for kind in Kind.all {
+    if ui.is_pressed(:char(Char(kind.name[0]))) { app.add_shape(kind) }
+  }
+
+  (now, other) = if app.is_resizing { ("resize", "move") } else { ("move", "resize") }
+  help([
+    ("←↑↓→", now),
+    ("Space", other),
+    ("+-", "by {app.step.mm} mm"),
+    ("n b", "next, back"),
+    ("x", "remove"),
+  ])
+}
+
+fn shape_list(app: App) {
+  shapes = app.job.plan.shapes
+  ui.with_size((_, rows) => {
+    first = max(app.shape_index + 1 - rows, 0)
+    for index in first..min(first + rows, shapes.size) {
+      shape = shapes[index]
+      size = "{shape.width} × {shape.depth}"
+      ui.label(shape.kind.name + size.pad_start(side_width - shape.kind.name.size), style: Style {
+        reverse: index == app.shape_index,
+      })
+    }
+  })
+
+  if app.shape() is some(shape) { fact("Its top left", "{shape.left}, {shape.top}") }
+  fact("Slivers", "{app.job.score.slivers}")
+  ui.separator()
+  for kind in Kind.all {
+    help([(kind.name[..1], "{kind.name.pad_end(8)}{kind.effect.title}")])
+  }
 }

@@ -1,5 +1,6 @@
 // A Session runs the view with no terminal.
 import ./plan { Plan }
+import ./samples { shape }
 import ./slivers
 
 const up = "\x1b[A"
@@ -62,4 +63,49 @@ test "a suggestion is previewed, and only changes the plan when it's taken" {
 
 test "undo drops suggestions that were made for another plan" {
   expect plan_after("psu\r") == Plan.sample()
+}
+
+test "a room is drawn from nothing" {
+  expect plan_after("2xxxxx").shapes.is_empty() and shows("2xxxx{left}n1", "Boxes of 8 0")
+  expect plan_after("2xxxxr+ {right}{right}{up}a {down}").shapes
+    == [shape(:room, 0, 0, 2200, 1900), shape(:alcove, 2200, 100, 600, 900)]
+}
+
+test "a new doorway adds floor, a wall takes it away, and a fixture only hides it" {
+  area = after("").0.job.site.floor.area()
+  expect after("2d").0.job.site.floor.area() > area
+  expect after("2w").0.job.site.floor.area() == area - 100 * 600
+  expect after("2f").0.job.site.floor.area() == area
+}
+
+test "moving the tub over a sliver discounts it" {
+  expect shows("2b+{down}{down}1", "Hidden slivers 1")
+}
+
+test "a shape can't shrink to nothing or leave the plan" {
+  expect shows("2nn+ {up}{up}", "nothing of it")
+    and plan_after("2nn+ {up}{up}").shapes[2].depth == 20
+  expect shows("2f+" + up.repeat(201), "over 20000 mm")
+}
+
+test "undoing a new shape selects one that's still there" {
+  expect after("2tu").0.shape()?.kind == :tub and plan_after("2tu") == Plan.sample()
+}
+
+test "z zooms in and then back out, and hjkl look around" {
+  expect shows("z", "zoom 2×") and after("z").1 != after("").1 and after("zhzzzz").1 == after("").1
+  expect after("zh").1 != after("z").1 and after("zhjkl").1 == after("z").1
+}
+
+type Screenful = Int where 0 <= it <= 120
+
+test "no run of keys panics, at any size" (choices: List<u8>, columns: Screenful, rows: Screenful) {
+  var app = App(Plan.sample()), session = ui.Session.new((columns, rows))
+  _ = render(edit session, edit app)
+  for choice in choices.first_items(25) {
+    events = session.active_events()
+    session.send_event(events[choice % events.size])
+    _ = render(edit session, edit app)
+    expect app.job.plan.shapes.is_empty() or app.shape() is not none
+  }
 }

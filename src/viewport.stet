@@ -21,12 +21,29 @@ fn Viewport.around(middle: Point, scale: Int, columns: Size, rows: Size) -> View
   }
 }
 
-pub fn Viewport.zoomed(self, zoom: Int, middle: Point) -> Viewport {
-  if zoom == 1 {
-    self
-  } else {
-    Viewport.around(middle, @scale.ceil_div(zoom), @columns, @rows)
-  }
+const max_zoom = 16
+
+// How closely the tiler is looking, and how many millimeters away from what's selected.
+pub data Camera { zoom: Int = 1, dx: Int = 0, dy: Int = 0 }
+
+pub fn Camera.zoom_in(edit self) {
+  if @zoom < max_zoom { @zoom *= 2 } else { self = Camera {} }
+}
+
+// Moves by about a quarter of what's in view, and stops once it's past all of the area.
+pub fn Camera.pan(edit self, right: Int, down: Int, area: Rect) {
+  if @zoom == 1 { return }
+  step = max(area.width(), area.height()).ceil_div(4 * @zoom)
+  @dx = (@dx + right * step).clamp(-area.width(), area.width())
+  @dy = (@dy + down * step).clamp(-area.height(), area.height())
+}
+
+pub fn Camera.recenter(edit self) { self = Camera { zoom: @zoom } }
+
+pub fn Camera.view(self, area: Rect, selected: Rect, columns: Size, rows: Size) -> Viewport {
+  whole = Viewport.fitting(area, columns, rows)
+  if @zoom == 1 { return whole }
+  Viewport.around(selected.moved(@dx, @dy).middle(), whole.scale.ceil_div(@zoom), columns, rows)
 }
 
 pub fn Viewport.row_height(self) -> Int { 2 * @scale }
