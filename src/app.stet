@@ -1,9 +1,10 @@
 // The state of the interface, and what the tiler can do to it. It knows nothing about the screen.
+import ./form { Form }
 import ./geometry { Rect }
 import ./job { Job }
 import ./pattern { Pattern, Style }
 import ./plan { Plan }
-import ./room { Kind, Shape, max_distance }
+import ./room { Kind, Shape, too_far }
 import ./suggest { Suggestion }
 import ./viewport { Camera }
 
@@ -26,6 +27,7 @@ pub type App {
   pub camera: Camera = Camera {},
   pub readonly shape_index: Size = 0,
   pub is_resizing: Bool = false,
+  pub form: Form? = none,
   // While there are suggestions, the screen shows one of them in place of the job.
   pub readonly suggestions: List<Suggestion> = [],
   pub readonly previewed: Size = 0,
@@ -63,8 +65,6 @@ pub fn App.change_step(edit self, by: Int) {
 }
 
 fn App.set_pattern(edit self, pattern: Pattern) { @change(Plan { ..@job.plan, pattern }) }
-
-const too_far = "That would be over {max_distance} mm from the plan's origin."
 
 // Slides the pattern by one step.
 pub fn App.slide(edit self, right: Int, down: Int) {
@@ -156,4 +156,22 @@ pub fn App.resize_shape(edit self, right: Int, down: Int) {
 
 fn App.place_shape(edit self, kind: Kind, rect: Rect) {
   if Shape.from_rect(kind, rect) is some(shape) { @set_shape(shape) } else { @notice = too_far }
+}
+
+pub fn App.open_tiles_form(edit self) { @form = Form.for_tiles(@job.plan) }
+
+pub fn App.open_shape_form(edit self) {
+  if @shape() is some(shape) { @form = Form.for_shape(@shape_index, shape) }
+}
+
+// A form that's refused stays open, to be corrected.
+pub fn App.submit_form(edit self) {
+  edit form = @form else return
+  plan = form.applied_to(@job.plan) catch refused {
+    form.problem = refused.message
+    return
+  }
+
+  @form = none
+  @change(plan)
 }

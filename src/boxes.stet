@@ -1,7 +1,10 @@
 // How many boxes to buy.
 
-pub type SparesPercent = Int where 0 <= it <= 100
-pub type TilesPerBox = Int where 1 <= it <= 10_000
+pub const max_spares_percent = 100
+pub const max_per_box = 10_000
+
+pub type SparesPercent = Int where 0 <= it <= max_spares_percent
+pub type TilesPerBox = Int where 1 <= it <= max_per_box
 
 pub data Order { tiles: Size, spares: Int, boxes: Int }
 

@@ -7,8 +7,12 @@ import ./geometry { Point, Rect }
 import ./room { Position }
 
 // These cover everything from a mosaic to a slab.
-pub type TileSide = Int where 20 <= it <= 3600
-pub type Joint = Int where 0 <= it <= 50
+pub const min_side = 20
+pub const max_side = 3600
+pub const max_joint = 50
+
+pub type TileSide = Int where min_side <= it <= max_side
+pub type Joint = Int where 0 <= it <= max_joint
 
 pub data Tile { length: TileSide, width: TileSide } where width <= length
 

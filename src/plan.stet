@@ -2,10 +2,10 @@
 import ./boxes { SparesPercent, TilesPerBox }
 import ./cutting { Saw }
 import ./geometry { Rect }
-import ./pattern { Pattern, Tile }
+import ./pattern { Pattern, Tile, max_side }
 import ./room { Shape }
 
-pub type MinWidth = Int where 0 <= it <= 3600
+pub type MinWidth = Int where 0 <= it <= max_side
 
 pub data Plan {
   shapes: List<Shape>,

@@ -20,6 +20,7 @@ pub table Kind | effect: Effect {
 // Nothing is drawn further than this from the plan's origin. It's far beyond any bathroom, and
 // bounds the number of tiles that each key has to lay again.
 pub const max_distance = 20_000
+pub const too_far = "That would be over {max_distance} mm from the plan's origin."
 
 pub type Position = Int where -max_distance <= it <= max_distance
 pub type Extent = Int where 1 <= it <= 2 * max_distance

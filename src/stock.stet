@@ -2,8 +2,10 @@
 import ./geometry { Rect }
 import ./pattern { Tile }
 
+pub const max_kerf = 20
+
 // The width that the saw's blade turns to dust.
-pub type Kerf = Int where 0 <= it <= 20
+pub type Kerf = Int where 0 <= it <= max_kerf
 
 pub type QuarterTurns = Int where 0 <= it <= 3
 

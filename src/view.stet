@@ -29,6 +29,7 @@ pub fn show(edit app: App) {
     :room => room_screen(edit app)
   }
 
+  form_dialog(edit app)
   camera_keys(edit app)
   if ui.is_pressed(:char('u')) { app.undo() }
   if ui.is_pressed(:char('q')) { ui.quit() }
@@ -110,12 +111,14 @@ fn layout_screen(edit app: App) {
   if ui.is_pressed(:char('p')) { app.next_style() }
   if ui.is_pressed(:char('t')) { app.turn() }
   if ui.is_pressed(:char('s')) { app.suggest() }
+  if ui.is_pressed(:char('e')) { app.open_tiles_form() }
   help([
     ("←↑↓→", "slide"),
     ("+-", "by {app.step.mm} mm"),
     ("p", "pattern"),
     ("t", "turn"),
     ("s", "suggest"),
+    ("e", "edit tiles"),
   ])
 }
 
@@ -197,6 +200,7 @@ fn room_screen(edit app: App) {
 
   step_keys(edit app)
   if ui.is_pressed(:char(' ')) { app.is_resizing = not app.is_resizing }
+  if ui.is_pressed(:char('e')) { app.open_shape_form() }
   if ui.is_pressed(:char('n')) { app.select_shape(1) }
   if ui.is_pressed(:char('b')) { app.select_shape(-1) }
   if ui.is_pressed(:char('x')) or ui.is_pressed(:delete) { app.remove_shape() }
@@ -209,6 +213,7 @@ fn room_screen(edit app: App) {
     ("←↑↓→", now),
     ("Space", other),
     ("+-", "by {app.step.mm} mm"),
+    ("e", "edit"),
     ("n b", "next, back"),
     ("x", "remove"),
   ])
@@ -233,4 +238,27 @@ fn shape_list(app: App) {
   for kind in Kind.all {
     help([(kind.name[..1], "{kind.name.pad_end(8)}{kind.effect.title}")])
   }
+}
+
+fn form_dialog(edit app: App) {
+  edit form = app.form else return
+  var is_submitted = false, is_canceled = false
+  title = copy form.title
+  ui.dialog("form", title, width: :fixed(44), children: () => {
+    for edit field in form.fields {
+      ui.row(() => {
+        ui.label(field.label, width: :fixed(18))
+        if ui.text_input(field.label, edit field.typed, placeholder: "{field.present}") {
+          is_submitted = true
+        }
+      })
+    }
+
+    ui.text(form.problem, style: warning)
+    help([("↑↓", "field"), ("Enter", "apply"), ("Esc", "cancel")])
+    if ui.is_pressed(:escape) { is_canceled = true }
+  })
+
+  if is_submitted { app.submit_form() }
+  if is_canceled { app.form = none }
 }

@@ -109,3 +109,14 @@ test "no run of keys panics, at any size" (choices: List<u8>, columns: Screenful
     expect app.job.plan.shapes.is_empty() or app.shape() is not none
   }
 }
+
+test "exact sizes are typed into a form" {
+  expect shows("e450{down}150\r", "Tile 450 × 150")
+  expect plan_after("2e3000\t\t-20\r").shapes[0] == shape(:room, -20, 0, 3000, 1850)
+  expect plan_after("e450\x1b") == Plan.sample() and after("2xxxxe").0.form is none
+}
+
+test "a form that's refused stays open, and its keys don't reach the plan" {
+  expect shows("e4pq\r", "type a whole number") and plan_after("e4pq\r") == Plan.sample()
+  expect shows("e4pq\r\x7f\x7f00\r", "Tile 400 × 300")
+}
