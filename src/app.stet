@@ -5,6 +5,7 @@ import ./job { Job }
 import ./pattern { Pattern, Style }
 import ./plan { Plan }
 import ./room { Kind, Shape, too_far }
+import ./stock { Stock }
 import ./suggest { Suggestion }
 import ./viewport { Camera }
 
@@ -18,6 +19,7 @@ pub table Step | mm: Int {
 pub table Screen | key: Char | title: Str {
   layout         | '1'       | "Layout"
   room           | '2'       | "Room"
+  offcuts        | '3'       | "Offcuts"
 }
 
 pub type App {
@@ -26,6 +28,7 @@ pub type App {
   pub readonly screen: Screen = :layout,
   pub camera: Camera = Camera {},
   pub readonly shape_index: Size = 0,
+  pub readonly stock_index: Size = 0,
   pub is_resizing: Bool = false,
   pub form: Form? = none,
   // While there are suggestions, the screen shows one of them in place of the job.
@@ -49,6 +52,7 @@ fn App.lay_out(edit self, take plan: Plan) {
   @job = Frozen.of(Job(plan))
   @suggestions.clear()
   @shape_index = min(@shape_index, max(@job.plan.shapes.size - 1, 0))
+  @stock_index = min(@stock_index, max(@job.stocks.size - 1, 0))
 }
 
 pub fn App.undo(edit self) {
@@ -173,5 +177,20 @@ pub fn App.submit_form(edit self) {
   }
 
   @form = none
+  @change(plan)
+}
+
+// Returns the sawn tile that's selected, or none if there's nothing to cut.
+pub fn App.stock(self) -> Stock? { @job.stocks.get(@stock_index) }
+
+pub fn App.select_stock(edit self, by: Int) {
+  count = @job.stocks.size
+  if count > 0 { @stock_index = (@stock_index + by).floor_mod(count) }
+  @camera.recenter()
+}
+
+pub fn App.toggle_factory_edges(edit self) {
+  var plan: Plan = @job.plan
+  plan.saw.keeps_edges = not plan.saw.keeps_edges
   @change(plan)
 }

@@ -10,7 +10,7 @@ pub data Saw { kerf: Kerf, keeps_edges: Bool }
 
 // Returns where a part of a cut lies in its own tile, once that's turned clockwise and has its top
 // left corner at (0, 0).
-pub fn in_own_tile(cut: Cut, part: Rect, turns: QuarterTurns) -> Rect {
+fn in_own_tile(cut: Cut, part: Rect, turns: QuarterTurns) -> Rect {
   left = part.left - cut.tile.left
   top = part.top - cut.tile.top
   right = cut.tile.right - part.right
@@ -95,7 +95,8 @@ spec fn is_as_ordered(stock: Stock, cuts: [Cut], tile: Tile, saw: Saw) -> Bool {
     }
 }
 
-// Returns the tiles to saw. The largest pieces go first, as their offcuts can give the small ones.
+// Returns the tiles to saw, starting with those that give the most pieces. The largest pieces are
+// placed first, as their offcuts can give the small ones.
 pub fn plan_cutting(cuts: [Cut], tile: Tile, saw: Saw) -> List<Stock> {
   claim every cut in 0..cuts.size { times_sawn(result, cut) == 1 }
   claim every stock in result { is_as_ordered(stock, cuts, tile, saw) }
@@ -120,5 +121,14 @@ pub fn plan_cutting(cuts: [Cut], tile: Tile, saw: Saw) -> List<Stock> {
     }
   }
 
-  stocks
+  stocks.sorted_by(stock => -stock.pieces.size)
+}
+
+// Returns the shape of a cut, with its notches, where it lies on the tile that it's sawn from.
+pub fn parts_on_saw(cut: Cut, piece: Placement) -> List<Rect> {
+  bounds = in_own_tile(cut, cut.bounds, piece.turns)
+  cut.parts().map(part => {
+    in_own_tile(cut, part, piece.turns)
+      .moved(piece.area.left - bounds.left, piece.area.top - bounds.top)
+  })
 }

@@ -48,6 +48,9 @@ test "pieces keep their grain and their factory edges" (
       cut = cuts[piece.cut]
       along = if piece.turns % 2 == 0 { cut.tile.width() } else { cut.tile.height() }
       expect along == pattern.tile.length
+      parts = parts_on_saw(cut, piece)
+      expect parts.all(part => piece.area.contains(part))
+      expect parts.sum(part => part.area()) == cut.shape.area()
       sawn = factory_edges(piece.area, stock.outline)
       for side, is_needed in factory_edges(cut.bounds, cut.tile) {
         if saw.keeps_edges and is_needed { expect sawn[(side + piece.turns) % 4] }

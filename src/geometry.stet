@@ -16,6 +16,7 @@ pub fn Rect.new(left: Mm, top: Mm, width: Int, height: Int) -> Rect {
 pub fn Rect.width(self) -> Int { @right - @left }
 pub fn Rect.height(self) -> Int { @bottom - @top }
 pub fn Rect.area(self) -> Int { @width() * @height() }
+pub fn Rect.size_text(self) -> Text { "{@width()} × {@height()}" }
 pub fn Rect.corner(self) -> Point { Point { x: @left, y: @top } }
 pub fn Rect.middle(self) -> Point { Point { x: @left + @width() / 2, y: @top + @height() / 2 } }
 

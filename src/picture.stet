@@ -1,10 +1,13 @@
 // Draws the floor from above. Everything has its own character as well as its own color, so the
 // picture can also be printed.
-import extra/tui { Color, Frame, Style }
+import extra/tui { Frame, Style }
+import ./cutting
 import ./geometry { Point, Rect }
 import ./job { Job }
 import ./pattern { Slot }
+import ./region { Region }
 import ./slivers
+import ./stock { Stock }
 import ./viewport { Viewport }
 
 pub const whole_style = Style { color: :numbered(248), background: :numbered(238) }
@@ -15,7 +18,7 @@ pub const hidden_style = Style { color: :numbered(174) }
 pub const line_style = Style { color: :cyan, bold: true }
 const wall_style = Style { bold: true }
 const sliver_number_style = Style { color: :numbered(231), background: :numbered(160), bold: true }
-const highlight: Color = :numbered(28)
+const highlight_style = Style { color: :numbered(157), background: :numbered(28) }
 
 // The lines that leave the middle of a character: 0 for none, 1 for a joint and 2 for a wall.
 data Arms { up: Int = 0, right: Int = 0, down: Int = 0, left: Int = 0 }
@@ -41,15 +44,18 @@ type Picture { view: Viewport, spots: List<Spot> }
 pub fn draw(job: Job, view: Viewport, highlighted: [Rect]) -> Frame {
   var picture = Picture { view, spots: List.filled(view.columns * view.rows, Spot {}) }
   picture.draw_tiles(job)
-  for strip in job.site.rim { picture.draw_wall(job, strip) }
+  for strip in job.site.rim { picture.draw_wall(job.site.floor, strip) }
   picture.draw_starting_lines(job)
   picture.draw_slivers(job)
   if shows_joints(job, view) { picture.number_cuts(job) }
   picture.name_shapes(job)
   for rect in highlighted {
-    picture.paint(view.inside(rect), spot => {
+    inside = view.inside(rect)
+    is_thin = min(inside.width(), inside.height()) == 1
+    picture.paint(inside, spot => {
       spot.fill = '░'
-      spot.style.background = highlight
+      if is_thin and not spot.is_label { spot.mark = '░' }
+      spot.style.background = highlight_style.background
     })
   }
 
@@ -112,8 +118,7 @@ fn Picture.draw_tiles(edit self, job: Job) {
 }
 
 // Draws whichever sides of a strip of the rim have floor along them.
-fn Picture.draw_wall(edit self, job: Job, strip: Rect) {
-  floor = job.site.floor
+fn Picture.draw_wall(edit self, floor: Region, strip: Rect) {
   for (dy, y) in [(-1, strip.top), (1, strip.bottom)] {
     for edge in floor.within(Rect(strip.left, y + min(dy, 0), strip.width(), 1)).parts {
       row = @view.row_of(y)
@@ -178,7 +183,16 @@ fn Picture.number_cuts(edit self, job: Job) {
 
 fn Picture.name_shapes(edit self, job: Job) {
   for shape in job.plan.shapes {
-    if shape.kind is :doorway | :tub | :fixture { @label(shape.rect(), shape.kind.name, none) }
+    if shape.kind is not (:doorway | :tub | :fixture) { continue }
+
+    // A doorway is shallow and full of numbers, so its name may go just outside it.
+    rect = shape.rect()
+    margin = 2 * @view.row_height()
+    @label(
+      Rect { ..rect, top: rect.top - margin, bottom: rect.bottom + margin },
+      shape.kind.name,
+      none,
+    )
   }
 }
 
@@ -222,4 +236,25 @@ fn Picture.frame(self) -> Frame {
   }
 
   frame
+}
+
+// Draws one tile on the saw. What's neither a piece nor an offcut is waste.
+pub fn draw_stock(job: Job, stock: Stock, columns: Size, rows: Size) -> Frame {
+  view = Viewport.fitting(stock.outline, columns, rows)
+  var picture = Picture { view, spots: List.filled(columns * rows, Spot {}) }
+  picture.paint(view.inside(stock.outline), spot => spot = Spot { style: whole_style })
+  for offcut in stock.offcuts { picture.paint(view.inside(offcut), spot => spot.fill = '·') }
+  for piece in stock.pieces {
+    for part in cutting.parts_on_saw(job.layout.cuts[piece.cut], piece) {
+      picture.paint(view.inside(part), spot => spot = Spot { fill: '░', style: highlight_style })
+    }
+  }
+
+  outline = Region().plus(stock.outline)
+  for strip in outline.rim() { picture.draw_wall(outline, strip) }
+  for piece in stock.pieces {
+    picture.label(piece.area, "{piece.cut + 1}", highlight_style)
+  }
+
+  picture.frame()
 }

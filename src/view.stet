@@ -6,6 +6,7 @@ import ./geometry { Rect }
 import ./job { Job }
 import ./picture
 import ./room { Kind }
+import ./stock { Stock }
 import ./viewport { Camera }
 
 const side_width = 26
@@ -27,6 +28,7 @@ pub fn show(edit app: App) {
     :layout if app.suggestions.is_empty() => layout_screen(edit app)
     :layout => suggestions_screen(edit app)
     :room => room_screen(edit app)
+    :offcuts => offcuts_screen(edit app)
   }
 
   form_dialog(edit app)
@@ -62,6 +64,16 @@ fn fact(name: Str, value: Str, style: Style = Style {}) {
   ui.row(() => {
     ui.label(name, style: dim)
     ui.label(value, style: style, align: :right, width: :fill)
+  })
+}
+
+// Unlike `ui.list`, this takes no keys, since the arrows may be moving something else.
+fn choice_list(count: Size, selected: Size, line: fn(Size) -> Text) {
+  ui.with_size((_, rows) => {
+    first = max(selected + 1 - rows, 0)
+    for index in first..min(first + rows, count) {
+      ui.label(line(index), style: Style { reverse: index == selected })
+    }
   })
 }
 
@@ -221,15 +233,9 @@ fn room_screen(edit app: App) {
 
 fn shape_list(app: App) {
   shapes = app.job.plan.shapes
-  ui.with_size((_, rows) => {
-    first = max(app.shape_index + 1 - rows, 0)
-    for index in first..min(first + rows, shapes.size) {
-      shape = shapes[index]
-      size = "{shape.width} × {shape.depth}"
-      ui.label(shape.kind.name + size.pad_start(side_width - shape.kind.name.size), style: Style {
-        reverse: index == app.shape_index,
-      })
-    }
+  choice_list(shapes.size, app.shape_index, index => {
+    name = shapes[index].kind.name
+    name + shapes[index].rect().size_text().pad_start(side_width - name.size)
   })
 
   if app.shape() is some(shape) { fact("Its top left", "{shape.left}, {shape.top}") }
@@ -261,4 +267,45 @@ fn form_dialog(edit app: App) {
 
   if is_submitted { app.submit_form() }
   if is_canceled { app.form = none }
+}
+
+fn offcuts_screen(edit app: App) {
+  pieces = app.stock()?.pieces else []
+  laid = pieces.flat_map(piece => app.job.layout.cuts[piece.cut].parts())
+  side_by_side(
+    () => floor_picture(app.job, app.camera, laid),
+    () => {
+      stock_list(app)
+      if app.stock() is some(stock) { stock_details(app.job, stock) }
+      ui.separator()
+      fact("Tiles saved", "{app.job.tiles_saved()}", bold)
+    },
+  )
+
+  if ui.is_pressed(:up) { app.select_stock(-1) }
+  if ui.is_pressed(:down) { app.select_stock(1) }
+  if ui.is_pressed(:char('f')) { app.toggle_factory_edges() }
+  edges = if app.job.plan.saw.keeps_edges { "only factory edges" } else { "any edges" }
+  help([("↑↓", "choose a tile"), ("f", "{edges} meet the grout")])
+}
+
+fn stock_list(app: App) {
+  stocks = app.job.stocks
+  if stocks.is_empty() { ui.label("There's nothing to cut.") }
+  choice_list(stocks.size, app.stock_index, index => {
+    numbers = stocks[index].pieces.map(piece => "{piece.cut + 1}").join(", ")
+    "Tile {index + 1} gives {numbers}"
+  })
+}
+
+fn stock_details(job: Job, stock: Stock) {
+  ui.canvas(height: :fixed(8), (edit frame) => {
+    frame.put_frame(0, 0, picture.draw_stock(job, stock, frame.columns, frame.rows))
+  })
+
+  for piece in stock.pieces.first_items(4) { fact("░ Cut {piece.cut + 1}", piece.area.size_text()) }
+  if stock.pieces.size > 4 { ui.label("  and {stock.pieces.size - 4} more", style: dim) }
+  if stock.offcuts.max_by(offcut => offcut.area()) is some(largest) {
+    fact("· Left over", largest.size_text())
+  }
 }

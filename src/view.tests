@@ -120,3 +120,11 @@ test "a form that's refused stays open, and its keys don't reach the plan" {
   expect shows("e4pq\r", "type a whole number") and plan_after("e4pq\r") == Plan.sample()
   expect shows("e4pq\r\x7f\x7f00\r", "Tile 400 × 300")
 }
+
+test "the offcuts screen shows which cuts share a tile" {
+  expect shows("3", "Tiles saved 5") and shows("3{up}", "Tile 7 gives")
+  expect after("3").0.stock()?.pieces.size == 2
+  expect shows("3", "only factory edges") and shows("3f", "any edges")
+  expect after("3f").0.job.stocks.size < after("3").0.job.stocks.size
+  expect shows("2xxxx3{down}", "nothing to cut")
+}
