@@ -5,6 +5,7 @@ import ./job { Job }
 import ./pattern { Pattern, Style }
 import ./plan { Plan }
 import ./room { Kind, Shape, too_far }
+import ./sheet
 import ./stock { Stock }
 import ./suggest { Suggestion }
 import ./viewport { Camera }
@@ -20,6 +21,7 @@ pub table Screen | key: Char | title: Str {
   layout         | '1'       | "Layout"
   room           | '2'       | "Room"
   offcuts        | '3'       | "Offcuts"
+  sheet          | '4'       | "Sheet"
 }
 
 pub type App {
@@ -31,6 +33,10 @@ pub type App {
   pub readonly stock_index: Size = 0,
   pub is_resizing: Bool = false,
   pub form: Form? = none,
+  // The sheet's lines. They take a while to write, so they're only kept while they're on the
+  // screen.
+  pub readonly sheet: Frozen<List<Text>> = Frozen.of([]),
+  pub prints_sheet: Bool = false,
   // While there are suggestions, the screen shows one of them in place of the job.
   pub readonly suggestions: List<Suggestion> = [],
   pub readonly previewed: Size = 0,
@@ -53,6 +59,12 @@ fn App.lay_out(edit self, take plan: Plan) {
   @suggestions.clear()
   @shape_index = min(@shape_index, max(@job.plan.shapes.size - 1, 0))
   @stock_index = min(@stock_index, max(@job.stocks.size - 1, 0))
+  @write_sheet()
+}
+
+fn App.write_sheet(edit self) {
+  text = if @screen is :sheet { sheet.sheet(@job) } else { "" }
+  @sheet = Frozen.of(text.lines().map(line => copy line))
 }
 
 pub fn App.undo(edit self) {
@@ -107,6 +119,7 @@ pub fn App.drop_suggestions(edit self) { @suggestions.clear() }
 
 pub fn App.go_to(edit self, screen: Screen) {
   @screen = screen
+  @write_sheet()
   @camera.recenter()
   @suggestions.clear()
 }

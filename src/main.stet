@@ -8,6 +8,7 @@ import terminal
 import extra/term_ui as ui
 import ./app { App }
 import ./plan { Plan }
+import ./sheet
 import ./view
 
 // Slides a tile pattern under a room's outline.
@@ -36,7 +37,10 @@ fn main() -> u8 {
     return io.report(1, "tiles: can't use the terminal: {e}")
   }
 
-  // Save the user's work however it ended, but act on what they chose only after a quit.
+  if app.prints_sheet {
+    io.write_stdout(sheet.sheet(app.job)) catch e { return io.report(1, "tiles: can't print: {e}") }
+  }
+
   match ending {
     :quit => 0
     :interrupted => 130  // as a shell reports Ctrl-C

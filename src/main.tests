@@ -35,3 +35,9 @@ test "it says so if there's no terminal" {
   Terminal.attached = false
   expect main() == 1 and Log.lines.any(line => line.contains("can't use the terminal"))
 }
+
+test "p on the sheet prints it once the screen has closed" {
+  run_as_written()
+  Stdin.after(1s, "4p")
+  expect main() == 0 and Stdout.out.ends_with("Buy 5 boxes of 8.\n")
+}

@@ -29,14 +29,17 @@ pub fn show(edit app: App) {
     :layout => suggestions_screen(edit app)
     :room => room_screen(edit app)
     :offcuts => offcuts_screen(edit app)
+    :sheet => sheet_screen(edit app)
   }
 
   form_dialog(edit app)
-  camera_keys(edit app)
+  if app.screen is not :sheet { camera_keys(edit app) }
   if ui.is_pressed(:char('u')) { app.undo() }
   if ui.is_pressed(:char('q')) { ui.quit() }
   if not app.notice.is_empty() {
     ui.text(app.notice, style: warning)
+  } else if app.screen is :sheet {
+    help([("u", "undo"), ("q", "quit")])
   } else if app.camera.zoom == 1 {
     help([("z", "zoom"), ("u", "undo"), ("q", "quit")])
   } else {
@@ -308,4 +311,14 @@ fn stock_details(job: Job, stock: Stock) {
   if stock.offcuts.max_by(offcut => offcut.area()) is some(largest) {
     fact("· Left over", largest.size_text())
   }
+}
+
+fn sheet_screen(edit app: App) {
+  ui.scroll_list("sheet", app.sheet.size, index => ui.label(app.sheet[index]))
+  if ui.is_pressed(:char('p')) {
+    app.prints_sheet = true
+    ui.quit()
+  }
+
+  help([("↑↓ PgUp PgDn", "scroll"), ("p", "quit and print")])
 }

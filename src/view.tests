@@ -128,3 +128,9 @@ test "the offcuts screen shows which cuts share a tile" {
   expect after("3f").0.job.stocks.size < after("3").0.job.stocks.size
   expect shows("2xxxx3{down}", "nothing to cut")
 }
+
+test "the sheet scrolls, and follows an undo" {
+  expect shows("p4", "Pattern staggered 1/2") and shows("p4u", "Pattern straight")
+  expect shows("4\x1b[F", "Buy 5 boxes of 8.")
+  expect after("4p").0.prints_sheet and not after("4q").0.prints_sheet
+}

@@ -1,0 +1,162 @@
+// The sheet that the tiler takes to the job, as plain text.
+import unicode
+import ./geometry { Point }
+import ./job { Job }
+import ./layout { Cut }
+import ./pattern { Slot }
+import ./picture
+import ./slivers { Score, Verdict }
+import ./viewport { Viewport }
+
+const page_columns = 78
+const max_plan_rows = 50
+
+pub fn sheet(job: Job) -> Text {
+  [
+    overview(job),
+    floor_plan(job),
+    starting_lines(job),
+    cut_list(job),
+    shared_tiles(job),
+    to_buy(job),
+  ].join("\n")
+}
+
+fn point_text(point: Point) -> Text { "{point.x}, {point.y}" }
+
+fn overview(job: Job) -> Text {
+  pattern = job.plan.pattern
+  tile = pattern.tile
+  turned = if pattern.is_turned { ", turned 90°" } else { "" }
+  tile_area = job.layout.tile_area.with_commas()
+  grout_area = job.layout.grout_area.with_commas()
+  Score { slivers, hidden_slivers, .. } = job.score
+  """
+    FLOOR TILE LAYOUT
+    Sizes are in mm, across × down the plan. Positions are across, down.
+
+    Pattern  {pattern.style.title}{turned}, starting at {pattern.start_x}, {pattern.start_y}
+    Tile     {tile.length} × {tile.width}, grout {pattern.grout}, saw cut {job.plan.saw.kerf}
+    Floor    {job.site.floor.area().with_commas()} mm² = {tile_area} of tile + {grout_area} of grout
+    Slivers  {slivers} in view (█) and {hidden_slivers} hidden (▒), under {job.plan.min_width} wide
+
+    """
+}
+
+fn floor_plan(job: Job) -> Text {
+  extent = job.plan.extent()
+  row_height = Viewport.fitting(extent, page_columns, max_plan_rows).row_height()
+  view = Viewport.fitting(extent, page_columns, extent.height().ceil_div(row_height) + 2)
+  picture.draw(job, view, []).text().trim_end() + "\n"
+}
+
+fn starting_lines(job: Job) -> Text {
+  lines = job.lines else return "STARTING LINES\nNone, as no whole tile is laid.\n"
+  first = lines.slot
+  var rows: List<List<Text>> = [["Tile", "Size", "Its top left, from the crossing"]]
+  for (name, slot) in [
+    ("first", first),
+    ("next in its course", Slot { ..first, place: first.place + 1 }),
+    ("in the next course", Slot { ..first, course: first.course + 1 }),
+  ] {
+    tile = job.plan.pattern.tile_in(slot).moved(-lines.crossing.x, -lines.crossing.y)
+    rows.push([name, tile.size_text(), point_text(tile.corner())])
+  }
+
+  """
+    STARTING LINES
+    They cross at {point_text(lines.crossing)}. Measure to each along the other.
+    ║  {lines.from_left_wall()} from the left wall, {lines.from_right_wall()} from the right wall
+    ═  {lines.from_top_wall()} from the top wall, {lines.from_bottom_wall()} from the bottom wall
+    The first tile touches both, to the right of ║ and below ═.
+
+    {unicode.format_table(rows, [])}
+    """
+}
+
+table remark(verdict: Verdict) -> Str {
+  :sound         => ""
+  :hidden_sliver => "sliver, hidden"
+  :sliver        => "SLIVER"
+}
+
+// Each notch is measured from the top left corner of the piece's overall size.
+fn notches(cut: Cut) -> List<Text> {
+  cut.shape.missing_from(cut.bounds).parts.map(notch => {
+    corner = notch.moved(-cut.bounds.left, -cut.bounds.top).corner()
+    "remove {notch.size_text()} at {point_text(corner)}"
+  })
+}
+
+fn cut_list(job: Job) -> Text {
+  if job.layout.cuts.is_empty() { return "CUT LIST\nThere's nothing to cut.\n" }
+
+  var sources = Map<Size, Size>()
+  for tile, stock in job.stocks {
+    for piece in stock.pieces { sources[piece.cut] = tile }
+  }
+
+  var rows: List<List<Text>> = [["No.", "Size", "Laid at", "Tile", "Notes"]]
+  for index, cut in job.layout.cuts {
+    tile = sources.get(index) else panic("every cut comes from a tile")
+    var notes = notches(cut)
+    if job.verdicts[index] is not :sound { notes.insert(0, remark(job.verdicts[index])) }
+    rows.push([
+      "{index + 1}",
+      cut.bounds.size_text(),
+      point_text(cut.bounds.corner()),
+      "{tile + 1}",
+      notes.first() else "",
+    ])
+    for at in 1..notes.size { rows.push(["", "", "", "", notes[at]]) }
+  }
+
+  """
+    CUT LIST
+    A notch is measured from the top left of its piece, as that's laid.
+
+    {unicode.format_table(rows, [:right, :right, :right, :right])}
+    """
+}
+
+fn shared_tiles(job: Job) -> Text {
+  if job.tiles_saved() == 0 { return "OFFCUTS\nNone is reused.\n" }
+
+  var rows: List<List<Text>> = [["Tile", "Cut", "Size", "Sawn at", "Turned clockwise"]]
+  for tile, stock in job.stocks {
+    if stock.pieces.size == 1 { continue }
+    for at, piece in stock.pieces {
+      rows.push([
+        if at == 0 { "{tile + 1}" } else { "" },
+        "{piece.cut + 1}",
+        piece.area.size_text(),
+        point_text(piece.area.corner()),
+        if piece.turns == 0 { "" } else { "{90 * piece.turns}° from how it's laid" },
+      ])
+    }
+  }
+
+  """
+    OFFCUTS
+    These tiles give several pieces, which saves {job.tiles_saved().with_noun("tile", "tiles")}.
+    Lay each with its length across, and saw its pieces in this order.
+
+    {unicode.format_table(rows, [:right, :right, :right, :right])}
+    """
+}
+
+fn to_buy(job: Job) -> Text {
+  order = job.order
+  rows: List<List<Text>> = [
+    ["Whole tiles", "{job.layout.whole_tiles}"],
+    ["Tiles to cut", "{job.stocks.size}"],
+    ["Spares, {job.plan.spares_percent}%", "{order.spares}"],
+    ["Total", "{order.tiles + order.spares}"],
+  ]
+  """
+    TO BUY
+    {unicode.format_table(rows, [:left, :right])}
+    Buy {order.boxes.with_noun("box", "boxes")} of {job.plan.tiles_per_box}.
+
+    """
+}

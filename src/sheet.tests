@@ -1,0 +1,75 @@
+import ./plan { Plan }
+import ./samples { SmallPattern, SmallShape, shape, small_room, squares }
+
+test "a room that's worked out by hand" {
+  // Two columns of whole tiles leave 94 mm, and two rows leave 24. A post takes the first corner.
+  shapes = [shape(:room, 0, 0, 700, 630), shape(:wall, 0, 0, 80, 70), shape(:tub, 0, 500, 303, 130)]
+  text = sheet(Job(Plan { ..Plan.sample(), shapes, pattern: squares }))
+  expect text.contains("Floor    435,400 mm²")
+  expect text.contains("2 in view (█) and 1 hidden (▒)")
+  expect text.cut_text("STARTING LINES\n").1 == """
+    They cross at 303, 303. Measure to each along the other.
+    ║  303 from the left wall, 397 from the right wall
+    ═  303 from the top wall, 327 from the bottom wall
+    The first tile touches both, to the right of ║ and below ═.
+
+    Tile                Size       Its top left, from the crossing
+    first               300 × 300  0, 0
+    next in its course  300 × 300  303, 0
+    in the next course  300 × 300  0, 303
+
+    CUT LIST
+    A notch is measured from the top left of its piece, as that's laid.
+
+    No.       Size   Laid at  Tile  Notes
+      1  300 × 300      0, 0     3  remove 80 × 70 at 0, 0
+      2   94 × 300    606, 0     1
+      3   94 × 300  606, 303     1
+      4   300 × 24    0, 606     2  sliver, hidden
+      5   300 × 24  303, 606     2  SLIVER
+      6    94 × 24  606, 606     4  SLIVER
+
+    OFFCUTS
+    These tiles give several pieces, which saves 2 tiles.
+    Lay each with its length across, and saw its pieces in this order.
+
+    Tile  Cut      Size  Sawn at  Turned clockwise
+       1    2  94 × 300     0, 0
+            3  94 × 300   206, 0  180° from how it's laid
+       2    4  300 × 24     0, 0
+            5  300 × 24   0, 276  180° from how it's laid
+
+    TO BUY
+    Whole tiles   3
+    Tiles to cut  4
+    Spares, 10%   1
+    Total         8
+
+    Buy 1 box of 8.
+
+    """
+}
+
+test "a plan with no floor still has a sheet" {
+  text = sheet(Job(Plan { ..Plan.sample(), shapes: [] }))
+  expect text.contains("nothing to cut") and text.ends_with("Buy 0 boxes of 8.\n")
+}
+
+test "the sizes in the cut list, less their notches, add up to the floor" (
+  extras: List<SmallShape>,
+  small: SmallPattern,
+) {
+  job = Job(Plan { ..Plan.sample(), shapes: small_room(extras), pattern: small.pattern() })
+  text = sheet(job)
+  list = (text.cut_text("CUT LIST").1 else panic("no cut list")).cut_text("OFFCUTS").0
+  words = list.words().list()
+  var area = job.layout.whole_tiles * job.plan.pattern.tile.length * job.plan.pattern.tile.width
+  for at, word in words {
+    if word != "×" { continue }
+    (some(across), some(down)) =
+      (words[at - 1].to_int(), words[at + 1].to_int()) else panic("{word}")
+    area += if words[at - 2] == "remove" { -across * down } else { across * down }
+  }
+
+  expect area + job.layout.grout_area == job.site.floor.area()
+}
