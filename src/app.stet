@@ -42,6 +42,8 @@ pub type App {
   pub readonly previewed: Size = 0,
   // Says why the last key did nothing, if it didn't.
   pub notice: Text = "",
+  // Says why the plan isn't saved, for as long as it isn't.
+  pub save_problem: Text = "",
   past: List<Frozen<Plan>> = [],
 }
 

@@ -1,9 +1,12 @@
 // These tests run the real main on a fake terminal. Time is simulated, so waiting takes no time.
 import sockets { FakeSignals }
-import system { FakeEnv, FakeLog, FakeStdin, FakeStdout }
+import system { FakeDisk, FakeEnv, FakeLog, FakeStdin, FakeStdout }
+import tasks
 import unix { FakeTerminal }
+import ./pattern { Pattern }
 
 with Env = FakeEnv.new(),
+  Fs, Disk = FakeDisk.new(),
   Log = FakeLog.new(),
   Signals = FakeSignals.new(),
   Stdin = FakeStdin { input: [], stays_open: true },
@@ -40,4 +43,78 @@ test "p on the sheet prints it once the screen has closed" {
   run_as_written()
   Stdin.after(1s, "4p")
   expect main() == 0 and Stdout.out.ends_with("Buy 5 boxes of 8.\n")
+}
+
+test "a plan is saved, and opened again as it was left" {
+  run_as_written()
+  Stdin.after(1s, "ptq")
+  expect main() == 0 and load("floor.json")?.pattern.style == :staggered
+  Stdin.after(1s, "pq")
+  expect main() == 0
+    and load("floor.json")?.pattern is some(Pattern { style: :thirds, is_turned: true, .. })
+}
+
+test "a change is saved without waiting for the program to end" {
+  run_as_written()
+  Stdin.after(1s, "t")
+  Stdin.after(5s, "q")
+  (_, was_saved) = tasks.all(
+    () => main(),
+    () => {
+      _ = tasks.sleep(2s)
+      Fs.files.has("floor.json")
+    },
+  )
+  expect was_saved
+}
+
+test "a change just before a signal is saved" {
+  run_as_written()
+  Stdin.after(1s, "t")
+  Signals.after(1100ms, :term)
+  _ = main()
+  expect load("floor.json")?.pattern.is_turned == true
+}
+
+test "just looking writes no file" {
+  run_as_written()
+  Stdin.after(1s, "234q")
+  expect main() == 0 and Fs.files.is_empty()
+}
+
+test "a plan that can't be saved says so, and is printed at the end" {
+  run_as_written()
+  Fs.free_bytes = 0
+  Stdin.after(1s, "ppp")
+  Stdin.after(2s, "q")
+  expect main() == 1 and Stdout.out.contains("Not saved") and Stdout.out.contains(`"herringbone"`)
+}
+
+test "a file that isn't a valid plan is left alone" {
+  run_as_written()
+  valid = to_json(Plan.sample())
+  text = each(
+    "shopping list",
+    valid.replace(`"tiles_per_box": 8`, `"tiles_per_box": 0`),
+    valid.replace(`"width": 300`, `"width": 900`),
+    valid.replace(`"left": 2450`, `"left": 19900`),
+    valid.replace("start_x", "startx"),
+  )
+  Fs.files["floor.json"] = copy text.bytes
+  Stdin.after(1s, "tq")
+  expect main() == 1 and Fs.files["floor.json"] == text.bytes
+  expect Log.lines.any(line => line.contains("doesn't hold a plan"))
+}
+
+test "--print needs a plan, and no terminal" {
+  run_as_written()
+  Terminal.attached = false
+  Env.arguments = ["bath.json", "--print"]
+  expect main() == 1 and Log.lines.any(line => line.contains("bath.json"))
+  io.save("bath.json", to_json(Plan.sample()))
+  expect main() == 0 and Stdout.out == sheet.sheet(Job(Plan.sample()))
+}
+
+test "any plan reads back as it was saved" (plan: Plan) {
+  expect json.decode_strict<Plan>(to_json(plan)) == plan
 }

@@ -1,4 +1,5 @@
 // All that the tiler has drawn and chosen.
+import json { Json }
 import ./boxes { SparesPercent, TilesPerBox }
 import ./cutting { Saw }
 import ./geometry { Rect }
@@ -16,6 +17,8 @@ pub data Plan {
   spares_percent: SparesPercent,
   tiles_per_box: TilesPerBox,
 }
+
+pub Plan is Json { is_saved = true }
 
 // What a new plan starts as.
 pub fn Plan.sample() -> Plan {

@@ -24,6 +24,7 @@ pub fn show(edit app: App) {
   })
 
   screen_tabs(edit app)
+  if not app.save_problem.is_empty() { ui.text(app.save_problem, style: warning) }
   match app.screen {
     :layout if app.suggestions.is_empty() => layout_screen(edit app)
     :layout => suggestions_screen(edit app)
