@@ -25,12 +25,14 @@ fn main() {
     input_permit: exec.any_input(),
   }
 
-  // To pass arguments, write "{program} ARG" in place of `program`.
   :started(child) = exec.start(program, options) else panic("it didn't start")
   terminal = Exec.stream(child, :input) else panic("it has no terminal")
   var screen = tui.Pane.new(80, 24, 0)
   wait_for(terminal, edit screen, "Slivers")
-  terminal.add("q".bytes)
+  terminal.add("s".bytes)
+  wait_for(terminal, edit screen, "0 instead of 12")
+  terminal.add("\r4p".bytes)
+  wait_for(terminal, edit screen, "Buy 5 boxes of 8.")
 
   // Read to the end, since it can't end while the terminal's buffer is full.
   while tasks.limit_waits(10s, () => terminal.next()) is not none {}

@@ -1,0 +1,46 @@
+#!/usr/bin/env python3
+"""Runs the built program, $PROGRAM, on the largest floor with the smallest and longest tiles."""
+import json
+import os
+import re
+import subprocess
+
+SIDE = 40_000
+
+
+def sheet_for(style, length, width):
+    plan = {
+        "shapes": [{"kind": "room", "left": -20_000, "top": -20_000, "width": SIDE, "depth": SIDE}],
+        "pattern": {
+            "style": style,
+            "tile": {"length": length, "width": width},
+            "grout": 0,
+            "start_x": 7,
+            "start_y": 5,
+        },
+        "min_width": 10,
+        "saw": {"kerf": 2, "keeps_edges": True},
+        "spares_percent": 10,
+        "tiles_per_box": 8,
+    }
+    with open("plan.json", "w") as file:
+        json.dump(plan, file)
+    command = [os.environ["PROGRAM"], "plan.json", "--print"]
+    return subprocess.run(command, check=True, capture_output=True, encoding="utf-8").stdout
+
+
+def number(sheet, label):
+    return int(re.search(rf"^{label} +([\d,]+)", sheet, re.MULTILINE)[1].replace(",", ""))
+
+
+for style in ["straight", "staggered", "thirds", "herringbone"]:
+    for length, width in [(20, 20), (3600, 20), (3600, 3600)]:
+        sheet = sheet_for(style, length, width)
+        whole = number(sheet, "Whole tiles")
+        cut_list = sheet.split("CUT LIST")[1].split("OFFCUTS")[0]
+        cut_area = sum(int(a) * int(b) for a, b in re.findall(r"(\d+) × (\d+)", cut_list))
+        assert whole * length * width + cut_area == SIDE * SIDE, (style, length, width)
+
+        tiles = whole + number(sheet, "Tiles to cut")
+        assert tiles * length * width >= SIDE * SIDE, (style, length, width)
+        assert number(sheet, "Buy") == -(-tiles * 110 // 800), (style, length, width)
