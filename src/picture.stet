@@ -49,17 +49,26 @@ pub fn draw(job: Job, view: Viewport, highlighted: [Rect]) -> Frame {
   picture.draw_slivers(job)
   if shows_joints(job, view) { picture.number_cuts(job) }
   picture.name_shapes(job)
-  for rect in highlighted {
-    inside = view.inside(rect)
-    is_thin = min(inside.width(), inside.height()) == 1
-    picture.paint(inside, spot => {
-      spot.fill = '░'
-      if is_thin and not spot.is_label { spot.mark = '░' }
-      spot.style.background = highlight_style.background
-    })
+  for rect in highlighted { picture.highlight(view.inside(rect)) }
+  picture.frame()
+}
+
+// Only the rim of a large area is highlighted, so that what's in it can still be seen.
+fn Picture.highlight(edit self, area: Rect) {
+  is_thin = min(area.width(), area.height()) == 1
+  rim: List<Rect> = if area.width() > 4 and area.height() > 2 {
+    area.minus(Rect(area.left + 2, area.top + 1, area.width() - 4, area.height() - 2))
+  } else {
+    [area]
   }
 
-  picture.frame()
+  for part in rim {
+    @paint(part, spot => {
+      spot.fill = '░'
+      spot.style.background = highlight_style.background
+      if is_thin and not spot.is_label { spot.mark = '░' }
+    })
+  }
 }
 
 // Joints that are closer than this would only be a blur.

@@ -38,7 +38,7 @@ fn overview(job: Job) -> Text {
     Pattern  {pattern.style.title}{turned}, starting at {pattern.start_x}, {pattern.start_y}
     Tile     {tile.length} × {tile.width}, grout {pattern.grout}, saw cut {job.plan.saw.kerf}
     Floor    {job.site.floor.area().with_commas()} mm² = {tile_area} of tile + {grout_area} of grout
-    Slivers  {slivers} in view (█) and {hidden_slivers} hidden (▒), under {job.plan.min_width} wide
+    Slivers  {slivers} showing (█) and {hidden_slivers} hidden (▒), under {job.plan.min_width} wide
 
     """
 }

@@ -6,7 +6,7 @@ test "a room that's worked out by hand" {
   shapes = [shape(:room, 0, 0, 700, 630), shape(:wall, 0, 0, 80, 70), shape(:tub, 0, 500, 303, 130)]
   text = sheet(Job(Plan { ..Plan.sample(), shapes, pattern: squares }))
   expect text.contains("Floor    435,400 mm²")
-  expect text.contains("2 in view (█) and 1 hidden (▒)")
+  expect text.contains("2 showing (█) and 1 hidden (▒)")
   expect text.cut_text("STARTING LINES\n").1 == """
     They cross at 303, 303. Measure to each along the other.
     ║  303 from the left wall, 397 from the right wall

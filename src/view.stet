@@ -174,7 +174,7 @@ fn summary(job: Job) {
   slivers_style = if job.score.slivers > 0 { warning } else { Style { color: :green, bold: true } }
   fact("Slivers under {job.plan.min_width}", "{job.score.slivers}", slivers_style)
   fact("Hidden slivers", "{job.score.hidden_slivers}")
-  fact("Narrowest in view", narrowest_text(job.score.narrowest))
+  fact("Narrowest showing", narrowest_text(job.score.narrowest))
   ui.separator()
   fact("Whole tiles", "{job.layout.whole_tiles}")
   fact("Cut pieces", "{job.layout.cuts.size}")

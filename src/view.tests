@@ -134,3 +134,7 @@ test "the sheet scrolls, and follows an undo" {
   expect shows("4\x1b[F", "Buy 5 boxes of 8.")
   expect after("4p").0.prints_sheet and not after("4q").0.prints_sheet
 }
+
+test "the selected room doesn't hide the tub that's in it" {
+  expect shows("2", "░░") and shows("2", "┃░░·····")
+}
