@@ -12,3 +12,19 @@
 4. Every sliver that I'd see is marked. One is discounted only if fixtures hide all of its thin part.
 5. A suggested offset really is better than the one I have.
 6. If I snap the starting lines where the sheet says, the tiles land where the plan shows them.
+
+## Other rules
+- Shapes apply in the order they were drawn, so a doorway opens an earlier wall, and a later wall closes it. Tubs and fixtures hide whatever they overlap.
+- A plan reaches 20 m each way from its origin. A tile's sides are 20 to 3,600 mm, in either order. Grout is up to 50 mm, the saw cut up to 20 mm, spares up to 100%, and a box holds 1 to 10,000 tiles. Anything else is refused, whether it's typed or in a file.
+- Staggered rows shift by a half or a third of a tile and its joint, rounded down to a millimeter. Herringbone works with any tile.
+- A pattern is turned by 0° or 90°, since a half turn only gives the same pattern, slid.
+- The starting point is the top left corner of the pattern's first tile, and needn't be on the floor. The starting lines cross at the corner of the whole tile that's nearest to the middle of the floor, or of a cut one if none is whole.
+- A wall that ends inside a joint gets grout, and no cut.
+- A piece is a sliver if it's narrower than the chosen width anywhere, measured across or down, as in the thin leg of an L. A tile's own full width never counts, and nor does a wide piece that only peeps out from under a fixture.
+- A hidden sliver is still cut and listed, but doesn't count against an offset.
+- Suggestions are within half a tile's length each way, and within 300 mm. They keep the pattern and its turn, and may take more tiles.
+- A tile that a wall splits gives separate cuts. A notched piece takes up its whole rectangle on the saw, so what's removed from a notch isn't reused.
+- A piece keeps its grain along the tile, unless the tile is square. Unless the tiler turns it off, it also has a factory edge wherever a whole tile in its place would.
+- Spares are a percentage of the tiles that are used after reusing offcuts, rounded up to a whole tile.
+- Cuts are numbered in reading order, and renumbered at each change. The picture leaves out a number that has no room, but the cut list says where every piece goes.
+- Nothing is written until the plan changes. A file that isn't a valid plan is refused and left alone. If the plan can't be saved at the end, it's printed. If two copies of the program edit one file, the later save wins.
