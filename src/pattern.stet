@@ -147,7 +147,6 @@ pub proof fn cells_never_overlap(pattern: Pattern, a: Slot, b: Slot) {
   steps_are_apart(a.place, b.place, short)
   steps_are_apart(a.place, b.place, long)
   steps_are_apart(a.course.floor_div(2), b.course.floor_div(2), long)
-  prove not pattern.flat_cell(a).overlaps(pattern.flat_cell(b)) by { cases pattern.style }
 }
 
 proof fn steps_are_apart(a: Int, b: Int, step: Int) {

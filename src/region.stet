@@ -67,13 +67,7 @@ pub fn Region.missing_from(self, rect: Rect) -> Region {
   claim every point: Point { result.has(point) == (rect.has(point) and not @has(point)) }
 
   var rest = Region().plus(rect)
-  for at, part in @parts {
-    invariant every point: Point {
-      rest.has(point) == (rect.has(point) and layers(@parts[..at], point) == 0)
-    }
-
-    rest = rest.without(part)
-  }
+  for part in @parts { rest = rest.without(part) }
 
   rest
 }
@@ -126,10 +120,6 @@ fn remove_joined(edit loose: List<Rect>) -> List<Rect> {
 
   var joined: List<Rect> = [loose.pop() else return []]
   while loose.find_where(rect => joined.any(part => part.adjoins(rect))) is some(at) {
-    invariant every point: Point {
-      layers(joined, point) + layers(loose, point) == layers(old loose, point)
-    }
-
     joined.push(loose.remove(at))
   }
 

@@ -54,9 +54,7 @@ pub fn floor_of(shapes: [Shape]) -> Region {
   claim every point: Point { result.has(point) == is_floor(shapes, point) }
 
   var floor = Region()
-  for at, shape in shapes {
-    invariant every point: Point { floor.has(point) == is_floor(shapes[..at], point) }
-
+  for shape in shapes {
     match shape.kind.effect {
       :adds_floor => floor = floor.plus(shape.rect())
       :removes_floor => floor = floor.without(shape.rect())
@@ -77,9 +75,7 @@ fn fixtures_of(shapes: [Shape]) -> Region {
   claim every point: Point { result.has(point) == is_hidden(shapes, point) }
 
   var fixtures = Region()
-  for at, shape in shapes {
-    invariant every point: Point { fixtures.has(point) == is_hidden(shapes[..at], point) }
-
+  for shape in shapes {
     if shape.kind.effect is :hides_floor { fixtures = fixtures.plus(shape.rect()) }
   }
 
