@@ -22,6 +22,9 @@ pub type Job {
   // The boxes hold every tile that's laid whole or sawn, and the spares on top.
   claim @order.boxes * @plan.tiles_per_box * 100
     >= (@layout.whole_tiles + @stocks.size) * (100 + @plan.spares_percent)
+  // One box fewer wouldn't.
+  claim (@order.boxes - 1) * @plan.tiles_per_box * 100
+    < (@layout.whole_tiles + @stocks.size) * (100 + @plan.spares_percent)
 
 pub fn Job.new(take plan: Plan) -> Job {
   site = Site(plan.shapes)
