@@ -1,4 +1,6 @@
+import ./pattern { Pattern }
 import ./plan { Plan }
+import ./room { Shape }
 import ./samples { SmallPattern, SmallShape, shape, small_room, squares }
 
 test "a room that's worked out by hand" {
@@ -72,4 +74,61 @@ test "the sizes in the cut list, less their notches, add up to the floor" (
   }
 
   expect area + job.layout.grout_area == job.site.floor.area()
+}
+
+// Returns the sheet's two rows of distances, for the ║ line and then the ═ line.
+fn distance_rows(shapes: [Shape], pattern: Pattern) -> List<Text> {
+  text = starting_lines(Job(Plan { ..Plan.sample(), shapes, pattern }))
+  text.lines()[2..4].map(line => copy line)
+}
+
+test "the sample bathroom is measured to its bottom wall, and not through the doorway" {
+  pattern = Pattern { ..Plan.sample().pattern, start_x: -22, start_y: -29 }
+  expect distance_rows(room.sample_bathroom, pattern) == [
+    "║  1787 from the left wall, 1283 from the right wall",
+    "═  880 from the top wall, 970 from the bottom wall",
+  ]
+}
+
+// The lines cross at 909, 606.
+fn rows_after_adding(extras: [Shape]) -> List<Text> {
+  distance_rows([shape(:room, 0, 0, 2000, 1300)] + extras, squares)
+}
+
+test "a doorway in an outer wall changes no distance" {
+  doorways: List<List<Shape>> = [
+    [shape(:doorway, -100, 300, 100, 760), shape(:doorway, 600, -150, 760, 150)],
+    [shape(:doorway, 1200, 1300, 760, 120)],  // Neither line meets this one.
+    [shape(:doorway, 600, 1200, 760, 220)],   // This one overlaps the room.
+  ]
+  expect rows_after_adding(each(doorways)) == [
+    "║  909 from the left wall, 1091 from the right wall",
+    "═  606 from the top wall, 694 from the bottom wall",
+  ]
+}
+
+test "an alcove's walls are walls" {
+  expect rows_after_adding([shape(:alcove, 600, 1300, 760, 120)]) == [
+    "║  909 from the left wall, 1091 from the right wall",
+    "═  606 from the top wall, 814 from the bottom wall",
+  ]
+}
+
+// A wall that's 100 thick, from the top of the room to the bottom, with a doorway through it.
+fn partition(left: Int) -> List<Shape> {
+  [shape(:wall, left, 0, 100, 1300), shape(:doorway, left, 300, 100, 760)]
+}
+
+test "a doorway through a partition stops the distance at its near face" {
+  expect rows_after_adding(partition(1300)) == [
+    "║  909 from the left wall, 391 from the right wall",
+    "═  606 from the top wall, 694 from the bottom wall",
+  ]
+}
+
+test "lines that cross in a doorway are measured from its edges, unless they leave it" {
+  expect rows_after_adding(partition(850)) == [
+    "║  909 from the left wall, 1091 from the right wall",
+    "═  306 from the doorway's top edge, 454 from the doorway's bottom edge",
+  ]
 }
