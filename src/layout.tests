@@ -1,5 +1,7 @@
 import ./room { Shape }
-import ./samples { SmallPattern, SmallShape, high, low, shape, small_room, squares }
+import ./samples {
+  SmallPattern, SmallShape, high, is_drawn_as_floor, low, shape, small_room, squares,
+}
 
 fn lay(shapes: [Shape]) -> Layout { Layout(Site(shapes), squares) }
 
@@ -30,18 +32,6 @@ test "parts that only meet at a corner are two pieces" {
 }
 
 expect lay([]).whole_tiles == 0
-
-fn is_drawn_as_floor(shapes: [Shape], x: Int, y: Int) -> Bool {
-  var is_floor = false
-  for drawn in shapes {
-    if 0 <= x - drawn.left < drawn.width and 0 <= y - drawn.top < drawn.depth {
-      if drawn.kind is :room | :alcove | :doorway { is_floor = true }
-      if drawn.kind is :wall { is_floor = false }
-    }
-  }
-
-  is_floor
-}
 
 test "each millimeter of floor has a whole tile, one piece or grout" (
   extras: List<SmallShape>,

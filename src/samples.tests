@@ -44,5 +44,17 @@ pub fn shape(kind: Kind, left: Int, top: Int, width: Int, depth: Int) -> Shape {
   Shape { kind, left, top, width, depth }
 }
 
+pub fn is_drawn_as_floor(shapes: [Shape], x: Int, y: Int) -> Bool {
+  var is_floor = false
+  for drawn in shapes {
+    if 0 <= x - drawn.left < drawn.width and 0 <= y - drawn.top < drawn.depth {
+      if drawn.kind is :room | :alcove | :doorway { is_floor = true }
+      if drawn.kind is :wall { is_floor = false }
+    }
+  }
+
+  is_floor
+}
+
 // Tiles of 300 by 300 mm, with 3 mm of grout.
 pub const squares = Pattern { style: :straight, tile: Tile { length: 300, width: 300 }, grout: 3 }

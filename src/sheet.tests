@@ -1,7 +1,7 @@
 import ./pattern { Pattern }
 import ./plan { Plan }
 import ./room { Shape }
-import ./samples { SmallPattern, SmallShape, shape, small_room, squares }
+import ./samples { Small, SmallPattern, SmallShape, is_drawn_as_floor, shape, small_room, squares }
 
 test "a room that's worked out by hand" {
   // Two columns of whole tiles leave 94 mm, and two rows leave 24. A post takes the first corner.
@@ -130,5 +130,64 @@ test "lines that cross in a doorway are measured from its edges, unless they lea
   expect rows_after_adding(partition(850)) == [
     "║  909 from the left wall, 1091 from the right wall",
     "═  306 from the doorway's top edge, 454 from the doorway's bottom edge",
+  ]
+}
+
+// Generated rooms seldom have a doorway in their middle, so these are drawn there on purpose.
+type Opening = in_outer_wall | in_partition_across | in_partition_down
+data SmallDoorway { opening: Opening, left: Small, top: Small, width: Small, depth: Small }
+
+fn SmallDoorway.shapes(self) -> List<Shape> {
+  doorway = shape(:doorway, @left - 10, @top - 10, @width + 20, @depth + 20)
+  match @opening {
+    :in_outer_wall => [doorway]
+    :in_partition_across => [shape(:wall, 0, doorway.top, 70, doorway.depth), doorway]
+    :in_partition_down => [shape(:wall, doorway.left, 0, doorway.width, 55), doorway]
+  }
+}
+
+type Ground = no_floor | doorway | other_floor
+
+fn ground_at(shapes: [Shape], x: Int, y: Int) -> Ground {
+  if not is_drawn_as_floor(shapes, x, y) { return :no_floor }
+  others = shapes.filter(drawn => drawn.kind is not :doorway)
+  if is_drawn_as_floor(others, x, y) { :other_floor } else { :doorway }
+}
+
+// Runs a tape from the crossing, a millimeter at a time, and says what it stops at.
+fn tape(shapes: [Shape], crossing: Point, side: Str, dx: Int, dy: Int) -> Text {
+  var x = crossing.x, y = crossing.y, here = ground_at(shapes, x, y)
+  loop {
+    next = ground_at(shapes, x + dx, y + dy)
+    if next is :no_floor or (here is :other_floor and next is :doorway) { break }
+    (x, y, here) = (x + dx, y + dy, next)
+  }
+
+  // The tape ends on the far side of the last square.
+  length = (x + max(dx, 0) - crossing.x).abs() + (y + max(dy, 0) - crossing.y).abs()
+  if here is :doorway {
+    "{length} from the doorway's {side} edge"
+  } else {
+    "{length} from the {side} wall"
+  }
+}
+
+test "a tape from each wall or edge that the sheet names ends at the crossing" (
+  extras: List<SmallShape>,
+  doorways: List<SmallDoorway>,
+  are_doorways_last: Bool,
+  small: SmallPattern,
+) {
+  var shapes = small_room(extras)
+  for doorway in doorways.first_items(3) {
+    at = if are_doorways_last { shapes.size } else { 1 }
+    shapes = shapes[..at] + doorway.shapes() + shapes[at..]
+  }
+
+  job = Job(Plan { ..Plan.sample(), shapes, pattern: small.pattern() })
+  crossing = job.lines?.crossing else return
+  expect distance_rows(shapes, small.pattern()) == [
+    "║  {tape(shapes, crossing, "left", -1, 0)}, {tape(shapes, crossing, "right", 1, 0)}",
+    "═  {tape(shapes, crossing, "top", 0, -1)}, {tape(shapes, crossing, "bottom", 0, 1)}",
   ]
 }
