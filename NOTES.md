@@ -4,6 +4,7 @@
 - **Should a pattern turn by 45°?** The spec says "turn", and also that tiles cover the floor exactly in whole millimeters. A diagonal tile's corners don't fall on whole millimeters, so patterns turn by 90° only, and walls meet at right angles.
 - **Is the floor tiled under the tub?** Here it is, since the spec has slivers hidden under fixtures. Draw a built-in tub as a wall, which isn't tiled.
 - **Should there be a movement gap at the walls?** The spec has only tiles and grout, so tiles run right up to the outline. To leave a gap, draw the room that much smaller.
+- **What if a doorway takes up the whole of its wall?** The sheet still measures to that wall's face and calls it a wall, though none of it is left to hold a tape against. Draw such an opening as an alcove, and the sheet measures through it.
 
 ## Rules that must always hold
 1. Every millimeter of my floor has one tile or grout on it, and nothing lies outside the floor.
@@ -11,7 +12,7 @@
 3. I never buy too few boxes: my spares are added first, and then the boxes are rounded up.
 4. Every sliver that I'd see is marked. One is discounted only if fixtures hide all of its thin part.
 5. A suggested offset really is better than the one I have.
-6. If I snap the starting lines where the sheet says, the tiles land where the plan shows them.
+6. If I measure from the wall or the edge that the sheet names, and snap my line there, the tiles land where the plan shows them.
 
 ## Other rules
 - Shapes apply in the order they were drawn, so a doorway opens an earlier wall, and a later wall closes it. Tubs and fixtures hide whatever they overlap.
@@ -19,6 +20,9 @@
 - Staggered rows shift by a half or a third of a tile and its joint, rounded down to a millimeter. Herringbone works with any tile.
 - A pattern is turned by 0° or 90°, since a half turn only gives the same pattern, slid.
 - The starting point is the top left corner of the pattern's first tile, and needn't be on the floor. The starting lines cross at the corner of the whole tile that's nearest to the middle of the floor, or of a cut one if none is whole.
+- Floor is in a doorway if it wouldn't be floor with no doorway drawn. So the part of a doorway that overlaps a room isn't, and doorways that touch count as one.
+- Each of the sheet's four distances runs from the crossing along a starting line. It stops where the floor ends, or sooner, where the line steps from other floor into a doorway, which is the near face of that doorway's wall. The picture still draws the lines through doorways.
+- The lines cross in a doorway if the square millimeter to the right of and below the crossing is in one. A distance that never leaves that doorway is given from "the doorway's top edge", or its left, right or bottom one. Any other is given from a wall.
 - A wall that ends inside a joint gets grout, and no cut.
 - A piece is a sliver if it's narrower than the chosen width anywhere, measured across or down, as in the thin leg of an L. A tile's own full width never counts, and nor does a wide piece that only peeps out from under a fixture.
 - A hidden sliver is still cut and listed, but doesn't count against an offset.

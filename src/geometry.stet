@@ -9,6 +9,18 @@ pub type Mm = Int where -1_000_000_000 <= it <= 1_000_000_000
 pub data Point { x: Mm, y: Mm }
 pub data Rect { left: Mm, top: Mm, right: Mm, bottom: Mm } where left < right and top < bottom
 
+// A way to go on the plan, named for the side that it leads to.
+pub type Side = left | right | top | bottom
+
+pub fn Point.toward(self, side: Side, steps: Int) -> Point {
+  match side {
+    :left => Point { ..self, x: @x - steps }
+    :right => Point { ..self, x: @x + steps }
+    :top => Point { ..self, y: @y - steps }
+    :bottom => Point { ..self, y: @y + steps }
+  }
+}
+
 pub fn Rect.new(left: Mm, top: Mm, width: Int, height: Int) -> Rect {
   Rect { left, top, right: left + width, bottom: top + height }
 }
@@ -22,6 +34,16 @@ pub fn Rect.middle(self) -> Point { Point { x: @left + @width() / 2, y: @top + @
 
 pub fn Rect.has(self, point: Point) -> Bool {
   @left <= point.x < @right and @top <= point.y < @bottom
+}
+
+// How many steps it takes to get out of the rectangle, from a point in it.
+pub fn Rect.steps_out(self, from: Point, side: Side) -> Int {
+  match side {
+    :left => from.x - @left + 1
+    :right => @right - from.x
+    :top => from.y - @top + 1
+    :bottom => @bottom - from.y
+  }
 }
 
 pub fn Rect.moved(self, dx: Int, dy: Int) -> Rect {

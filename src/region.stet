@@ -1,5 +1,5 @@
 // Any shape with square corners, such as a floor or a notched piece of tile.
-import ./geometry { Point, Rect, layers }
+import ./geometry { Point, Rect, Side, layers }
 
 pub type Region { pub readonly parts: List<Rect> = [] }
   // The parts never overlap, so nothing is counted twice.
@@ -62,14 +62,20 @@ pub fn Region.within(self, rect: Rect) -> Region {
   Region { parts }
 }
 
+pub fn Region.minus(self, other: Region) -> Region {
+  claim every point: Point { result.has(point) == (@has(point) and not other.has(point)) }
+
+  var rest = copy self
+  for part in other.parts { rest = rest.without(part) }
+
+  rest
+}
+
 // Returns all of the rectangle that isn't in the region.
 pub fn Region.missing_from(self, rect: Rect) -> Region {
   claim every point: Point { result.has(point) == (rect.has(point) and not @has(point)) }
 
-  var rest = Region().plus(rect)
-  for part in @parts { rest = rest.without(part) }
-
-  rest
+  Region().plus(rect).minus(self)
 }
 
 pub fn Region.covers(self, rect: Rect) -> Bool {
@@ -81,6 +87,16 @@ pub fn Region.covers(self, rect: Rect) -> Bool {
   gap = rest.parts.first() else return true
   prove rest.has(Point { x: gap.left, y: gap.top })
   false
+}
+
+// How many steps it takes to get out of the region in a straight line, or 0 from outside it.
+pub fn Region.steps_out(self, from: Point, side: Side) -> Int {
+  var steps = 0
+  loop {
+    point = from.toward(side, steps)
+    part = @parts.first_where(part => part.has(point)) else return steps
+    steps += part.steps_out(point, side)
+  }
 }
 
 // Returns the strips, a millimeter thick, that lie just outside the region.

@@ -83,8 +83,12 @@ fn fixtures_of(shapes: [Shape]) -> Region {
 }
 
 // What a pattern needs to know about a room, worked out once for all of its offsets.
+// `walled_floor` is what the floor would be if no doorway were drawn, so each of its edges is the
+// face of a wall. `doorways` is the rest of the floor.
 pub type Site {
   pub readonly floor: Region,
+  pub readonly walled_floor: Region,
+  pub readonly doorways: Region,
   pub readonly rim: List<Rect>,
   pub readonly fixtures: Region,
 }
@@ -94,7 +98,9 @@ pub fn Site.new(shapes: [Shape]) -> Site {
   claim every point: Point { result.fixtures.has(point) == is_hidden(shapes, point) }
 
   floor = floor_of(shapes)
-  Site { floor, rim: floor.rim(), fixtures: fixtures_of(shapes) }
+  walled_floor = floor_of(shapes.filter(shape => shape.kind is not :doorway))
+  doorways = floor.minus(walled_floor)
+  Site { floor, walled_floor, doorways, rim: floor.rim(), fixtures: fixtures_of(shapes) }
 }
 
 // Returns a shape of the usual size, somewhere likely in the first room, for the tiler to adjust.

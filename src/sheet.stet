@@ -1,11 +1,13 @@
 // The sheet that the tiler takes to the job, as plain text.
 import unicode
-import ./geometry { Point }
+import ./geometry { Point, Side }
 import ./job { Job }
 import ./layout { Cut }
 import ./pattern { Slot }
 import ./picture
+import ./room { Site }
 import ./slivers { Score, Verdict }
+import ./starting
 import ./viewport { Viewport }
 
 const page_columns = 78
@@ -50,6 +52,14 @@ fn floor_plan(job: Job) -> Text {
   picture.draw(job, view, []).text().trim_end() + "\n"
 }
 
+fn distance_text(site: Site, crossing: Point, side: Side) -> Text {
+  distance = starting.measure(site, crossing, side)
+  match distance.landmark {
+    :wall => "{distance.length} from the {side.name} wall"
+    :doorway_edge => "{distance.length} from the doorway's {side.name} edge"
+  }
+}
+
 fn starting_lines(job: Job) -> Text {
   lines = job.lines else return "STARTING LINES\nNone, as no whole tile is laid.\n"
   first = lines.slot
@@ -63,11 +73,15 @@ fn starting_lines(job: Job) -> Text {
     rows.push([name, tile.size_text(), point_text(tile.corner())])
   }
 
+  left = distance_text(job.site, lines.crossing, :left)
+  right = distance_text(job.site, lines.crossing, :right)
+  top = distance_text(job.site, lines.crossing, :top)
+  bottom = distance_text(job.site, lines.crossing, :bottom)
   """
     STARTING LINES
     They cross at {point_text(lines.crossing)}. Measure to each along the other.
-    ║  {lines.from_left_wall()} from the left wall, {lines.from_right_wall()} from the right wall
-    ═  {lines.from_top_wall()} from the top wall, {lines.from_bottom_wall()} from the bottom wall
+    ║  {left}, {right}
+    ═  {top}, {bottom}
     The first tile touches both, to the right of ║ and below ═.
 
     {unicode.format_table(rows, [])}

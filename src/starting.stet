@@ -1,17 +1,13 @@
 // The two chalk lines that the tiler starts from. They run along the left and top edges of a tile
 // near the middle of the floor, since the pattern's own starting point may be behind a wall.
-import ./geometry { Point, Rect }
+import ./geometry { Point, Rect, Side }
 import ./pattern { Pattern, Slot }
 import ./region { Region }
+import ./room { Site }
 
 // The lines cross at the top left corner of the tile in `slot`. `across` and `down` are the lines
-// themselves, a millimeter thick, from wall to wall.
+// themselves, a millimeter thick, as far as the floor goes, which may be through a doorway.
 pub data StartingLines { slot: Slot, crossing: Point, across: Rect, down: Rect }
-
-pub fn StartingLines.from_left_wall(self) -> Int { @crossing.x - @across.left }
-pub fn StartingLines.from_right_wall(self) -> Int { @across.right - @crossing.x }
-pub fn StartingLines.from_top_wall(self) -> Int { @crossing.y - @down.top }
-pub fn StartingLines.from_bottom_wall(self) -> Int { @down.bottom - @crossing.y }
 
 // Returns none if no tile has its top left corner on the floor, and then every piece is a cut.
 pub fn starting_lines(floor: Region, pattern: Pattern) -> StartingLines? {
@@ -25,8 +21,8 @@ pub fn starting_lines(floor: Region, pattern: Pattern) -> StartingLines? {
   StartingLines {
     slot,
     crossing,
-    across: wall_to_wall(floor, across, crossing),
-    down: wall_to_wall(floor, down, crossing),
+    across: end_to_end(floor, across, crossing),
+    down: end_to_end(floor, down, crossing),
   }
 }
 
@@ -46,7 +42,25 @@ fn first_slot(floor: Region, bounds: Rect, pattern: Pattern) -> Slot? {
   best
 }
 
-fn wall_to_wall(floor: Region, line: Rect, through: Point) -> Rect {
+fn end_to_end(floor: Region, line: Rect, through: Point) -> Rect {
   floor.within(line).pieces().first_where(piece => piece.has(through))?.bounds()
     else panic("the crossing is on the floor")
+}
+
+// What the tiler holds the end of his tape against.
+pub type Landmark = wall | doorway_edge
+pub data Distance { length: Int, landmark: Landmark }
+
+// Measures from the crossing to the first wall's face on one side. If the lines cross in a doorway
+// and the floor ends before the tape has left it, there's only the doorway's edge to measure to.
+pub fn measure(site: Site, crossing: Point, side: Side) -> Distance {
+  in_doorway = site.doorways.steps_out(crossing, side)
+  beyond = site.walled_floor.steps_out(crossing.toward(side, in_doorway), side)
+
+  // The steps start on the square to the right of the crossing and below it.
+  behind = if side is :left | :top { 1 } else { 0 }
+  Distance {
+    length: in_doorway + beyond - behind,
+    landmark: if beyond > 0 { :wall } else { :doorway_edge },
+  }
 }
