@@ -21,12 +21,13 @@ The plan is saved as it changes, in floor.json if you name no file. To try it, p
 - **Sawing.** Every cut in the list is sawn exactly once, at its overall size, from a tile of the chosen size. The pieces from one tile lie inside it, with the saw's width between any two.
 - **Boxes.** They hold the whole tiles, the sawn ones and the spares on top, and one box fewer wouldn't.
 - **Slivers.** Given a piece's narrow parts, it's a sliver just if one is under the chosen width and some of that part is outside every tub and fixture. Finding those parts is only tested.
+- **Distances.** Given where the starting lines cross, each distance runs over floor to the first wall's face on that side, counting a wall that has a doorway in it. It's from a doorway's edge just if the floor ends there before any wall's face. Choosing the crossing, and putting the distances into words on the sheet, are only tested.
 
 ## What's checked as it runs
 - In every layout, the areas of the whole tiles, the pieces and the grout add up to the floor's.
 - Each suggestion is laid out in full, and is only offered if it has fewer slivers showing, or as many and a wider narrowest cut.
 
 ## What's only tested
-Finding the tiles to trim and the narrow parts of their pieces, and measuring the starting lines, are compared with models that look at every square millimeter of small generated rooms. Grain and factory edges, the search for offsets, the screen, the sheet and saving are tested too, and so is passing the plan's settings to each proved part.
+Finding the tiles to trim and the narrow parts of their pieces, and the starting lines and their distances as they're printed, are compared with models that look at every square millimeter of small generated rooms. Grain and factory edges, the search for offsets, the screen, the sheet and saving are tested too, and so is passing the plan's settings to each proved part.
 
 Reusing offcuts and suggesting offsets are quick searches, which may miss the very best answer.

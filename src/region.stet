@@ -91,6 +91,9 @@ pub fn Region.covers(self, rect: Rect) -> Bool {
 
 // How many steps it takes to get out of the region in a straight line, or 0 from outside it.
 pub fn Region.steps_out(self, from: Point, side: Side) -> Int {
+  claim result >= 0 and not @has(from.toward(side, result))
+  claim every step in 0..result { @has(from.toward(side, step)) }
+
   var steps = 0
   loop {
     point = from.toward(side, steps)

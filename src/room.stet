@@ -49,6 +49,16 @@ spec fn is_floor(shapes: [Shape], point: Point) -> Bool {
   }
 }
 
+spec fn is_walled_floor(shapes: [Shape], point: Point) -> Bool {
+  is_floor(shapes.filter(shape => shape.kind is not :doorway), point)
+}
+
+proof fn doorways_only_add_floor(shapes: [Shape], point: Point) {
+  claim if is_walled_floor(shapes, point) { is_floor(shapes, point) }
+
+  if shapes.size > 0 { doorways_only_add_floor(shapes[..shapes.size - 1], point) }
+}
+
 // Returns all that's to be tiled, which includes what's under the fixtures.
 pub fn floor_of(shapes: [Shape]) -> Region {
   claim every point: Point { result.has(point) == is_floor(shapes, point) }
@@ -92,13 +102,29 @@ pub type Site {
   pub readonly rim: List<Rect>,
   pub readonly fixtures: Region,
 }
+  claim every point: Point {
+    @doorways.has(point) == (@floor.has(point) and not @walled_floor.has(point))
+  }
+  claim every point: Point {
+    if @walled_floor.has(point) { @floor.has(point) }
+  }
 
 pub fn Site.new(shapes: [Shape]) -> Site {
   claim every point: Point { result.floor.has(point) == is_floor(shapes, point) }
+  claim every point: Point {
+    result.walled_floor.has(point) == is_walled_floor(shapes, point)
+  }
+
   claim every point: Point { result.fixtures.has(point) == is_hidden(shapes, point) }
 
   floor = floor_of(shapes)
   walled_floor = floor_of(shapes.filter(shape => shape.kind is not :doorway))
+  prove every point: Point {
+    if walled_floor.has(point) { floor.has(point) }
+  } by {
+    doorways_only_add_floor(shapes, point)
+  }
+
   doorways = floor.minus(walled_floor)
   Site { floor, walled_floor, doorways, rim: floor.rim(), fixtures: fixtures_of(shapes) }
 }

@@ -51,11 +51,48 @@ fn end_to_end(floor: Region, line: Rect, through: Point) -> Rect {
 pub type Landmark = wall | doorway_edge
 pub data Distance { length: Int, landmark: Landmark }
 
+// Whether there's such a landmark along that side of a square.
+spec fn is_landmark(site: Site, landmark: Landmark, square: Point, side: Side) -> Bool {
+  next = square.toward(side, 1)
+  match landmark {
+    :wall => site.walled_floor.has(square) and not site.walled_floor.has(next)
+    :doorway_edge => site.doorways.has(square) and not site.floor.has(next)
+  }
+}
+
+// How many steps it is from the crossing's square to the one whose far side is `length` away.
+spec fn last_step(side: Side, length: Int) -> Int {
+  if side is :left | :top { length } else { length - 1 }
+}
+
 // Measures from the crossing to the first wall's face on one side. If the lines cross in a doorway
 // and the floor ends before the tape has left it, there's only the doorway's edge to measure to.
 pub fn measure(site: Site, crossing: Point, side: Side) -> Distance {
+  require site.floor.has(crossing)
+
+  // What's named is really there, at that distance.
+  claim result.length >= 0
+  claim is_landmark(
+    site,
+    result.landmark,
+    crossing.toward(side, last_step(side, result.length)),
+    side,
+  )
+
+  // The tape lies on the floor, and passes no wall's face on its way.
+  claim every step in 0..last_step(side, result.length) {
+    site.floor.has(crossing.toward(side, step))
+      and not is_landmark(site, :wall, crossing.toward(side, step), side)
+  }
+
   in_doorway = site.doorways.steps_out(crossing, side)
-  beyond = site.walled_floor.steps_out(crossing.toward(side, in_doorway), side)
+  threshold = crossing.toward(side, in_doorway)
+  beyond = site.walled_floor.steps_out(threshold, side)
+  prove every step in in_doorway..in_doorway + beyond {
+    site.walled_floor.has(crossing.toward(side, step))
+  } by {
+    prove site.walled_floor.has(threshold.toward(side, step - in_doorway))
+  }
 
   // The steps start on the square to the right of the crossing and below it.
   behind = if side is :left | :top { 1 } else { 0 }
