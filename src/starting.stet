@@ -90,8 +90,6 @@ pub fn measure(site: Site, crossing: Point, side: Side) -> Distance {
   beyond = site.walled_floor.steps_out(threshold, side)
   prove every step in in_doorway..in_doorway + beyond {
     site.walled_floor.has(crossing.toward(side, step))
-  } by {
-    prove site.walled_floor.has(threshold.toward(side, step - in_doorway))
   }
 
   // The steps start on the square to the right of the crossing and below it.
