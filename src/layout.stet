@@ -5,7 +5,26 @@ import ./region { Region }
 import ./room { Site }
 
 // One piece to cut. `tile` is where the whole tile would lie if the walls weren't in its way.
-pub data Cut { tile: Rect, shape: Region, bounds: Rect }
+pub type Cut { pub readonly tile: Rect, pub readonly shape: Region, pub readonly bounds: Rect }
+  // `bounds` is what's listed and sawn, so it has to be the piece's true overall size.
+  claim @shape.just_fits(@bounds)
+  claim @tile.contains(@bounds)
+
+fn Cut.new(tile: Rect, take shape: Region) -> Cut {
+  proved require every point: Point {
+    if shape.has(point) { tile.has(point) }
+  }
+
+  claim result.tile == tile and result.shape == old shape
+
+  prove every part in shape.parts { tile.contains(part) } by {
+    prove shape.has(part.corner())
+    prove shape.has(Point { x: part.right - 1, y: part.bottom - 1 })
+  }
+
+  bounds = shape.bounds() else panic("a piece is never empty")
+  Cut { tile, shape, bounds }
+}
 
 pub fn Cut.is_notched(self) -> Bool { @shape.area() < @bounds.area() }
 
@@ -28,9 +47,7 @@ fn trim(tile: Rect, floor: Region) -> List<Cut> {
     result.count(cut => cut.shape.has(point)) == Int(tile.has(point) and floor.has(point))
   }
 
-  floor.within(tile).pieces().map(shape => {
-    Cut { tile, shape, bounds: shape.bounds() else panic("a piece is never empty") }
-  })
+  floor.within(tile).pieces().map(shape => Cut(tile, shape))
 }
 
 // Returns the cuts in no particular order. A tile that's partly on the floor has to cross its rim,

@@ -19,8 +19,20 @@ pub fn Region.area_in(self, rect: Rect) -> Int {
   @parts.sum(part => if part.intersection(rect) is some(common) { common.area() } else { 0 })
 }
 
-// Returns none if the region is empty.
+// All of the region is in the rectangle, and it reaches each of the four sides.
+pub spec fn Region.just_fits(self, rect: Rect) -> Bool {
+  (every point: Point {
+    if @has(point) { rect.has(point) }
+  })
+    and (any part in @parts { part.left == rect.left })
+    and (any part in @parts { part.top == rect.top })
+    and (any part in @parts { part.right == rect.right })
+    and any part in @parts { part.bottom == rect.bottom }
+}
+
 pub fn Region.bounds(self) -> Rect? {
+  claim if result is some(rect) { @just_fits(rect) } else { @parts.is_empty() }
+
   var bounds = try @parts.first()
   for part in @parts { bounds = bounds.hull(part) }
   bounds
