@@ -61,10 +61,17 @@ spec fn shows(strip: Strip, fixtures: Region) -> Bool {
   any point: Point { strip.rect.has(point) and not fixtures.has(point) }
 }
 
+pub spec fn is_narrower(strips: [Strip], than: Int) -> Bool {
+  any strip in strips { strip.width < than }
+}
+
+pub spec fn shows_narrower(strips: [Strip], fixtures: Region, than: Int) -> Bool {
+  any strip in strips { strip.width < than and shows(strip, fixtures) }
+}
+
 pub fn judge(strips: [Strip], fixtures: Region, min_width: Int) -> Verdict {
-  claim (result is :sound) == every strip in strips { strip.width >= min_width }
-  claim (result is :sliver)
-    == any strip in strips { strip.width < min_width and shows(strip, fixtures) }
+  claim (result is :sound) == not is_narrower(strips, min_width)
+  claim (result is :sliver) == shows_narrower(strips, fixtures, min_width)
 
   if strips.all(strip => strip.width >= min_width) { return :sound }
   for strip in strips {
@@ -74,10 +81,37 @@ pub fn judge(strips: [Strip], fixtures: Region, min_width: Int) -> Verdict {
   :hidden_sliver
 }
 
+pub spec fn is_under(narrowest: Int?, width: Int) -> Bool {
+  narrowest is some(least) and least < width
+}
+
 // With `only`, this leaves out the strips that are narrow the other way.
 pub fn score(cuts: [Cut], fixtures: Region, min_width: Int, only: Way? = none) -> Score {
+  claim if only is none {
+    result.slivers == cuts.count(cut => judge(strips_of(cut), fixtures, min_width) is :sliver)
+  }
+
+  claim if only is none {
+    result.hidden_slivers
+      == cuts.count(cut => judge(strips_of(cut), fixtures, min_width) is :hidden_sliver)
+  }
+
+  claim if only is none {
+    every width: Int {
+      is_under(result.narrowest, width)
+        == any cut in cuts { shows_narrower(strips_of(cut), fixtures, width) }
+    }
+  }
+
   var total = Score { slivers: 0, hidden_slivers: 0, narrowest: none }
-  for cut in cuts {
+  for at, cut in cuts {
+    invariant if only is none {
+      every width: Int {
+        is_under(total.narrowest, width)
+          == any done in cuts[..at] { shows_narrower(strips_of(done), fixtures, width) }
+      }
+    }
+
     var strips = strips_of(cut)
     if only is some(way) { strips.retain(strip => strip.way == way) }
     match judge(strips, fixtures, min_width) {
@@ -86,11 +120,28 @@ pub fn score(cuts: [Cut], fixtures: Region, min_width: Int, only: Way? = none) -
       :sliver => total.slivers += 1
     }
 
-    for strip in strips {
-      is_narrowest = strip.width < (total.narrowest else Int.max_value())
-      if is_narrowest and not fixtures.covers(strip.rect) { total.narrowest = strip.width }
-    }
+    total.narrowest = narrowest_showing(strips, fixtures, total.narrowest)
   }
 
   total
+}
+
+// Returns the least of `so_far` and the widths of the strips that show.
+fn narrowest_showing(strips: [Strip], fixtures: Region, so_far: Int?) -> Int? {
+  claim every width: Int {
+    is_under(result, width) == (is_under(so_far, width) or shows_narrower(strips, fixtures, width))
+  }
+
+  var narrowest = so_far
+  for at, strip in strips {
+    invariant every width: Int {
+      is_under(narrowest, width)
+        == (is_under(so_far, width) or shows_narrower(strips[..at], fixtures, width))
+    }
+
+    is_narrowest = strip.width < (narrowest else Int.max_value())
+    if is_narrowest and not fixtures.covers(strip.rect) { narrowest = strip.width }
+  }
+
+  narrowest
 }

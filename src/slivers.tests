@@ -76,3 +76,24 @@ test "each verdict matches measuring through every millimeter of the piece" (
     expect judge(strips_of(cut), site.fixtures, min_width) == slow_verdict(cut, shapes, min_width)
   }
 }
+
+test "the score matches measuring through every millimeter of every piece" (
+  extras: List<SmallShape>,
+  small: SmallPattern,
+  min_width: Small,
+) {
+  shapes = small_room(extras)
+  site = Site(shapes)
+  cuts = Layout(site, small.pattern()).cuts
+  total = score(cuts, site.fixtures, min_width)
+  verdicts = cuts.map(cut => slow_verdict(cut, shapes, min_width))
+  expect total.slivers == verdicts.count(verdict => verdict is :sliver)
+  expect total.hidden_slivers == verdicts.count(verdict => verdict is :hidden_sliver)
+
+  // The narrowest cut is the largest sliver width at which none would show.
+  narrowest = total.narrowest else Int.max_value()
+  expect cuts.all(cut => slow_verdict(cut, shapes, narrowest) is not :sliver)
+  if total.narrowest is not none {
+    expect cuts.any(cut => slow_verdict(cut, shapes, narrowest + 1) is :sliver)
+  }
+}
