@@ -81,12 +81,12 @@ fn best_source(stocks: [Stock], index: Size, cut: Cut, keeps_edges: Bool) -> Sou
   best
 }
 
-spec fn times_sawn(stocks: [Stock], cut: Int) -> Int {
+pub spec fn times_sawn(stocks: [Stock], cut: Int) -> Int {
   stocks.sum(stock => stock.pieces.count(piece => piece.cut == cut))
 }
 
 // It's the tiler's tile and saw, and each piece is as large as the cut that it's for.
-spec fn is_as_ordered(stock: Stock, cuts: [Cut], tile: Tile, saw: Saw) -> Bool {
+pub spec fn is_as_ordered(stock: Stock, cuts: [Cut], tile: Tile, saw: Saw) -> Bool {
   stock.outline.width() == tile.length
     and stock.outline.height() == tile.width
     and stock.kerf == saw.kerf

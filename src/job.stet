@@ -8,7 +8,6 @@ import ./slivers { Score, Verdict }
 import ./starting { StartingLines }
 import ./stock { Stock }
 
-// `verdicts` has one for each of the layout's cuts.
 pub type Job {
   pub readonly plan: Plan,
   pub readonly site: Site,
@@ -19,12 +18,39 @@ pub type Job {
   pub readonly stocks: List<Stock>,
   pub readonly order: Order,
 }
+  // It's the plan's own room and pattern.
+  claim @site.is_as_drawn(@plan.shapes)
+  claim @layout == Layout(@site, @plan.pattern)
+  claim @lines == starting.starting_lines(@site.floor, @plan.pattern)
+
+  // Each cut has a verdict, by the plan's fixtures and sliver width, and the score adds those up.
+  claim @verdicts.size == @layout.cuts.size
+  claim every index, cut in @layout.cuts {
+    @verdicts[index] == slivers.judge(slivers.strips_of(cut), @site.fixtures, @plan.min_width)
+  }
+  claim @score.slivers == @verdicts.count(verdict => verdict is :sliver)
+  claim @score.hidden_slivers == @verdicts.count(verdict => verdict is :hidden_sliver)
+  claim every width: Int {
+    slivers.is_under(@score.narrowest, width) == any cut in @layout.cuts {
+      slivers.shows_narrower(slivers.strips_of(cut), @site.fixtures, width)
+    }
+  }
+
+  // Each cut is sawn once, at its size, from the plan's tile and with the plan's saw.
+  claim every cut in 0..@layout.cuts.size { cutting.times_sawn(@stocks, cut) == 1 }
+  claim every stock in @stocks {
+    cutting.is_as_ordered(stock, @layout.cuts, @plan.pattern.tile, @plan.saw)
+  }
+
   // The boxes hold every tile that's laid whole or sawn, and the spares on top.
   claim @order.boxes * @plan.tiles_per_box * 100
     >= (@layout.whole_tiles + @stocks.size) * (100 + @plan.spares_percent)
   // One box fewer wouldn't.
   claim (@order.boxes - 1) * @plan.tiles_per_box * 100
     < (@layout.whole_tiles + @stocks.size) * (100 + @plan.spares_percent)
+  // The tiles and spares that are listed are the same ones.
+  claim @order.tiles == @layout.whole_tiles + @stocks.size
+  claim (@order.spares - 1) * 100 < @order.tiles * @plan.spares_percent <= @order.spares * 100
 
 pub fn Job.new(take plan: Plan) -> Job {
   site = Site(plan.shapes)

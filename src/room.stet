@@ -109,13 +109,16 @@ pub type Site {
     if @walled_floor.has(point) { @floor.has(point) }
   }
 
-pub fn Site.new(shapes: [Shape]) -> Site {
-  claim every point: Point { result.floor.has(point) == is_floor(shapes, point) }
-  claim every point: Point {
-    result.walled_floor.has(point) == is_walled_floor(shapes, point)
+pub spec fn Site.is_as_drawn(self, shapes: [Shape]) -> Bool {
+  every point: Point {
+    @floor.has(point) == is_floor(shapes, point)
+      and @walled_floor.has(point) == is_walled_floor(shapes, point)
+      and @fixtures.has(point) == is_hidden(shapes, point)
   }
+}
 
-  claim every point: Point { result.fixtures.has(point) == is_hidden(shapes, point) }
+pub fn Site.new(shapes: [Shape]) -> Site {
+  claim result.is_as_drawn(shapes)
 
   floor = floor_of(shapes)
   walled_floor = floor_of(shapes.filter(shape => shape.kind is not :doorway))
