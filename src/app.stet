@@ -46,17 +46,23 @@ pub type App {
   pub save_problem: Text = "",
   past: List<Frozen<Plan>> = [],
 }
+  // No suggestion outlasts the plan that it was made for.
+  claim every suggestion in @suggestions { suggestion.improves(@job) }
 
 pub fn App.new(take plan: Plan) -> App { App { job: Frozen.of(Job(plan)) } }
 
 // Every change goes through here, so that it can be undone, and the cuts are never out of date.
 fn App.change(edit self, take plan: Plan) {
+  claim @job.plan == old plan
+
   if plan == @job.plan { return }
   @past.push(Frozen.of(@job.plan))
   @lay_out(plan)
 }
 
 fn App.lay_out(edit self, take plan: Plan) {
+  claim @job.plan == old plan
+
   @job = Frozen.of(Job(plan))
   @suggestions.clear()
   @shape_index = min(@shape_index, max(@job.plan.shapes.size - 1, 0))
@@ -114,6 +120,10 @@ pub fn App.preview_next(edit self) {
 }
 
 pub fn App.take_suggestion(edit self) {
+  claim if (old @suggestions).get(old @previewed) is some(chosen) {
+    @job.plan == chosen.job.plan and suggest.looks_better(@job, old @job)
+  }
+
   if @suggestions.get(@previewed) is some(chosen) { @change(chosen.job.plan) }
 }
 

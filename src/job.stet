@@ -20,6 +20,7 @@ pub type Job {
 }
   // It's the plan's own room and pattern.
   claim @site.is_as_drawn(@plan.shapes)
+  claim @site == Site(@plan.shapes)
   claim @layout == Layout(@site, @plan.pattern)
   claim @lines == starting.starting_lines(@site.floor, @plan.pattern)
 
@@ -53,6 +54,8 @@ pub type Job {
   claim (@order.spares - 1) * 100 < @order.tiles * @plan.spares_percent <= @order.spares * 100
 
 pub fn Job.new(take plan: Plan) -> Job {
+  claim result.plan == old plan
+
   site = Site(plan.shapes)
   layout = Layout(site, plan.pattern)
   verdicts =

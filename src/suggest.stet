@@ -39,7 +39,16 @@ fn ranked(trials: [Trial], merit: Merit) -> List<Trial> {
   })
 }
 
+// It's the same pattern in all but its starting point.
+spec fn is_slid(pattern: Pattern, from: Pattern, dx: Int, dy: Int) -> Bool {
+  pattern.start_x == from.start_x + dx
+    and pattern.start_y == from.start_y + dy
+    and pattern == Pattern { ..from, start_x: pattern.start_x, start_y: pattern.start_y }
+}
+
 fn try_slide(job: Job, dx: Int, dy: Int, only: Way? = none) -> Trial? {
+  claim if result is some(trial) { is_slid(trial.pattern, job.plan.pattern, trial.dx, trial.dy) }
+
   pattern = try job.plan.pattern.slid(dx, dy)
   cuts = layout.find_cuts(job.site, pattern)
   Trial { dx, dy, pattern, score: slivers.score(cuts, job.site.fixtures, job.plan.min_width, only) }
@@ -70,6 +79,8 @@ fn shortlist(job: Job, way: Way, held: Int) -> Set<Int> {
 // Sliding across mostly changes the cuts at the side walls, and sliding down those at the others.
 // So this searches each way by itself and combines the best, and then again from the best pair.
 fn search(job: Job) -> List<Trial> {
+  claim every trial in result { is_slid(trial.pattern, job.plan.pattern, trial.dx, trial.dy) }
+
   var trials = List<Trial>(), x = 0, y = 0
   for _ in 0..2 {
     down = shortlist(job, :down, x)
@@ -86,19 +97,57 @@ fn search(job: Job) -> List<Trial> {
   trials
 }
 
+spec fn slivers_showing(job: Job) -> Int { job.verdicts.count(verdict => verdict is :sliver) }
+
+spec fn shows_cut_under(job: Job, width: Int) -> Bool {
+  any cut in job.layout.cuts {
+    slivers.shows_narrower(slivers.strips_of(cut), job.site.fixtures, width)
+  }
+}
+
+// What the tiler would see on the two floors. This mustn't use `is_better` or the scores, since
+// it's here to catch a slip in them.
+pub spec fn looks_better(job: Job, than: Job) -> Bool {
+  opaque
+
+  slivers_showing(job) < slivers_showing(than)
+    or (slivers_showing(job) == slivers_showing(than) and any width: Int {
+      shows_cut_under(than, width) and not shows_cut_under(job, width)
+    })
+}
+
+pub spec fn Suggestion.improves(self, job: Job) -> Bool {
+  is_slid(@job.plan.pattern, job.plan.pattern, @dx, @dy)
+    and @job.plan == Plan { ..job.plan, pattern: @job.plan.pattern }
+    and looks_better(@job, job)
+}
+
+proof fn a_better_score_looks_better(job: Job, than: Job) {
+  claim if is_better(job.score, than.score) { looks_better(job, than) }
+
+  width = width_of(job.score)
+  prove slivers.is_under(job.score.narrowest, width) == shows_cut_under(job, width)
+  prove slivers.is_under(than.score.narrowest, width) == shows_cut_under(than, width)
+}
+
 // Returns the offsets with the fewest slivers that were found, or none if nothing is better.
 pub fn suggestions(job: Job) -> List<Suggestion> {
-  claim every suggestion in result { is_better(suggestion.job.score, job.score) }
+  claim every suggestion in result { suggestion.improves(job) }
   claim every suggestion in result { suggestion.job.score.slivers <= job.score.slivers }
 
   trials = search(job).filter(trial => is_better(trial.score, job.score))
   var found = List<Suggestion>()
   for merit in Merit.all {
+    invariant every suggestion in found { suggestion.improves(job) }
+
     trial = ranked(trials, merit).first() else break
     if found.any(other => other.dx == trial.dx and other.dy == trial.dy) { continue }
 
     moved = Job(Plan { ..job.plan, pattern: trial.pattern })
     if moved.score != trial.score { panic("a trial is scored as its whole job is") }
+    proof a_better_score_looks_better(moved, job)
+    prove is_slid(trial.pattern, job.plan.pattern, trial.dx, trial.dy)
+    prove looks_better(moved, job)
     found.push(Suggestion { merit, dx: trial.dx, dy: trial.dy, job: Frozen.of(moved) })
   }
 

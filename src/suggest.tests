@@ -1,4 +1,4 @@
-import ./pattern { Style }
+import ./pattern { Style, Tile }
 import ./samples { Small, SmallPattern, SmallShape, shape, small_room, squares }
 
 fn moves_for(width: Int) -> List<(Merit, Int, Int, Int?)> {
@@ -9,6 +9,18 @@ fn moves_for(width: Int) -> List<(Merit, Int, Int, Int?)> {
 test "a sliver is widened just enough, or shared evenly between the two walls" {
   // Three tiles and their joints take 909 mm, which leaves 20.
   expect moves_for(929) == [(:smallest_move, -40, 0, 60), (:widest_cuts, -140, 0, 160)]
+}
+
+test "with no sliver to mend, a wider narrowest cut is still offered" {
+  // That leaves 91 mm, which can be shared with a whole tile as 195 and 196.
+  expect moves_for(1000) == [(:smallest_move, -1, 0, 92), (:widest_cuts, -104, 0, 195)]
+}
+
+test "even a slab is slid by no more than 300 mm" {
+  // Sharing the last 20 mm evenly would take a slide of 590.
+  pattern = Pattern { ..squares, tile: Tile { length: 1200, width: 300 } }
+  job = Job(Plan { ..Plan.sample(), shapes: [shape(:room, 0, 0, 1223, 300)], pattern })
+  expect suggestions(job).map(found => (found.dx, found.dy)) == [(-40, 0), (-300, 0)]
 }
 
 test "nothing is suggested for a floor with no cuts, or for no floor" {
