@@ -20,6 +20,8 @@ const wall_style = Style { bold: true }
 const sliver_number_style = Style { color: :numbered(231), background: :numbered(160), bold: true }
 const highlight_style = Style { color: :numbered(157), background: :numbered(28) }
 
+const sliver_mark: Char = '█'
+
 // The lines that leave the middle of a character: 0 for none, 1 for a joint and 2 for a wall.
 data Arms { up: Int = 0, right: Int = 0, down: Int = 0, left: Int = 0 }
 
@@ -167,7 +169,7 @@ fn Picture.draw_starting_lines(edit self, job: Job) {
 fn Picture.draw_slivers(edit self, job: Job) {
   for (verdict, mark, style) in [
     (slivers.Verdict.hidden_sliver, '▒', hidden_style),
-    (slivers.Verdict.sliver, '█', sliver_style),
+    (slivers.Verdict.sliver, sliver_mark, sliver_style),
   ] {
     for index, cut in job.layout.cuts {
       if job.verdicts[index] != verdict { continue }
@@ -206,7 +208,7 @@ fn Picture.name_shapes(edit self, job: Job) {
 }
 
 // Writes ASCII text in the middle of a rectangle, or else on the row above or below. It's left out
-// if it would run into other labels there.
+// if it would run into other labels there. Only a sliver's number may cover a sliver's mark.
 fn Picture.label(edit self, rect: Rect, text: Str, style: Style?) {
   inside = @view.inside(rect)
   middle =
@@ -215,6 +217,10 @@ fn Picture.label(edit self, rect: Rect, text: Str, style: Style?) {
     place = middle.moved(0, dy)
     var is_free = inside.top <= place.top < inside.bottom
     @paint(Rect(place.left - 1, place.top, text.size + 2, 1), spot => if spot.is_label {
+      is_free = false
+    })
+
+    @paint(place, spot => if spot.mark == sliver_mark and style != sliver_number_style {
       is_free = false
     })
 

@@ -1,3 +1,4 @@
+import ./measuring { slow_verdict, thin_points }
 import ./plan { Plan }
 import ./room { Shape }
 import ./samples { SmallPattern, SmallShape, shape, small_room, squares }
@@ -29,6 +30,48 @@ test "walls, joints, starting lines, cuts and both kinds of sliver are drawn" {
 
 test "a sliver of one millimeter is marked in a large room" {
   expect drawn([shape(:room, 0, 0, 15_151, 15_150)], 40, 20).any(line => line.contains("█"))
+}
+
+test "a doorway's name doesn't cover its slivers" {
+  // The doorway leaves 17 mm of a tile, and is narrower than its name at this scale.
+  lines = drawn([shape(:room, 0, 0, 6060, 6060), shape(:doorway, 3030, 6060, 760, 17)], 53, 21)
+  expect lines.any(line => line.contains("█")) and lines.any(line => line.contains("doorway"))
+}
+
+// Returns the column and row of each character that's a sliver's mark, or part of its number.
+fn marked_as_slivers(frame: Frame) -> Set<(Int, Int)> {
+  var marked = Set<(Int, Int)>()
+  for row, runs in frame.runs() {
+    var column = 0
+    for run in runs {
+      for letter in run.text.chars {
+        if letter == '█' or run.style == sliver_number_style { marked.add((column, row)) }
+        column += 1
+      }
+    }
+  }
+
+  marked
+}
+
+test "all of a sliver's thin part is marked, to within a character, at any scale" (
+  extras: List<SmallShape>,
+  small: SmallPattern,
+  min_width: samples.Small,
+  columns: samples.Small,
+  rows: samples.Small,
+) {
+  shapes = small_room(extras)
+  job = Job(Plan { ..Plan.sample(), shapes, pattern: small.pattern(), min_width })
+  view = Viewport.fitting(job.plan.extent(), columns + 3, rows + 3)
+  marked = marked_as_slivers(draw(job, view, []))
+  showing = job.layout.cuts.filter(cut => slow_verdict(cut, shapes, min_width) is :sliver)
+  expect marked.is_empty() == showing.is_empty()
+  for point in showing.flat_map(cut => thin_points(cut, min_width)) {
+    column = (point.x - view.left) / view.scale
+    row = (point.y - view.top) / (2 * view.scale)
+    expect [-1, 0, 1].any(dx => [-1, 0, 1].any(dy => marked.has((column + dx, row + dy))))
+  }
 }
 
 test "any room can be drawn at any size" (

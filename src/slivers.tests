@@ -1,4 +1,5 @@
 import ./layout { Layout }
+import ./measuring { slow_verdict }
 import ./room { Shape, Site }
 import ./samples { SmallPattern, SmallShape, Small, shape, small_room, squares }
 
@@ -29,40 +30,6 @@ test "a sliver is discounted only if all of it is hidden, by one fixture or seve
   expect score_of([floor, tub]) == Score { slivers: 1, hidden_slivers: 0, narrowest: 17 }
   expect score_of([floor, tub, shape(:fixture, 303, 299, 17, 1)])
     == Score { slivers: 0, hidden_slivers: 1, narrowest: none }
-}
-
-// Walks from the point both ways until it leaves the piece, and returns the distance.
-fn distance_through(cut: Cut, point: Point, dx: Int, dy: Int) -> Int {
-  var distance = 1
-  for way in [1, -1] {
-    var next = Point { x: point.x + way * dx, y: point.y + way * dy }
-    while cut.shape.has(next) {
-      distance += 1
-      next = Point { x: next.x + way * dx, y: next.y + way * dy }
-    }
-  }
-
-  distance
-}
-
-fn slow_verdict(cut: Cut, shapes: [Shape], min_width: Int) -> Verdict {
-  var verdict = Verdict.sound
-  for y in cut.bounds.top..cut.bounds.bottom {
-    for x in cut.bounds.left..cut.bounds.right {
-      point = Point { x, y }
-      if not cut.shape.has(point) { continue }
-      is_thin = distance_through(cut, point, 1, 0) < min(min_width, cut.tile.width())
-        or distance_through(cut, point, 0, 1) < min(min_width, cut.tile.height())
-      if not is_thin { continue }
-      if not shapes.any(drawn => drawn.kind is :tub | :fixture and drawn.rect().has(point)) {
-        return :sliver
-      }
-
-      verdict = :hidden_sliver
-    }
-  }
-
-  verdict
 }
 
 test "each verdict matches measuring through every millimeter of the piece" (

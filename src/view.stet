@@ -98,7 +98,11 @@ fn floor_picture(job: Job, camera: Camera, highlighted: [Rect]) {
   ui.canvas((edit frame) => {
     view = camera.view(extent, highlighted.first() else extent, frame.columns, frame.rows)
     frame.put_frame(0, 0, picture.draw(job, view, highlighted))
-    if not picture.shows_joints(job, view) { frame.put(0, 0, "Zoom in to see the joints.", dim) }
+
+    // Unlike the first row, the last is always blank while the whole plan is in view.
+    if not picture.shows_joints(job, view) {
+      frame.put(0, frame.rows - 1, "Zoom in to see the joints.", dim)
+    }
   })
 }
 

@@ -1,6 +1,6 @@
 // A Session runs the view with no terminal.
 import ./plan { Plan }
-import ./samples { shape }
+import ./samples { shape, squares }
 import ./slivers
 
 const up = "\x1b[A"
@@ -137,4 +137,14 @@ test "the sheet scrolls, and follows an undo" {
 
 test "the selected room doesn't hide the tub that's in it" {
   expect shows("2", "░░") and shows("2", "┃░░·····")
+}
+
+test "the advice to zoom in doesn't cover a sliver" {
+  // The plan just fills the picture's height, so the alcove's sliver is in the very first row.
+  shapes = [shape(:room, 0, 0, 9090, 7748), shape(:alcove, 303, -4, 300, 4)]
+  var app = App(Plan { ..Plan.sample(), shapes, pattern: squares })
+  var session = ui.Session.new((80, 24))
+  screen = render(edit session, edit app)
+  expect app.job.score.slivers == 1 and screen.contains("Zoom in to see the joints.")
+  expect screen.lines()[1].contains("█")
 }

@@ -74,9 +74,14 @@ fn between(first: Int, last: Int, middle: Int) -> (Int, Int) {
   if last - first >= 2 { (first + 1, last) } else { (middle, middle + 1) }
 }
 
-test "all four sides of an area are in view" (width: u16, height: u16, columns: u8, rows: u8) {
+test "all four sides of an area are in view, above the last row" (
+  width: u16,
+  height: u16,
+  columns: u8,
+  rows: u8,
+) {
   area = Rect(-700, 40, Int(width) + 1, Int(height) + 1)
   view = Viewport.fitting(area, Int(columns) + 3, Int(rows) + 3)
   expect view.column_of(area.left) >= 0 and view.column_of(area.right) < view.columns
-  expect view.row_of(area.top) >= 0 and view.row_of(area.bottom) < view.rows
+  expect view.row_of(area.top) >= 0 and view.row_of(area.bottom) < view.rows - 1
 }
