@@ -1,6 +1,9 @@
 // Rooms and patterns for tests. The generated ones are small, so that a model can look at every
 // square millimeter, and so that walls often meet tiles' edges and each other.
+import ./boxes { SparesPercent, TilesPerBox }
+import ./cutting { Saw }
 import ./pattern { Pattern, Style, Tile }
+import ./plan { Plan }
 import ./room { Kind, Shape }
 
 pub type Small = Int where 0 <= it <= 60
@@ -37,6 +40,27 @@ pub fn SmallPattern.pattern(self) -> Pattern {
     is_turned: @is_turned,
     start_x: @start_x,
     start_y: @start_y,
+  }
+}
+
+pub data SmallPlan {
+  extras: List<SmallShape>,
+  pattern: SmallPattern,
+  min_width: Small,
+  kerf: Tiny,
+  keeps_edges: Bool,
+  spares_percent: SparesPercent,
+  tiles_per_box: TilesPerBox,
+}
+
+pub fn SmallPlan.plan(self) -> Plan {
+  Plan {
+    shapes: small_room(@extras),
+    pattern: @pattern.pattern(),
+    min_width: @min_width,
+    saw: Saw { kerf: @kerf, keeps_edges: @keeps_edges },
+    spares_percent: @spares_percent,
+    tiles_per_box: @tiles_per_box,
   }
 }
 

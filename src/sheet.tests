@@ -1,7 +1,13 @@
+import ./geometry { Rect }
+import ./measuring { slow_verdict }
 import ./pattern { Pattern }
 import ./plan { Plan }
+import ./reading { listed_cuts, numbers_after }
 import ./room { Shape }
-import ./samples { Small, SmallPattern, SmallShape, is_drawn_as_floor, shape, small_room, squares }
+import ./samples {
+  Small, SmallPattern, SmallPlan, SmallShape, high, is_drawn_as_floor, low, shape, small_room,
+  squares,
+}
 
 test "a room that's worked out by hand" {
   // Two columns of whole tiles leave 94 mm, and two rows leave 24. A post takes the first corner.
@@ -74,6 +80,76 @@ test "the sizes in the cut list, less their notches, add up to the floor" (
   }
 
   expect area + job.layout.grout_area == job.site.floor.area()
+}
+
+fn tile_at(pattern: Pattern, point: Point) -> Rect { pattern.tile_in(pattern.slot_at(point)) }
+
+test "pieces that are notched and laid as listed leave just the whole tiles to lay" (
+  small: SmallPlan,
+) {
+  plan = small.plan()
+  text = sheet(Job(plan))
+  cuts = listed_cuts(text)
+  var bare = Map<Rect, Int>()
+  for y in low..high {
+    for x in low..high {
+      point = Point { x, y }
+      tile = tile_at(plan.pattern, point)
+      pieces = cuts.count(cut => cut.has(point))
+      if is_drawn_as_floor(plan.shapes, x, y) and tile.has(point) {
+        expect pieces <= 1
+        if pieces == 0 { bare.increment(tile) }
+      } else {
+        expect pieces == 0
+      }
+    }
+  }
+
+  expect bare.all((tile, area) => area == tile.area())
+  expect numbers_after(text, "Whole tiles") == [bare.size]
+  for cut in cuts {
+    expect tile_at(plan.pattern, cut.laid.corner()).contains(cut.laid)
+    expect cut.notches.all(notch => cut.laid.contains(notch))
+  }
+}
+
+test "the cuts are numbered in reading order, and each sliver is named" (small: SmallPlan) {
+  job = Job(small.plan())
+  text = sheet(job)
+  cuts = listed_cuts(text)
+  expect cuts.map(cut => cut.laid) == job.layout.cuts.map(cut => cut.bounds)
+  expect cuts.map(cut => (cut.laid.top, cut.laid.left)).is_sorted()
+  for index, cut in cuts {
+    expect cut.number == index + 1
+    expect cut.remark
+      == match slow_verdict(job.layout.cuts[index], job.plan.shapes, small.min_width) {
+        :sound => ""
+        :hidden_sliver => "sliver, hidden"
+        :sliver => "SLIVER"
+      }
+  }
+
+  expect numbers_after(text, "Slivers") == [
+    cuts.count(cut => cut.remark == "SLIVER"),
+    cuts.count(cut => cut.remark == "sliver, hidden"),
+    small.min_width,
+  ]
+}
+
+test "notches are measured from their piece, and not from its tile or the plan" {
+  // A standing tile loses 40 at its left and 70 at its top. A post and a corner then notch it.
+  shapes = [
+    shape(:room, 140, 270, 260, 530),
+    shape(:wall, 170, 390, 20, 10),
+    shape(:wall, 330, 720, 70, 80),
+  ]
+  pattern = Pattern { ..Plan.sample().pattern, is_turned: true, start_x: 100, start_y: 200 }
+  expect cut_list(Job(Plan { ..Plan.sample(), shapes, pattern })).lines()[3..] == [
+    "No.       Size   Laid at  Tile  Notes",
+    "  1  260 × 530  140, 270     1  SLIVER",
+    "                                remove 20 × 10 at 30, 120",
+    "                                remove 70 × 80 at 190, 450",
+  ]
 }
 
 // Returns the sheet's two rows of distances, for the ║ line and then the ═ line.

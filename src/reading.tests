@@ -1,0 +1,51 @@
+// Reads a printed sheet back, as the tiler would. It knows nothing of the job but those words.
+import ./geometry { Point, Rect }
+
+// Returns the lines from just after one heading to just before the next.
+fn section(sheet: Str, heading: Str, next: Str) -> List<Str> {
+  rest = sheet.cut_text("\n{heading}\n").1 else panic("the sheet has no {heading}")
+  rest.cut_text("\n{next}\n").0.lines()
+}
+
+// A section's table comes after its first blank line, and starts with a row of titles.
+fn table_rows(lines: [Str]) -> List<Str> {
+  blank = lines.find("") else return []
+  lines[blank + 2..].filter(line => not line.is_empty())
+}
+
+fn numbers_in(text: Str) -> List<Int> {
+  text.replace("°", "").words().filter_map(word => word.trim_suffix(",").to_int())
+}
+
+// Returns the numbers that follow these words on their line.
+pub fn numbers_after(sheet: Str, words: Str) -> List<Int> {
+  rest = sheet.cut_text(words).1 else panic("the sheet doesn't say {words}")
+  numbers_in(rest.cut('\n').0.replace(".", ""))
+}
+
+// `laid` and `notches` are where they end up on the floor.
+pub data ListedCut { number: Int, laid: Rect, tile: Int, remark: Text, notches: List<Rect> }
+
+pub fn ListedCut.has(self, point: Point) -> Bool {
+  @laid.has(point) and not @notches.any(notch => notch.has(point))
+}
+
+pub fn listed_cuts(sheet: Str) -> List<ListedCut> {
+  var cuts = List<ListedCut>()
+  for row in table_rows(section(sheet, "CUT LIST", "OFFCUTS")) {
+    (start, notch) = row.cut_text("remove ")
+    if not start.is_blank() {
+      [number, across, down, x, y, tile] = numbers_in(start) else panic("can't read {row}")
+      remark = start.words().list()[7..].join(" ")
+      cuts.push(ListedCut { number, laid: Rect(x, y, across, down), tile, remark, notches: [] })
+    }
+
+    if notch is some(text) {
+      [across, down, x, y] = numbers_in(text) else panic("can't read {row}")
+      edit cut = cuts[cuts.size - 1]
+      cut.notches.push(Rect(cut.laid.left + x, cut.laid.top + y, across, down))
+    }
+  }
+
+  cuts
+}
