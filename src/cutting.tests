@@ -1,6 +1,6 @@
 import ./layout { Layout }
 import ./room { Site }
-import ./samples { SmallPattern, SmallShape, shape, small_room, squares }
+import ./samples { SmallPattern, SmallShape, factory_edges, shape, small_room, squares }
 
 // Counts the tiles that it takes to floor alcoves of these widths, each at the start of a row.
 fn tiles_for(widths: [Int], saw: Saw) -> Int {
@@ -21,16 +21,6 @@ test "the middle of a tile is only used if sawn edges may meet the grout" {
 
 test "each large piece is paired with the small one that fits it best" {
   expect tiles_for([50, 140, 240, 150], Saw { kerf: 3, keeps_edges: true }) == 2
-}
-
-// Says whether the left, top, right and bottom sides of the part lie on the tile's.
-fn factory_edges(part: Rect, tile: Rect) -> [Bool; 4] {
-  [
-    part.left == tile.left,
-    part.top == tile.top,
-    part.right == tile.right,
-    part.bottom == tile.bottom,
-  ]
 }
 
 test "pieces keep their grain and their factory edges" (

@@ -49,3 +49,20 @@ pub fn listed_cuts(sheet: Str) -> List<ListedCut> {
 
   cuts
 }
+
+// `area` is on the tile, as that lies on the saw.
+pub data SawnPiece { tile: Int, cut: Int, area: Rect, degrees: Int }
+
+pub fn sawn_pieces(sheet: Str) -> List<SawnPiece> {
+  var pieces = List<SawnPiece>()
+  for row in table_rows(section(sheet, "OFFCUTS", "TO BUY")) {
+    // A tile is only named on its first row, and a piece that isn't turned has no angle.
+    var numbers = numbers_in(row)
+    if not row.ends_with("° from how it's laid") { numbers.push(0) }
+    if numbers.size == 6 { numbers.insert(0, pieces[pieces.size - 1].tile) }
+    [tile, cut, across, down, x, y, degrees] = numbers else panic("can't read {row}")
+    pieces.push(SawnPiece { tile, cut, area: Rect(x, y, across, down), degrees })
+  }
+
+  pieces
+}

@@ -2,6 +2,7 @@
 // square millimeter, and so that walls often meet tiles' edges and each other.
 import ./boxes { SparesPercent, TilesPerBox }
 import ./cutting { Saw }
+import ./geometry { Rect }
 import ./pattern { Pattern, Style, Tile }
 import ./plan { Plan }
 import ./room { Kind, Shape }
@@ -78,6 +79,16 @@ pub fn is_drawn_as_floor(shapes: [Shape], x: Int, y: Int) -> Bool {
   }
 
   is_floor
+}
+
+// Says whether the left, top, right and bottom sides of the part lie on the tile's.
+pub fn factory_edges(part: Rect, tile: Rect) -> [Bool; 4] {
+  [
+    part.left == tile.left,
+    part.top == tile.top,
+    part.right == tile.right,
+    part.bottom == tile.bottom,
+  ]
 }
 
 // Tiles of 300 by 300 mm, with 3 mm of grout.

@@ -1,12 +1,13 @@
+import ./cutting { Saw }
 import ./geometry { Rect }
 import ./measuring { slow_verdict }
-import ./pattern { Pattern }
+import ./pattern { Pattern, Style, Tile }
 import ./plan { Plan }
-import ./reading { listed_cuts, numbers_after }
+import ./reading { listed_cuts, numbers_after, sawn_pieces }
 import ./room { Shape }
 import ./samples {
-  Small, SmallPattern, SmallPlan, SmallShape, high, is_drawn_as_floor, low, shape, small_room,
-  squares,
+  Small, SmallPattern, SmallPlan, SmallShape, factory_edges, high, is_drawn_as_floor, low, shape,
+  small_room, squares,
 }
 
 test "a room that's worked out by hand" {
@@ -150,6 +151,110 @@ test "notches are measured from their piece, and not from its tile or the plan" 
     "                                remove 20 × 10 at 30, 120",
     "                                remove 70 × 80 at 190, 450",
   ]
+}
+
+// Whether straight cuts, each right through what's on the saw, can part the pieces and touch none.
+fn can_be_parted(pieces: [Rect], kerf: Int) -> Bool {
+  if pieces.size <= 1 { return true }
+  for rects in [copy pieces, pieces.map(piece => piece.transposed())] {
+    for edge in rects.map(rect => rect.right) {
+      near = rects.filter(rect => rect.right <= edge)
+      far = rects.filter(rect => rect.left >= edge + kerf)
+      if not far.is_empty() and near.size + far.size == rects.size {
+        return can_be_parted(near, kerf) and can_be_parted(far, kerf)
+      }
+    }
+  }
+
+  false
+}
+
+expect can_be_parted([Rect(0, 0, 9, 5), Rect(0, 7, 9, 5)], 2)
+expect not can_be_parted([Rect(0, 0, 9, 5), Rect(0, 7, 9, 5)], 3)
+
+expect not can_be_parted(
+  [Rect(0, 0, 2, 1), Rect(2, 0, 1, 2), Rect(1, 2, 2, 1), Rect(0, 1, 1, 2)],
+  0,
+)
+
+// Follows the cut list's Tile column and the OFFCUTS table, with the tiles that TO BUY allows for.
+fn check_sawing(plan: Plan) {
+  text = sheet(Job(plan))
+  cuts = listed_cuts(text)
+  sawn = sawn_pieces(text)
+  tiles = numbers_after(text, "Tiles to cut")[0]
+  expect cuts.all(cut => 1 <= cut.tile <= tiles)
+  if cuts.size == tiles {
+    expect text.contains("None is reused.")
+  } else {
+    expect numbers_after(text, "which saves") == [cuts.size - tiles]
+  }
+
+  for tile in 1..=tiles {
+    listed = cuts.filter(cut => cut.tile == tile).map(cut => cut.number)
+    pieces = sawn.filter(piece => piece.tile == tile)
+    expect not listed.is_empty()
+    expect pieces.map(piece => piece.cut).sorted() == if listed.size > 1 { listed } else { [] }
+    expect can_be_parted(pieces.map(piece => piece.area), plan.saw.kerf)
+  }
+
+  on_saw = Rect(0, 0, plan.pattern.tile.length, plan.pattern.tile.width)
+  for piece in sawn {
+    expect cuts[piece.cut - 1].tile == piece.tile and on_saw.contains(piece.area)
+    expect piece.degrees is 0 | 90 | 180 | 270
+
+    // Turning the piece as it says has to lay its tile lengthwise, or the grain would be wrong.
+    laid = cuts[piece.cut - 1].laid
+    wanted = turned_clockwise(laid, piece.degrees)
+    own_tile = turned_clockwise(tile_at(plan.pattern, laid.corner()), piece.degrees)
+    expect wanted.size_text() == piece.area.size_text()
+    expect own_tile.size_text() == on_saw.size_text()
+    for side, is_needed in factory_edges(wanted, own_tile) {
+      if plan.saw.keeps_edges and is_needed { expect factory_edges(piece.area, on_saw)[side] }
+    }
+  }
+}
+
+fn turned_clockwise(rect: Rect, degrees: Int) -> Rect {
+  if degrees == 0 { return rect }
+  turned_clockwise(Rect(-rect.bottom, rect.left, rect.height(), rect.width()), degrees - 90)
+}
+
+test "sawing as the sheet says gives each listed piece, with its grain and factory edges" (
+  small: SmallPlan,
+) {
+  check_sawing(small.plan())
+}
+
+test "the sample bathroom can be sawn as the sheet says, in every pattern" {
+  tile = each(Tile { length: 600, width: 300 }, Tile { length: 450, width: 75 }, squares.tile)
+  pattern = Pattern {
+    style: each(Style.all),
+    tile,
+    grout: 3,
+    is_turned: each(false, true),
+    start_x: -22,
+    start_y: -29,
+  }
+
+  check_sawing(Plan {
+    ..Plan.sample(),
+    pattern,
+    saw: Saw { kerf: 2, keeps_edges: each(true, false) },
+  })
+}
+
+test "the boxes to buy hold the sheet's tiles and the spares, and one fewer wouldn't" (
+  small: SmallPlan,
+) {
+  text = sheet(Job(small.plan()))
+  used = numbers_after(text, "Whole tiles")[0] + numbers_after(text, "Tiles to cut")[0]
+  var spares = 0, boxes = 0
+  while spares * 100 < used * small.spares_percent { spares += 1 }
+  while boxes * small.tiles_per_box < used + spares { boxes += 1 }
+  expect numbers_after(text, "Spares, {small.spares_percent}%") == [spares]
+  expect numbers_after(text, "Total") == [used + spares]
+  expect numbers_after(text, "Buy") == [boxes, small.tiles_per_box]
 }
 
 // Returns the sheet's two rows of distances, for the ║ line and then the ═ line.
