@@ -66,3 +66,12 @@ pub fn sawn_pieces(sheet: Str) -> List<SawnPiece> {
 
   pieces
 }
+
+// Returns each tile in the table under the starting lines, by name, where it lands on the floor.
+pub fn first_tiles(sheet: Str) -> List<(Text, Rect)> {
+  table_rows(section(sheet, "STARTING LINES", "CUT LIST")).map(row => {
+    [left, top] = numbers_after(sheet, "They cross at") else panic("can't read the crossing")
+    [across, down, x, y] = numbers_in(row) else panic("can't read {row}")
+    (copy row.cut_text("  ").0, Rect(left + x, top + y, across, down))
+  })
+}

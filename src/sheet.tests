@@ -3,7 +3,7 @@ import ./geometry { Rect }
 import ./measuring { slow_verdict }
 import ./pattern { Pattern, Style, Tile }
 import ./plan { Plan }
-import ./reading { listed_cuts, numbers_after, sawn_pieces }
+import ./reading { first_tiles, listed_cuts, numbers_after, sawn_pieces }
 import ./room { Shape }
 import ./samples {
   Small, SmallPattern, SmallPlan, SmallShape, factory_edges, high, is_drawn_as_floor, low, shape,
@@ -255,6 +255,60 @@ test "the boxes to buy hold the sheet's tiles and the spares, and one fewer woul
   expect numbers_after(text, "Spares, {small.spares_percent}%") == [spares]
   expect numbers_after(text, "Total") == [used + spares]
   expect numbers_after(text, "Buy") == [boxes, small.tiles_per_box]
+}
+
+fn gap_between(a: Rect, b: Rect) -> Int {
+  max(max(a.left - b.right, b.left - a.right), max(a.top - b.bottom, b.top - a.bottom))
+}
+
+test "the first three tiles land on the plan's, a joint apart" (small: SmallPlan) {
+  plan = small.plan()
+  pattern = plan.pattern
+  text = sheet(Job(plan))
+  [("first", first), ("next in its course", next), ("in the next course", beside)] = first_tiles(
+    text
+  ) else {
+    expect text.contains("None, as no whole tile is laid.")
+    expect numbers_after(text, "Whole tiles") == [0]
+    return
+  }
+
+  expect numbers_after(text, "They cross at") == [first.left, first.top]
+  for tile in [first, next, beside] { expect tile == tile_at(pattern, tile.corner()) }
+  for tile in [next, beside] { expect gap_between(first, tile) == pattern.grout }
+
+  expect next.size_text() == first.size_text()
+  if pattern.style is :herringbone {
+    // A course runs diagonally, and the next one stands at right angles to it.
+    step = pattern.tile.width + pattern.grout
+    expect (next.left - first.left).abs() == step and next.top - first.top == step
+    expect beside.size_text() == first.transposed().size_text()
+  } else if pattern.is_turned {
+    expect next.left == first.left and beside.left != first.left
+  } else {
+    expect next.top == first.top and beside.top != first.top
+  }
+}
+
+// Returns each tile's size and place, for 600 × 200 tiles whose lines cross on the starting point.
+fn first_tile_rows(style: Style, is_turned: Bool) -> Text {
+  tile = Tile { length: 600, width: 200 }
+  pattern = Pattern { style, tile, grout: 5, is_turned, start_x: 1000, start_y: 900 }
+  text = sheet(Job(Plan { ..Plan.sample(), shapes: [shape(:room, 0, 0, 2000, 1800)], pattern }))
+  first_tiles(text)
+    .map(((_, laid)) => "{laid.size_text()} at {laid.left - 1000}, {laid.top - 900}")
+    .join("; ")
+}
+
+test first_tile_rows {
+  :straight, false    => "600 × 200 at 0, 0; 600 × 200 at 605, 0; 600 × 200 at 0, 205"
+  :straight, true     => "200 × 600 at 0, 0; 200 × 600 at 0, 605; 200 × 600 at -205, 0"
+  :staggered, false   => "600 × 200 at 0, 0; 600 × 200 at 605, 0; 600 × 200 at 302, 205"
+  :staggered, true    => "200 × 600 at 0, 0; 200 × 600 at 0, 605; 200 × 600 at -205, 302"
+  :thirds, false      => "600 × 200 at 0, 0; 600 × 200 at 605, 0; 600 × 200 at 201, 205"
+  :thirds, true       => "200 × 600 at 0, 0; 200 × 600 at 0, 605; 200 × 600 at -205, 201"
+  :herringbone, false => "600 × 200 at 0, 0; 600 × 200 at 205, 205; 200 × 600 at 605, -400"
+  :herringbone, true  => "200 × 600 at 0, 0; 200 × 600 at -205, 205; 600 × 200 at 0, 605"
 }
 
 // Returns the sheet's two rows of distances, for the ║ line and then the ═ line.
