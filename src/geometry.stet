@@ -36,6 +36,12 @@ pub fn Rect.has(self, point: Point) -> Bool {
   @left <= point.x < @right and @top <= point.y < @bottom
 }
 
+// Whether the point is just outside one of the rectangle's sides.
+pub spec fn Rect.is_beside(self, point: Point) -> Bool {
+  (@left <= point.x < @right and (point.y == @top - 1 or point.y == @bottom))
+    or (@top <= point.y < @bottom and (point.x == @left - 1 or point.x == @right))
+}
+
 // How many steps it takes to get out of the rectangle, from a point in it.
 pub fn Rect.steps_out(self, from: Point, side: Side) -> Int {
   match side {

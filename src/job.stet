@@ -22,6 +22,7 @@ pub type Job {
   claim @site.is_as_drawn(@plan.shapes)
   claim @site == Site(@plan.shapes)
   claim @layout == Layout(@site, @plan.pattern)
+  claim layout.are_cuts_for(@layout.cuts, @site.floor, @plan.pattern)
   claim @lines == starting.starting_lines(@site.floor, @plan.pattern)
 
   // Each cut has a verdict, by the plan's fixtures and sliver width, and the score adds those up.

@@ -1,6 +1,6 @@
 // A pattern laid on a floor: the whole tiles, the cut pieces and the grout.
 import ./geometry { Point, Rect }
-import ./pattern { Pattern, Slot }
+import ./pattern { Pattern, Slot, cells_never_overlap }
 import ./region { Region }
 import ./room { Site }
 
@@ -43,6 +43,7 @@ pub type Layout {
 
 // Returns the pieces of a tile that lie on the floor. A thin wall can leave more than one.
 fn trim(tile: Rect, floor: Region) -> List<Cut> {
+  claim every cut in result { cut.tile == tile }
   claim every point: Point {
     result.count(cut => cut.shape.has(point)) == Int(tile.has(point) and floor.has(point))
   }
@@ -50,24 +51,112 @@ fn trim(tile: Rect, floor: Region) -> List<Cut> {
   floor.within(tile).pieces().map(shape => Cut(tile, shape))
 }
 
-// Returns the cuts in no particular order. A tile that's partly on the floor has to cross its rim,
-// so this only looks there, and is quick enough to try at hundreds of offsets.
-pub fn find_cuts(site: Site, pattern: Pattern) -> List<Cut> {
-  var seen = Set<Slot>(), cuts = List<Cut>()
-  for strip in site.rim {
-    pattern.each_slot(strip, slot => {
-      tile = pattern.tile_in(slot)
-      if tile.overlaps(strip) and not seen.has(slot) {
-        seen.add(slot)
-        cuts.append(trim(tile, site.floor))
-      }
-    })
+spec fn pieces_on(cuts: [Cut], point: Point) -> Int { cuts.count(cut => cut.shape.has(point)) }
+
+spec fn is_in_pattern(cut: Cut, pattern: Pattern) -> Bool {
+  any slot: Slot { cut.tile == pattern.tile_in(slot) }
+}
+
+fn trim_all(slots: Set<Slot>, floor: Region, pattern: Pattern) -> List<Cut> {
+  claim every cut in result { is_in_pattern(cut, pattern) }
+  claim every point: Point {
+    pieces_on(result, point) == Int(
+      floor.has(point) and any slot: Slot { slots.has(slot) and pattern.tile_in(slot).has(point) }
+    )
+  }
+
+  var cuts = List<Cut>()
+  for slot in slots {
+    invariant every cut in cuts { is_in_pattern(cut, pattern) }
+    invariant every point: Point {
+      pieces_on(cuts, point) == Int(
+        floor.has(point) and any done: Slot {
+          slots.has(done) and not _rest.has(done) and pattern.tile_in(done).has(point)
+        }
+      )
+    }
+
+    tile = pattern.tile_in(slot)
+    prove every other: Slot {
+      if other != slot { not pattern.tile_in(other).overlaps(tile) }
+    } by {
+      cells_never_overlap(pattern, other, slot)
+    }
+
+    cuts.append(trim(tile, floor))
   }
 
   cuts
 }
 
+spec fn overhangs(tile: Rect, floor: Region) -> Bool {
+  any point: Point { tile.has(point) and not floor.has(point) }
+}
+
+spec fn needs_piece(floor: Region, pattern: Pattern, point: Point) -> Bool {
+  floor.has(point) and any slot: Slot {
+    pattern.tile_in(slot).has(point) and overhangs(pattern.tile_in(slot), floor)
+  }
+}
+
+// There's one piece wherever the floor has a tile that can't be laid whole, and none anywhere else.
+pub spec fn are_cuts_for(cuts: [Cut], floor: Region, pattern: Pattern) -> Bool {
+  (every cut in cuts { is_in_pattern(cut, pattern) }) and every point: Point {
+    pieces_on(cuts, point) == Int(needs_piece(floor, pattern, point))
+  }
+}
+
+// Returns the cuts in no particular order. A tile that's partly on the floor has to cross its rim,
+// so this only looks there, and is quick enough to try at hundreds of offsets.
+pub fn find_cuts(site: Site, pattern: Pattern) -> List<Cut> {
+  claim are_cuts_for(result, site.floor, pattern)
+
+  slots = pattern.slots_over(site.rim)
+  prove every slot: Slot {
+    every point: Point {
+      if pattern.tile_in(slot).has(point) and site.floor.has(point) {
+        slots.has(slot) == overhangs(pattern.tile_in(slot), site.floor)
+      }
+    }
+  } by {
+    rim_finds_overhangs(site, pattern.tile_in(slot))
+  }
+
+  trim_all(slots, site.floor, pattern)
+}
+
+proof fn rim_finds_overhangs(site: Site, tile: Rect) {
+  claim every point: Point {
+    if tile.has(point) and site.floor.has(point) {
+      overhangs(tile, site.floor) == any strip in site.rim { tile.overlaps(strip) }
+    }
+  }
+
+  prove every strip in site.rim {
+    if tile.overlaps(strip) { overhangs(tile, site.floor) }
+  } by {
+    corner = Point { x: max(tile.left, strip.left), y: max(tile.top, strip.top) }
+    prove strip.has(corner) and tile.has(corner)
+    prove not site.floor.has(corner)
+  }
+
+  prove every inside: Point {
+    if tile.has(inside) and site.floor.has(inside) and overhangs(tile, site.floor) {
+      any strip in site.rim { tile.overlaps(strip) }
+    }
+  } by {
+    prove every outside: Point {
+      if tile.has(outside) and not site.floor.has(outside) {
+        any strip in site.rim { tile.overlaps(strip) }
+      }
+    } by {
+      region.crosses_rim(site.floor, site.rim, tile, inside, outside)
+    }
+  }
+}
+
 pub fn Layout.new(site: Site, pattern: Pattern) -> Layout {
+  claim are_cuts_for(result.cuts, site.floor, pattern)
   claim result.tile_area + result.grout_area == site.floor.area()
 
   var whole_tiles = 0, grout_area = 0

@@ -213,3 +213,50 @@ pub fn Pattern.each_slot(self, area: Rect, visit: fn(Slot)) {
     for place in places.first..=places.last { visit(Slot { course, place }) }
   }
 }
+
+// Returns the slots whose tiles overlap any of the areas.
+pub fn Pattern.slots_over(self, areas: [Rect]) -> Set<Slot> {
+  claim every slot: Slot {
+    result.has(slot) == any area in areas { @tile_in(slot).overlaps(area) }
+  }
+
+  var slots = Set<Slot>()
+  for area in areas { @add_slots_over(area, edit slots) }
+  slots
+}
+
+// This doesn't use `each_slot`, since a closure's invariant can't say which slots are done.
+fn Pattern.add_slots_over(self, area: Rect, edit slots: Set<Slot>) {
+  claim every slot: Slot {
+    slots.has(slot) == ((old slots).has(slot) or @tile_in(slot).overlaps(area))
+  }
+
+  courses = @courses(area)
+  for course in courses.first..courses.last + 1 {
+    invariant every slot: Slot {
+      slots.has(slot)
+        == ((old slots).has(slot) or (slot.course < course and @tile_in(slot).overlaps(area)))
+    }
+
+    @add_course_over(course, area, edit slots)
+  }
+}
+
+fn Pattern.add_course_over(self, course: Index, area: Rect, edit slots: Set<Slot>) {
+  claim every slot: Slot {
+    slots.has(slot)
+      == ((old slots).has(slot) or (slot.course == course and @tile_in(slot).overlaps(area)))
+  }
+
+  places = @places(course, area)
+  for place in places.first..places.last + 1 {
+    invariant every slot: Slot {
+      slots.has(slot)
+        == ((old slots).has(slot)
+          or (slot.course == course and slot.place < place and @tile_in(slot).overlaps(area)))
+    }
+
+    next = Slot { course, place }
+    if @tile_in(next).overlaps(area) { slots.add(next) }
+  }
+}

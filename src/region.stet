@@ -114,17 +114,69 @@ pub fn Region.steps_out(self, from: Point, side: Side) -> Int {
   }
 }
 
+// The strips are all outside the region, and any step out of it lands on one.
+pub spec fn Region.is_ringed_by(self, strips: [Rect]) -> Bool {
+  every point: Point {
+    if @has(point) {
+      layers(strips, point) == 0
+    } else if any part in @parts { part.is_beside(point) } {
+      layers(strips, point) > 0
+    }
+  }
+}
+
 // Returns the strips, a millimeter thick, that lie just outside the region.
 pub fn Region.rim(self) -> List<Rect> {
-  @parts.flat_map(part => {
-    sides = [
-      Rect(part.left, part.top - 1, part.width(), 1),
-      Rect(part.left, part.bottom, part.width(), 1),
-      Rect(part.left - 1, part.top, 1, part.height()),
-      Rect(part.right, part.top, 1, part.height()),
-    ]
-    sides.flat_map(side => @missing_from(side).parts)
-  })
+  claim @is_ringed_by(result)
+
+  var strips = List<Rect>()
+  for at, part in @parts {
+    invariant every point: Point {
+      (layers(strips, point) > 0)
+        == (not @has(point) and any done in @parts[..at] { done.is_beside(point) })
+    }
+
+    strips.append(@rim_beside(part))
+  }
+
+  strips
+}
+
+fn Region.rim_beside(self, part: Rect) -> List<Rect> {
+  claim every point: Point {
+    (layers(result, point) > 0) == (not @has(point) and part.is_beside(point))
+  }
+
+  sides = [
+    Rect(part.left, part.top - 1, part.width(), 1),
+    Rect(part.left, part.bottom, part.width(), 1),
+    Rect(part.left - 1, part.top, 1, part.height()),
+    Rect(part.right, part.top, 1, part.height()),
+  ]
+  sides.flat_map(side => @missing_from(side).parts)
+}
+
+// A rectangle that's partly in a region and partly out of it has to cross its rim.
+pub proof fn crosses_rim(region: Region, rim: [Rect], rect: Rect, inside: Point, outside: Point) {
+  require region.is_ringed_by(rim)
+  require rect.has(inside) and region.has(inside)
+  require rect.has(outside) and not region.has(outside)
+  decreases (inside.x - outside.x).abs() + (inside.y - outside.y).abs()
+
+  claim any strip in rim { rect.overlaps(strip) }
+
+  next = if inside.x != outside.x {
+    Point { ..inside, x: inside.x + (outside.x - inside.x).sign() }
+  } else {
+    Point { ..inside, y: inside.y + (outside.y - inside.y).sign() }
+  }
+
+  if region.has(next) {
+    crosses_rim(region, rim, rect, next, outside)
+  } else {
+    prove any part in region.parts { part.is_beside(next) }
+    prove any strip in rim { strip.has(next) }
+  }
 }
 
 // Splits the region into the pieces that hold together.

@@ -108,6 +108,7 @@ pub type Site {
   claim every point: Point {
     if @walled_floor.has(point) { @floor.has(point) }
   }
+  claim @floor.is_ringed_by(@rim)
 
 pub spec fn Site.is_as_drawn(self, shapes: [Shape]) -> Bool {
   every point: Point {
