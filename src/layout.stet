@@ -1,5 +1,5 @@
 // A pattern laid on a floor: the whole tiles, the cut pieces and the grout.
-import ./geometry { Point, Rect }
+import ./geometry { Point, Rect, layers }
 import ./pattern { Pattern, Slot, cells_never_overlap }
 import ./region { Region }
 import ./room { Site }
@@ -26,10 +26,12 @@ fn Cut.new(tile: Rect, take shape: Region) -> Cut {
   Cut { tile, shape, bounds }
 }
 
-pub fn Cut.is_notched(self) -> Bool { @shape.area() < @bounds.area() }
+pub fn Cut.is_notched(self) -> Bool { @shape.parts.size > 1 and not @shape.covers(@bounds) }
 
 // Returns the piece as rectangles, with no seams in it if it's a plain one.
 pub fn Cut.parts(self) -> List<Rect> {
+  claim every point: Point { layers(result, point) == layers(@shape.parts, point) }
+
   if @is_notched() { @shape.parts } else { [@bounds] }
 }
 

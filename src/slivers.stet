@@ -1,5 +1,5 @@
 // Finds the cuts that are too thin, and which of those would show.
-import ./geometry { Point, Rect }
+import ./geometry { Mm, Point, Rect, layers }
 import ./layout { Cut }
 import ./region { Region }
 
@@ -24,8 +24,7 @@ pub fn strips_of(cut: Cut) -> List<Strip> {
     }
   }
 
-  for run in runs_across(parts.map(part => part.transposed())) {
-    rect = run.transposed()
+  for rect in runs_down(parts) {
     if rect.height() < cut.tile.height() {
       strips.push(Strip { rect, way: :down, width: rect.height() })
     }
@@ -34,23 +33,135 @@ pub fn strips_of(cut: Cut) -> List<Strip> {
   strips
 }
 
+// The rectangle lies on the parts, and reaches from one side of them to the other.
+spec fn spans(rect: Rect, parts: [Rect], way: Way) -> Bool {
+  every point: Point {
+    is_in_line = if way is :across {
+      rect.top <= point.y < rect.bottom
+    } else {
+      rect.left <= point.x < rect.right
+    }
+
+    if rect.has(point) {
+      layers(parts, point) > 0
+    } else if rect.is_beside(point) and is_in_line {
+      layers(parts, point) == 0
+    }
+  }
+}
+
+spec fn are_runs_of(runs: [Rect], parts: [Rect], way: Way) -> Bool {
+  (every run in runs { spans(run, parts, way) }) and every point: Point {
+    if layers(parts, point) > 0 { layers(runs, point) > 0 }
+  }
+}
+
+spec fn never_overlap(parts: [Rect]) -> Bool {
+  every point: Point { layers(parts, point) <= 1 }
+}
+
+fn runs_down(parts: [Rect]) -> List<Rect> {
+  proved require never_overlap(parts)
+
+  claim are_runs_of(result, parts, :down)
+
+  flipped = transposed(parts)
+  runs = runs_across(flipped)
+  prove every run in runs { spans(run.transposed(), parts, :down) }
+  transposed(runs)
+}
+
+fn transposed(rects: [Rect]) -> List<Rect> {
+  claim result == rects.map(rect => rect.transposed())
+  claim every point: Point {
+    layers(result, point) == layers(rects, Point { x: point.y, y: point.x })
+  }
+
+  claim every point: Point {
+    layers(rects, point) == layers(result, Point { x: point.y, y: point.x })
+  }
+
+  rects.map(rect => rect.transposed())
+}
+
 // Divides the same area again, into rectangles that each reach as far left and right as it does.
 fn runs_across(parts: [Rect]) -> List<Rect> {
+  proved require never_overlap(parts)
+
+  claim are_runs_of(result, parts, :across)
+
   if parts.size == 1 { return copy parts }
+
+  from_left = parts.sorted_by(part => part.left)
+  prove every point: Point { layers(from_left, point) == layers(parts, point) }
+  levels = levels_of(from_left)
+  var runs = List<Rect>()
+  for at in 1..levels.size {
+    invariant every run in runs { spans(run, from_left, :across) }
+    invariant every point: Point {
+      if levels.size > 0 and point.y < levels[at - 1] and layers(from_left, point) > 0 {
+        layers(runs, point) > 0
+      }
+    }
+
+    runs.append(runs_in_band(from_left, levels[at - 1], levels[at]))
+  }
+
+  runs
+}
+
+// Returns each y at which a part starts or ends, from the top down.
+fn levels_of(parts: [Rect]) -> List<Mm> {
+  claim every part in parts { result.has(part.top) and result.has(part.bottom) }
+  claim every j in 0..result.size {
+    every i in 0..j { result[i] < result[j] }
+  }
 
   var levels = (parts.map(part => part.top) + parts.map(part => part.bottom)).sorted()
   levels.dedup()
-  from_left = parts.sorted_by(part => part.left)
+  levels
+}
+
+// Joins the parts that lie side by side in a band, where none of them starts or ends.
+fn runs_in_band(from_left: [Rect], top: Mm, bottom: Mm) -> List<Rect> {
+  proved require top < bottom and never_overlap(from_left)
+  proved require every part in from_left {
+    not (top < part.top < bottom) and not (top < part.bottom < bottom)
+  }
+
+  proved require every j in 0..from_left.size {
+    every i in 0..j { from_left[i].left <= from_left[j].left }
+  }
+
+  claim every run in result { spans(run, from_left, :across) }
+  claim every point: Point {
+    if top <= point.y < bottom { layers(result, point) == layers(from_left, point) }
+  }
+
   var runs = List<Rect>()
-  for at in 1..levels.size {
-    top = levels[at - 1]
-    for part in from_left {
-      if not (part.top <= top < part.bottom) { continue }
-      if runs.last() is some(run) and run.top == top and run.right == part.left {
-        runs[runs.size - 1] = Rect { ..run, right: part.right }
-      } else {
-        runs.push(Rect { ..part, top, bottom: levels[at] })
-      }
+  for at, part in from_left {
+    invariant every run in runs { run.top == top and run.bottom == bottom }
+    invariant every run in runs {
+      every j in at..from_left.size { run.left <= from_left[j].left }
+    }
+
+    invariant every j in 0..runs.size {
+      every i in 0..j { runs[i].right < runs[j].left }
+    }
+
+    invariant every point: Point {
+      if top <= point.y < bottom { layers(runs, point) == layers(from_left[..at], point) }
+    }
+
+    if not (part.top <= top < part.bottom) { continue }
+    spec corner = Point { x: part.left, y: top }
+    prove part.has(corner) and layers(from_left[..at + 1], corner) <= layers(from_left, corner)
+    prove layers(runs, corner) == 0
+    prove every run in runs { run.right <= part.left }
+    if runs.last() is some(run) and run.right == part.left {
+      runs[runs.size - 1] = Rect { ..run, right: part.right }
+    } else {
+      runs.push(Rect { ..part, top, bottom })
     }
   }
 
