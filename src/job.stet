@@ -28,14 +28,13 @@ pub type Job {
   // Each cut has a verdict, by the plan's fixtures and sliver width, and the score adds those up.
   claim @verdicts.size == @layout.cuts.size
   claim every index, cut in @layout.cuts {
-    @verdicts[index] == slivers.judge(slivers.strips_of(cut), @site.fixtures, @plan.min_width)
+    @verdicts[index].is_right_for(cut, @site.fixtures, @plan.min_width)
   }
   claim @score.slivers == @verdicts.count(verdict => verdict is :sliver)
   claim @score.hidden_slivers == @verdicts.count(verdict => verdict is :hidden_sliver)
   claim every width: Int {
-    slivers.is_under(@score.narrowest, width) == any cut in @layout.cuts {
-      slivers.shows_narrower(slivers.strips_of(cut), @site.fixtures, width)
-    }
+    slivers.is_under(@score.narrowest, width)
+      == any cut in @layout.cuts { slivers.looks_thin(cut, @site.fixtures, width) }
   }
 
   // Each cut is sawn once, at its size, from the plan's tile and with the plan's saw.
@@ -59,8 +58,7 @@ pub fn Job.new(take plan: Plan) -> Job {
 
   site = Site(plan.shapes)
   layout = Layout(site, plan.pattern)
-  verdicts =
-    layout.cuts.map(cut => slivers.judge(slivers.strips_of(cut), site.fixtures, plan.min_width))
+  verdicts = layout.cuts.map(cut => slivers.verdict_of(cut, site.fixtures, plan.min_width))
   score = slivers.score(layout.cuts, site.fixtures, plan.min_width)
   stocks = cutting.plan_cutting(layout.cuts, plan.pattern.tile, plan.saw)
   order = boxes.order_for(layout.whole_tiles + stocks.size, plan.spares_percent, plan.tiles_per_box)

@@ -26,7 +26,10 @@ fn Cut.new(tile: Rect, take shape: Region) -> Cut {
   Cut { tile, shape, bounds }
 }
 
-pub fn Cut.is_notched(self) -> Bool { @shape.parts.size > 1 and not @shape.covers(@bounds) }
+pub fn Cut.is_notched(self) -> Bool {
+  // Comparing areas finds a notch quickly, and `covers` is what's proved to rule one out.
+  @shape.parts.size > 1 and (@shape.area() < @bounds.area() or not @shape.covers(@bounds))
+}
 
 // Returns the piece as rectangles, with no seams in it if it's a plain one.
 pub fn Cut.parts(self) -> List<Rect> {

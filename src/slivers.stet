@@ -14,25 +14,6 @@ pub type Verdict = sound | hidden_sliver | sliver
 // `narrowest` is the narrowest strip that shows, if any does.
 pub data Score { slivers: Int, hidden_slivers: Int, narrowest: Int? }
 
-// Returns each stretch from one side of the piece to the other, both across and down.
-pub fn strips_of(cut: Cut) -> List<Strip> {
-  parts = cut.parts()
-  var strips = List<Strip>()
-  for rect in runs_across(parts) {
-    if rect.width() < cut.tile.width() {
-      strips.push(Strip { rect, way: :across, width: rect.width() })
-    }
-  }
-
-  for rect in runs_down(parts) {
-    if rect.height() < cut.tile.height() {
-      strips.push(Strip { rect, way: :down, width: rect.height() })
-    }
-  }
-
-  strips
-}
-
 // The rectangle lies on the parts, and reaches from one side of them to the other.
 spec fn spans(rect: Rect, parts: [Rect], way: Way) -> Bool {
   every point: Point {
@@ -50,6 +31,120 @@ spec fn spans(rect: Rect, parts: [Rect], way: Way) -> Bool {
   }
 }
 
+// The strip goes right through the piece, where that's narrower than its tile.
+spec fn Strip.measures(self, cut: Cut) -> Bool {
+  spans(@rect, cut.shape.parts, @way) and match @way {
+    :across => @width == @rect.width() and @width < cut.tile.width()
+    :down => @width == @rect.height() and @width < cut.tile.height()
+  }
+}
+
+// Some measurement through the piece is under this width.
+pub spec fn is_thin(cut: Cut, width: Int) -> Bool {
+  any strip: Strip { strip.measures(cut) and strip.width < width }
+}
+
+// One of those measurements passes over a point that no fixture hides.
+pub spec fn looks_thin(cut: Cut, fixtures: Region, width: Int) -> Bool {
+  any strip: Strip {
+    strip.measures(cut) and strip.width < width and shows(strip, fixtures)
+  }
+}
+
+spec fn has_width_at(strips: [Strip], point: Point, width: Int) -> Bool {
+  any strip in strips { strip.rect.has(point) and strip.width == width }
+}
+
+// Each is a true measurement, and any other that could be taken is among them.
+spec fn are_strips_of(strips: [Strip], cut: Cut) -> Bool {
+  (every strip in strips { strip.measures(cut) }) and every other: Strip {
+    every point: Point {
+      if other.measures(cut) and other.rect.has(point) { has_width_at(strips, point, other.width) }
+    }
+  }
+}
+
+proof fn spans_agree(a: Rect, b: Rect, parts: [Rect], way: Way, point: Point) {
+  require spans(a, parts, way) and spans(b, parts, way) and a.has(point) and b.has(point)
+
+  claim if way is :across { a.width() == b.width() } else { a.height() == b.height() }
+
+  spans_no_less(a, b, parts, way, point)
+  spans_no_less(b, a, parts, way, point)
+}
+
+proof fn spans_no_less(a: Rect, b: Rect, parts: [Rect], way: Way, point: Point) {
+  require spans(a, parts, way) and spans(b, parts, way) and a.has(point) and b.has(point)
+
+  claim if way is :across {
+    a.left <= b.left and b.right <= a.right
+  } else {
+    a.top <= b.top and b.bottom <= a.bottom
+  }
+
+  if way is :across {
+    if b.left < a.left { prove layers(parts, Point { ..point, x: a.left - 1 }) == 0 }
+    prove layers(parts, Point { ..point, x: a.right }) == 0
+  } else {
+    if b.top < a.top { prove layers(parts, Point { ..point, y: a.top - 1 }) == 0 }
+    prove layers(parts, Point { ..point, y: a.bottom }) == 0
+  }
+}
+
+// Returns each stretch from one side of the piece to the other, both across and down.
+pub fn strips_of(cut: Cut) -> List<Strip> {
+  claim are_strips_of(result, cut)
+
+  parts = cut.parts()
+  var strips = List<Strip>()
+  add_strips(edit strips, cut, runs_across(parts), :across)
+  add_strips(edit strips, cut, runs_down(parts), :down)
+  strips
+}
+
+fn length_of(rect: Rect, way: Way) -> Int {
+  if way is :across { rect.width() } else { rect.height() }
+}
+
+fn add_strips(edit strips: List<Strip>, cut: Cut, runs: [Rect], way: Way) {
+  proved require are_runs_of(runs, cut.shape.parts, way)
+
+  claim every strip in old strips { strips.has(strip) }
+  claim every strip in strips { (old strips).has(strip) or strip.measures(cut) }
+  claim every other: Strip {
+    every point: Point {
+      if other.way == way and other.measures(cut) and other.rect.has(point) {
+        has_width_at(strips, point, other.width)
+      }
+    }
+  }
+
+  for at, rect in runs {
+    invariant every strip in old strips { strips.has(strip) }
+    invariant every strip in strips { (old strips).has(strip) or strip.measures(cut) }
+    invariant every run in runs[..at] {
+      if length_of(run, way) < length_of(cut.tile, way) {
+        any strip in strips { strip.rect == run and strip.width == length_of(run, way) }
+      }
+    }
+
+    width = length_of(rect, way)
+    if width < length_of(cut.tile, way) { strips.push(Strip { rect, way, width }) }
+  }
+
+  prove every run in runs {
+    every other: Strip {
+      every point: Point {
+        if other.way == way and other.measures(cut) and other.rect.has(point) and run.has(point) {
+          length_of(run, way) == other.width
+        }
+      }
+    }
+  } by {
+    spans_agree(run, other.rect, cut.shape.parts, way, point)
+  }
+}
+
 spec fn are_runs_of(runs: [Rect], parts: [Rect], way: Way) -> Bool {
   (every run in runs { spans(run, parts, way) }) and every point: Point {
     if layers(parts, point) > 0 { layers(runs, point) > 0 }
@@ -64,6 +159,8 @@ fn runs_down(parts: [Rect]) -> List<Rect> {
   proved require never_overlap(parts)
 
   claim are_runs_of(result, parts, :down)
+
+  if parts.size == 1 { return copy parts }
 
   flipped = transposed(parts)
   runs = runs_across(flipped)
@@ -172,15 +269,48 @@ spec fn shows(strip: Strip, fixtures: Region) -> Bool {
   any point: Point { strip.rect.has(point) and not fixtures.has(point) }
 }
 
-pub spec fn is_narrower(strips: [Strip], than: Int) -> Bool {
+spec fn is_narrower(strips: [Strip], than: Int) -> Bool {
   any strip in strips { strip.width < than }
 }
 
-pub spec fn shows_narrower(strips: [Strip], fixtures: Region, than: Int) -> Bool {
+spec fn shows_narrower(strips: [Strip], fixtures: Region, than: Int) -> Bool {
   any strip in strips { strip.width < than and shows(strip, fixtures) }
 }
 
-pub fn judge(strips: [Strip], fixtures: Region, min_width: Int) -> Verdict {
+proof fn strips_decide(strips: [Strip], cut: Cut, fixtures: Region) {
+  require are_strips_of(strips, cut)
+
+  claim every width: Int { is_narrower(strips, width) == is_thin(cut, width) }
+  claim every width: Int {
+    shows_narrower(strips, fixtures, width) == looks_thin(cut, fixtures, width)
+  }
+
+  prove every other: Strip {
+    if other.measures(cut) {
+      any strip in strips { strip.width == other.width }
+    }
+  } by {
+    corner = Point { x: other.rect.left, y: other.rect.top }
+    prove other.rect.has(corner)
+    prove layers(cut.shape.parts, corner) > 0
+    prove has_width_at(strips, corner, other.width)
+  }
+}
+
+pub spec fn Verdict.is_right_for(self, cut: Cut, fixtures: Region, min_width: Int) -> Bool {
+  (self is not :sound) == is_thin(cut, min_width)
+    and (self is :sliver) == looks_thin(cut, fixtures, min_width)
+}
+
+pub fn verdict_of(cut: Cut, fixtures: Region, min_width: Int) -> Verdict {
+  claim result.is_right_for(cut, fixtures, min_width)
+
+  strips = strips_of(cut)
+  proof strips_decide(strips, cut, fixtures)
+  judge(strips, fixtures, min_width)
+}
+
+fn judge(strips: [Strip], fixtures: Region, min_width: Int) -> Verdict {
   claim (result is :sound) == not is_narrower(strips, min_width)
   claim (result is :sliver) == shows_narrower(strips, fixtures, min_width)
 
@@ -199,18 +329,17 @@ pub spec fn is_under(narrowest: Int?, width: Int) -> Bool {
 // With `only`, this leaves out the strips that are narrow the other way.
 pub fn score(cuts: [Cut], fixtures: Region, min_width: Int, only: Way? = none) -> Score {
   claim if only is none {
-    result.slivers == cuts.count(cut => judge(strips_of(cut), fixtures, min_width) is :sliver)
+    result.slivers == cuts.count(cut => looks_thin(cut, fixtures, min_width))
   }
 
   claim if only is none {
     result.hidden_slivers
-      == cuts.count(cut => judge(strips_of(cut), fixtures, min_width) is :hidden_sliver)
+      == cuts.count(cut => is_thin(cut, min_width) and not looks_thin(cut, fixtures, min_width))
   }
 
   claim if only is none {
     every width: Int {
-      is_under(result.narrowest, width)
-        == any cut in cuts { shows_narrower(strips_of(cut), fixtures, width) }
+      is_under(result.narrowest, width) == any cut in cuts { looks_thin(cut, fixtures, width) }
     }
   }
 
@@ -219,11 +348,12 @@ pub fn score(cuts: [Cut], fixtures: Region, min_width: Int, only: Way? = none) -
     invariant if only is none {
       every width: Int {
         is_under(total.narrowest, width)
-          == any done in cuts[..at] { shows_narrower(strips_of(done), fixtures, width) }
+          == any done in cuts[..at] { looks_thin(done, fixtures, width) }
       }
     }
 
     var strips = strips_of(cut)
+    proof strips_decide(strips, cut, fixtures)
     if only is some(way) { strips.retain(strip => strip.way == way) }
     match judge(strips, fixtures, min_width) {
       :sound => {}

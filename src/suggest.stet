@@ -100,9 +100,7 @@ fn search(job: Job) -> List<Trial> {
 spec fn slivers_showing(job: Job) -> Int { job.verdicts.count(verdict => verdict is :sliver) }
 
 spec fn shows_cut_under(job: Job, width: Int) -> Bool {
-  any cut in job.layout.cuts {
-    slivers.shows_narrower(slivers.strips_of(cut), job.site.fixtures, width)
-  }
+  any cut in job.layout.cuts { slivers.looks_thin(cut, job.site.fixtures, width) }
 }
 
 // What the tiler would see on the two floors. This mustn't use `is_better` or the scores, since
