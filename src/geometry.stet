@@ -101,6 +101,14 @@ pub fn Rect.hull(self, other: Rect) -> Rect {
   }
 }
 
+// A straight cut or joint of this width can pass between the two.
+pub spec fn are_apart(a: Rect, b: Rect, gap: Int) -> Bool {
+  a.right + gap <= b.left
+    or b.right + gap <= a.left
+    or a.bottom + gap <= b.top
+    or b.bottom + gap <= a.top
+}
+
 // How many of the rectangles lie on this point.
 pub spec fn layers(rects: [Rect], point: Point) -> Int { rects.count(rect => rect.has(point)) }
 

@@ -3,7 +3,7 @@
 // A *cell* is a tile with the grout along two of its sides, so cells touch and fill the plane. A
 // *course* is a line of cells that repeat at an even step: a row, or one diagonal of a herringbone.
 // The arithmetic is done on the *flat* pattern, which isn't turned and starts at (0, 0).
-import ./geometry { Point, Rect }
+import ./geometry { Point, Rect, are_apart }
 import ./room { Position }
 
 // These cover everything from a mosaic to a slab.
@@ -123,6 +123,8 @@ pub fn Pattern.tile_in(self, slot: Slot) -> Rect {
   claim @cell(slot).contains(result)
   claim max(result.width(), result.height()) == @tile.length
   claim min(result.width(), result.height()) == @tile.width
+  claim @cell(slot).width() == result.width() + @grout
+  claim @cell(slot).height() == result.height() + @grout
 
   cell = @flat_cell(slot)
   @to_plan(Rect { ..cell, right: cell.right - @grout, bottom: cell.bottom - @grout })
@@ -147,6 +149,14 @@ pub proof fn cells_never_overlap(pattern: Pattern, a: Slot, b: Slot) {
   steps_are_apart(a.place, b.place, short)
   steps_are_apart(a.place, b.place, long)
   steps_are_apart(a.course.floor_div(2), b.course.floor_div(2), long)
+}
+
+pub proof fn tiles_are_a_joint_apart(pattern: Pattern, a: Slot, b: Slot) {
+  require a != b
+
+  claim are_apart(pattern.tile_in(a), pattern.tile_in(b), pattern.grout)
+
+  cells_never_overlap(pattern, a, b)
 }
 
 proof fn steps_are_apart(a: Int, b: Int, step: Int) {

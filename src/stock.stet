@@ -1,5 +1,5 @@
 // One tile on the saw. It lies with its length across, and its top left corner at (0, 0).
-import ./geometry { Rect }
+import ./geometry { Rect, are_apart }
 import ./pattern { Tile }
 
 pub const max_kerf = 20
@@ -32,14 +32,6 @@ pub type Stock {
   claim every i, a in @offcuts {
     every j, b in @offcuts { i == j or are_apart(a, b, @kerf) }
   }
-
-// A straight cut of this width can pass between the two.
-spec fn are_apart(a: Rect, b: Rect, kerf: Int) -> Bool {
-  a.right + kerf <= b.left
-    or b.right + kerf <= a.left
-    or a.bottom + kerf <= b.top
-    or b.bottom + kerf <= a.top
-}
 
 pub fn Stock.new(tile: Tile, kerf: Kerf) -> Stock {
   outline = Rect(0, 0, tile.length, tile.width)
