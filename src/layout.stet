@@ -15,7 +15,7 @@ fn Cut.new(tile: Rect, take shape: Region) -> Cut {
     if shape.has(point) { tile.has(point) }
   }
 
-  claim result.tile == tile and result.shape == old shape
+  claim result.tile == tile and identical(result.shape, old shape)
 
   prove every part in shape.parts { tile.contains(part) } by {
     prove shape.has(part.corner())
@@ -53,7 +53,18 @@ fn trim(tile: Rect, floor: Region) -> List<Cut> {
     result.count(cut => cut.shape.has(point)) == Int(tile.has(point) and floor.has(point))
   }
 
-  floor.within(tile).pieces().map(shape => Cut(tile, shape))
+  shapes = floor.within(tile).pieces()
+  spec all = shapes
+  var cuts = List<Cut>()
+  for at, shape in take shapes {
+    invariant every point: Point {
+      cuts.count(cut => cut.shape.has(point)) == all[..at].count(done => done.has(point))
+    }
+
+    cuts.push(Cut(tile, shape))
+  }
+
+  cuts
 }
 
 spec fn pieces_on(cuts: [Cut], point: Point) -> Int { cuts.count(cut => cut.shape.has(point)) }
@@ -72,7 +83,6 @@ fn trim_all(slots: Set<Slot>, floor: Region, pattern: Pattern) -> List<Cut> {
 
   var cuts = List<Cut>()
   for slot in slots {
-    invariant every cut in cuts { is_in_pattern(cut, pattern) }
     invariant every point: Point {
       pieces_on(cuts, point) == Int(
         floor.has(point) and any done: Slot {

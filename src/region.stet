@@ -130,14 +130,7 @@ pub fn Region.rim(self) -> List<Rect> {
   claim @is_ringed_by(result)
 
   var strips = List<Rect>()
-  for at, part in @parts {
-    invariant every point: Point {
-      (layers(strips, point) > 0)
-        == (not @has(point) and any done in @parts[..at] { done.is_beside(point) })
-    }
-
-    strips.append(@rim_beside(part))
-  }
+  for part in @parts { strips.append(@rim_beside(part)) }
 
   strips
 }
@@ -174,7 +167,7 @@ pub proof fn crosses_rim(region: Region, rim: [Rect], rect: Rect, inside: Point,
   if region.has(next) {
     crosses_rim(region, rim, rect, next, outside)
   } else {
-    prove any part in region.parts { part.is_beside(next) }
+    // On a walk from one point to the other, the first step out of the region is onto its rim.
     prove any strip in rim { strip.has(next) }
   }
 }

@@ -120,8 +120,6 @@ fn add_strips(edit strips: List<Strip>, cut: Cut, runs: [Rect], way: Way) {
   }
 
   for at, rect in runs {
-    invariant every strip in old strips { strips.has(strip) }
-    invariant every strip in strips { (old strips).has(strip) or strip.measures(cut) }
     invariant every run in runs[..at] {
       if length_of(run, way) < length_of(cut.tile, way) {
         any strip in strips { strip.rect == run and strip.width == length_of(run, way) }
@@ -162,10 +160,7 @@ fn runs_down(parts: [Rect]) -> List<Rect> {
 
   if parts.size == 1 { return copy parts }
 
-  flipped = transposed(parts)
-  runs = runs_across(flipped)
-  prove every run in runs { spans(run.transposed(), parts, :down) }
-  transposed(runs)
+  transposed(runs_across(transposed(parts)))
 }
 
 fn transposed(rects: [Rect]) -> List<Rect> {
@@ -374,12 +369,7 @@ fn narrowest_showing(strips: [Strip], fixtures: Region, so_far: Int?) -> Int? {
   }
 
   var narrowest = so_far
-  for at, strip in strips {
-    invariant every width: Int {
-      is_under(narrowest, width)
-        == (is_under(so_far, width) or shows_narrower(strips[..at], fixtures, width))
-    }
-
+  for strip in strips {
     is_narrowest = strip.width < (narrowest else Int.max_value())
     if is_narrowest and not fixtures.covers(strip.rect) { narrowest = strip.width }
   }

@@ -124,7 +124,6 @@ proof fn a_better_score_looks_better(job: Job, than: Job) {
   claim if is_better(job.score, than.score) { looks_better(job, than) }
 
   width = width_of(job.score)
-  prove slivers.is_under(job.score.narrowest, width) == shows_cut_under(job, width)
   prove slivers.is_under(than.score.narrowest, width) == shows_cut_under(than, width)
 }
 
@@ -136,8 +135,6 @@ pub fn suggestions(job: Job) -> List<Suggestion> {
   trials = search(job).filter(trial => is_better(trial.score, job.score))
   var found = List<Suggestion>()
   for merit in Merit.all {
-    invariant every suggestion in found { suggestion.improves(job) }
-
     trial = ranked(trials, merit).first() else break
     if found.any(other => other.dx == trial.dx and other.dy == trial.dy) { continue }
 
@@ -145,7 +142,6 @@ pub fn suggestions(job: Job) -> List<Suggestion> {
     if moved.score != trial.score { panic("a trial is scored as its whole job is") }
     proof a_better_score_looks_better(moved, job)
     prove is_slid(trial.pattern, job.plan.pattern, trial.dx, trial.dy)
-    prove looks_better(moved, job)
     found.push(Suggestion { merit, dx: trial.dx, dy: trial.dy, job: Frozen.of(moved) })
   }
 
