@@ -9,6 +9,7 @@ import ./region { Region }
 import ./slivers
 import ./stock { Stock }
 import ./viewport { Viewport }
+import ./widths
 
 pub const whole_style = Style { color: :numbered(248), background: :numbered(238) }
 pub const cut_style = Style { color: :numbered(223), background: :numbered(94) }
@@ -173,7 +174,7 @@ fn Picture.draw_slivers(edit self, job: Job) {
   ] {
     for index, cut in job.layout.cuts {
       if job.verdicts[index] != verdict { continue }
-      for strip in slivers.strips_of(cut) {
+      for strip in widths.strips_of(cut) {
         if strip.width >= job.plan.min_width { continue }
         @paint(@view.inside(strip.rect), spot => (spot.mark, spot.style) = (mark, style))
       }

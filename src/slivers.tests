@@ -2,6 +2,7 @@ import ./layout { Layout }
 import ./measuring { slow_verdict }
 import ./room { Shape, Site }
 import ./samples { SmallPattern, SmallShape, Small, shape, small_room, squares }
+import ./widths
 
 fn score_of(shapes: [Shape]) -> Score {
   site = Site(shapes)
@@ -40,7 +41,8 @@ test "each verdict matches measuring through every millimeter of the piece" (
   shapes = small_room(extras)
   site = Site(shapes)
   for cut in Layout(site, small.pattern()).cuts {
-    expect judge(strips_of(cut), site.fixtures, min_width) == slow_verdict(cut, shapes, min_width)
+    expect judge(widths.strips_of(cut), site.fixtures, min_width)
+      == slow_verdict(cut, shapes, min_width)
   }
 }
 

@@ -3,7 +3,8 @@ import ./job { Job }
 import ./layout
 import ./pattern { Pattern }
 import ./plan { Plan }
-import ./slivers { Score, Way }
+import ./slivers { Score }
+import ./widths { Way }
 
 // "Nearby" is up to half a tile each way, but no further than this.
 const max_reach = 300
