@@ -55,6 +55,19 @@ fn trim(tile: Rect, floor: Region) -> List<Cut> {
 
   shapes = floor.within(tile).pieces()
   spec all = shapes
+
+  // Without these two steps, the proof can take a long search.
+  prove every point: Point {
+    all.count(shape => shape.has(point)) == Int(tile.has(point) and floor.has(point))
+  }
+
+  // A piece that had a point outside the tile would be counted there.
+  prove every shape in all {
+    every point: Point {
+      if shape.has(point) { tile.has(point) }
+    }
+  }
+
   var cuts = List<Cut>()
   for at, shape in take shapes {
     invariant every point: Point {
