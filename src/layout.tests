@@ -1,3 +1,4 @@
+import ./geometry { Side }
 import ./room { Shape }
 import ./samples {
   SmallPattern, SmallShape, high, is_drawn_as_floor, low, shape, small_room, squares,
@@ -61,4 +62,27 @@ test "each millimeter of floor has a whole tile, one piece or grout" (
   whole = pattern.tile.length * pattern.tile.width
   expect uncut.values().all(area => area == whole) and uncut.size == layout.whole_tiles
   expect layout.cuts.all(cut => cut.shape.area() < whole) and grout == layout.grout_area
+}
+
+// Counts the square millimeters of floor that can be reached from a point, without leaving a tile.
+fn reachable(shapes: [Shape], tile: Rect, from: Point) -> Int {
+  var seen = Set<Point>(), waiting: List<Point> = [from]
+  while waiting.pop() is some(point) {
+    if tile.has(point) and is_drawn_as_floor(shapes, point.x, point.y) and not seen.has(point) {
+      seen.add(point)
+      for side in Side.all { waiting.push(point.toward(side, 1)) }
+    }
+  }
+
+  seen.size
+}
+
+test "each piece holds together, and only a wall splits a tile" (
+  extras: List<SmallShape>,
+  small: SmallPattern,
+) {
+  shapes = small_room(extras)
+  for cut in Layout(Site(shapes), small.pattern()).cuts {
+    expect reachable(shapes, cut.tile, cut.shape.parts[0].corner()) == cut.shape.area()
+  }
 }
