@@ -5,6 +5,8 @@
 - **Is the floor tiled under the tub?** Here it is, since the spec has slivers hidden under fixtures. Draw a built-in tub as a wall, which isn't tiled.
 - **Should there be a movement gap at the walls?** The spec has only tiles and grout, so tiles run right up to the outline. To leave a gap, draw the room that much smaller.
 - **What if a doorway takes up the whole of its wall?** The sheet still measures to that wall's face and calls it a wall, though none of it is left to hold a tape against. Draw such an opening as an alcove, and the sheet measures through it.
+- **Is a Z-shaped piece with a thin neck a sliver?** Widths are measured along rows and columns of square millimeters. So two wide parts that share only a millimeter of one side, where two corners nearly meet, aren't marked, though the piece would snap there.
+- **Should the sheet give every course of a staggered pattern?** It gives the first course and the next. If a tile and its joint don't divide by 2 or 3, the shifts differ by a millimeter, so a tiler who repeats the listed one will drift. Every second course, or every third, has to line up with the first.
 
 ## Rules that must always hold
 1. Every millimeter of my floor has one tile or grout on it, and nothing lies outside the floor.
@@ -31,4 +33,5 @@
 - A piece keeps its grain along the tile, unless the tile is square. Unless the tiler turns it off, it also has a factory edge wherever a whole tile in its place would.
 - Spares are a percentage of the tiles that are used after reusing offcuts, rounded up to a whole tile.
 - Cuts are numbered in reading order, and renumbered at each change. The picture leaves out a number that has no room, but the cut list says where every piece goes.
+- No name, and no number but a sliver's, is written over the mark of a sliver that shows. It moves up or down a row, or is left out. On the Room and Offcuts screens, the highlight of a thin selection does replace the mark.
 - Nothing is written until the plan changes. A file that isn't a valid plan is refused and left alone. If the plan can't be saved at the end, it's printed. If two copies of the program edit one file, the later save wins.

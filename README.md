@@ -17,17 +17,23 @@ The plan is saved as it changes, in floor.json if you name no file. To try it, p
 `+` and `-` choose steps of 1, 10 or 100 mm. `z` zooms, and `h` `j` `k` `l` then look around. `u` undoes, and `q` quits.
 
 ## What's proved
-- **Cover.** The floor is exactly what's drawn. Each pattern's tiles, with their grout, leave no gap and never overlap. Trimming a tile gives pieces that cover just its part of the floor, each millimeter once.
-- **Sawing.** Every cut in the list is sawn exactly once, at its overall size, from a tile of the chosen size. The pieces from one tile lie inside it, with the saw's width between any two.
-- **Boxes.** They hold the whole tiles, the sawn ones and the spares on top, and one box fewer wouldn't.
-- **Slivers.** Given a piece's narrow parts, it's a sliver just if one is under the chosen width and some of that part is outside every tub and fixture. Finding those parts is only tested.
-- **Distances.** Given where the starting lines cross, each distance runs over floor to the first wall's face on that side, counting a wall that has a doorway in it. It's from a doorway's edge just if the floor ends there before any wall's face. Choosing the crossing, and putting the distances into words on the sheet, are only tested.
+These hold for every plan, with its own room, tile, saw, fixtures and sliver width. They're about what the program works out. Putting that on the screen and the sheet is only tested, and so is that it never panics.
+
+- **Cover.** The floor is exactly what's drawn. Each pattern's tiles, with their grout, leave no gap, and have at least the grout's width between any two. Where a tile can't be laid whole, one piece covers each millimeter of floor under it, and no piece lies anywhere else. That each piece holds together is only tested, and so is that a pattern looks as it's named.
+- **Sawing.** A cut's overall size is the smallest rectangle that holds its piece. Every cut is sawn exactly once, at that size, from a tile of the chosen size. The pieces from one tile lie inside it, with the saw's width between any two. Grain, factory edges and parting the pieces by cuts that go right through are only tested.
+- **Boxes.** Given the count of whole tiles, they hold those, the sawn ones and the spares on top, and one box fewer wouldn't.
+- **Slivers.** A piece is a sliver just if it measures less than the chosen width, and less than its tile, somewhere across or down. It's discounted just if tubs and fixtures hide all such places. The counts of slivers and the narrowest cut that shows follow the same rule. Marking them in the picture is only tested.
+- **Suggestions.** Each only slides the present pattern, by as much as it says. Taking it leaves fewer slivers showing, or as many and a wider narrowest cut, or no cut showing at all. That any are found, and are nearby, is only tested.
+- **Distances.** The starting lines cross at the corner of one of the pattern's tiles. From there, each distance runs over floor to the first wall's face on that side, counting a wall that has a doorway in it. It's from a doorway's edge just if the floor ends there before any wall's face. Choosing that tile is only tested.
 
 ## What's checked as it runs
-- In every layout, the areas of the whole tiles, the pieces and the grout add up to the floor's.
-- Each suggestion is laid out in full, and is only offered if it has fewer slivers showing, or as many and a wider narrowest cut.
+- In every layout, the areas of the whole tiles, the pieces and the grout add up to the floor's. That checks the count of whole tiles.
+- Each suggestion is laid out in full, and has to score as it did in the search. The proof that it's better relies on that check.
+- Every piece fits in a whole tile, and the starting lines cross on the floor.
 
 ## What's only tested
-Finding the tiles to trim and the narrow parts of their pieces, and the starting lines and their distances as they're printed, are compared with models that look at every square millimeter of small generated rooms. Grain and factory edges, the search for offsets, the screen, the sheet and saving are tested too, and so is passing the plan's settings to each proved part.
+- **The sheet** is read back from its printed words, for small generated rooms in every pattern and turn. Its pieces are notched and laid as listed, and each square millimeter of the floor is looked at. Its tiles are sawn as the Tile column and OFFCUTS say, its first three tiles are laid, its distances are taped and its boxes are counted. A few sheets are also worked out by hand.
+- **The picture** has a mark within one character of every thin millimeter of a sliver that shows, in such rooms at many scales.
+- **The rest of the screen,** the keys, the forms and saving have examples and generated tests. Two scripts run the built program, through a whole job and on the largest floors.
 
 Reusing offcuts and suggesting offsets are quick searches, which may miss the very best answer.
