@@ -1,4 +1,5 @@
 import ./measuring { slow_verdict, thin_points }
+import ./pattern { Pattern, Tile }
 import ./plan { Plan }
 import ./room { Shape }
 import ./samples { SmallPattern, SmallShape, shape, small_room, squares }
@@ -82,4 +83,11 @@ test "any room can be drawn at any size" (
 ) {
   job = Job(Plan { ..Plan.sample(), shapes: small_room(extras), pattern: small.pattern() })
   expect draw(job, Viewport.fitting(job.plan.extent(), columns, rows), []).rows == rows
+}
+
+test "a number at the edge of the page keeps all of its digits" {
+  // Cut 102 is a sliver along the left wall, and so is cut 2 along the top one.
+  pattern = Pattern { ..squares, tile: Tile { length: 100, width: 100 }, start_x: 20, start_y: 20 }
+  job = Job(Plan { ..Plan.sample(), shapes: [shape(:room, 0, 0, 3040, 3800)], pattern })
+  expect draw(job, Viewport.fitting(job.plan.extent(), 78, 50), []).text().contains("102!")
 }
