@@ -91,3 +91,46 @@ test "a number at the edge of the page keeps all of its digits" {
   job = Job(Plan { ..Plan.sample(), shapes: [shape(:room, 0, 0, 3040, 3800)], pattern })
   expect draw(job, Viewport.fitting(job.plan.extent(), 78, 50), []).text().contains("102!")
 }
+
+data Written { text: Text, first_column: Int, row: Int }
+
+// Returns each run of digits and exclamation marks.
+fn numbers_written(frame: Frame) -> List<Written> {
+  var found = List<Written>()
+  for row, line in frame.text().lines() {
+    var text = ""
+    for column, letter in "{line} ".char_list() {
+      if letter.is_digit() or letter == '!' {
+        text.push_char(letter)
+      } else if not text.is_empty() {
+        found.push(Written { text, first_column: column - text.size, row })
+        text.clear()
+      }
+    }
+  }
+
+  found
+}
+
+type Zoom = Int where 1 <= it <= 4
+
+test "each number is that of a cut that lies there, wherever the tiler looks" (
+  small: samples.SmallPlan,
+  zoom: Zoom,
+  looking: (samples.Small, samples.Small),
+  columns: samples.Small,
+  rows: samples.Small,
+) {
+  job = Job(small.plan())
+  camera = viewport.Camera { zoom, dx: looking.0 - 30, dy: looking.1 - 30 }
+  view = camera.view(job.plan.extent(), job.plan.extent(), columns, rows)
+  for written in numbers_written(draw(job, view, [])) {
+    number = written.text.trim_suffix("!").to_int() else panic("{written.text} isn't a number")
+    expect 1 <= number <= job.layout.cuts.size
+    expect written.text
+      == if job.verdicts[number - 1] is :sliver { "{number}!" } else { "{number}" }
+
+    around = Rect(written.first_column - 1, written.row - 1, written.text.size + 2, 3)
+    expect around.overlaps(view.inside(job.layout.cuts[number - 1].bounds))
+  }
+}
