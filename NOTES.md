@@ -32,6 +32,6 @@
 - A tile that a wall splits gives separate cuts. A notched piece takes up its whole rectangle on the saw, so what's removed from a notch isn't reused.
 - A piece keeps its grain along the tile, unless the tile is square. Unless the tiler turns it off, it also has a factory edge wherever a whole tile in its place would.
 - Spares are a percentage of the tiles that are used after reusing offcuts, rounded up to a whole tile.
-- Cuts are numbered in reading order, and renumbered at each change. The picture leaves out a number that has no room, but the cut list says where every piece goes.
+- Cuts are numbered in reading order, and renumbered at each change. The picture moves a number in from its side rather than show part of it. It leaves out one that has no room, but the cut list says where every piece goes.
 - No name, and no number but a sliver's, is written over the mark of a sliver that shows. It moves up or down a row, or is left out. On the Room and Offcuts screens, the highlight of a thin selection does replace the mark.
 - Nothing is written until the plan changes. A file that isn't a valid plan is refused and left alone. If the plan can't be saved at the end, it's printed. If two copies of the program edit one file, the later save wins.

@@ -212,10 +212,14 @@ fn Picture.name_shapes(edit self, job: Job) {
 // if it would run into other labels there. Only a sliver's number may cover a sliver's mark.
 fn Picture.label(edit self, rect: Rect, text: Str, style: Style?) {
   inside = @view.inside(rect)
-  middle =
-    Rect(inside.left + (inside.width() - text.size).floor_div(2), inside.middle().y, text.size, 1)
+  middle = inside.middle()
+  if not (0 <= middle.x < @view.columns) or text.size > @view.columns { return }
+
+  // It moves in from the picture's sides, since part of a number would read as another cut's.
+  centered = inside.left + (inside.width() - text.size).floor_div(2)
+  left = centered.clamp(0, @view.columns - text.size)
   for dy in [0, -1, 1] {
-    place = middle.moved(0, dy)
+    place = Rect(left, middle.y + dy, text.size, 1)
     var is_free = inside.top <= place.top < inside.bottom
     @paint(Rect(place.left - 1, place.top, text.size + 2, 1), spot => if spot.is_label {
       is_free = false
