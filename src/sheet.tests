@@ -311,6 +311,14 @@ test first_tile_rows {
   :herringbone, true  => "200 × 600 at 0, 0; 200 × 600 at -205, 205; 600 × 200 at 0, 605"
 }
 
+test "a staggered pattern's courses are listed until one lines up with the first" {
+  // A tile and its joint take 602 mm, so three shifts of 200 would fall 2 mm short.
+  pattern = Pattern { ..Plan.sample().pattern, style: :thirds, grout: 2 }
+  listed = first_tiles(sheet(Job(Plan { ..Plan.sample(), pattern })))
+  expect listed.map(((_, tile)) => (tile.left - 1806, tile.top - 906))
+    == [(0, 0), (602, 0), (200, 302), (401, 604), (0, 906)]
+}
+
 // Returns the sheet's two rows of distances, for the ║ line and then the ═ line.
 fn distance_rows(shapes: [Shape], pattern: Pattern) -> List<Text> {
   text = starting_lines(Job(Plan { ..Plan.sample(), shapes, pattern }))
