@@ -290,6 +290,33 @@ test "the first three tiles land on the plan's, a joint apart" (small: SmallPlan
   }
 }
 
+test "repeating the listed tiles lays the plan's pattern, however far it goes" (small: SmallPlan) {
+  plan = small.plan()
+  listed = first_tiles(sheet(Job(plan))).map(((_, tile)) => tile)
+  [first, next, ..] = listed else return
+  last = listed[listed.size - 1]
+
+  // The second tile gives the step along a course, and the last one starts the courses again.
+  var laid = Set<Rect>()
+  for tile in listed {
+    for round in -12..=12 {
+      for step in -12..=12 {
+        laid.add(
+          tile.moved(
+            round * (last.left - first.left) + step * (next.left - first.left),
+            round * (last.top - first.top) + step * (next.top - first.top),
+          )
+        )
+      }
+    }
+  }
+
+  for tile in laid { expect tile == tile_at(plan.pattern, tile.corner()) }
+  for y in low..high by 10 {
+    for x in low..high by 10 { expect laid.has(tile_at(plan.pattern, Point { x, y })) }
+  }
+}
+
 // Returns each tile's size and place, for 600 × 200 tiles whose lines cross on the starting point.
 fn first_tile_rows(style: Style, is_turned: Bool) -> Text {
   tile = Tile { length: 600, width: 200 }
