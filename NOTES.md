@@ -6,7 +6,6 @@
 - **Should there be a movement gap at the walls?** The spec has only tiles and grout, so tiles run right up to the outline. To leave a gap, draw the room that much smaller.
 - **What if a doorway takes up the whole of its wall?** The sheet still measures to that wall's face and calls it a wall, though none of it is left to hold a tape against. Draw such an opening as an alcove, and the sheet measures through it.
 - **Is a Z-shaped piece with a thin neck a sliver?** Widths are measured along rows and columns of square millimeters. So two wide parts that share only a millimeter of one side, where two corners nearly meet, aren't marked, though the piece would snap there.
-- **Should the sheet give every course of a staggered pattern?** It gives the first course and the next. If a tile and its joint don't divide by 2 or 3, the shifts differ by a millimeter, so a tiler who repeats the listed one will drift. Every second course, or every third, has to line up with the first.
 
 ## Rules that must always hold
 1. Every millimeter of my floor has one tile or grout on it, and nothing lies outside the floor.
@@ -19,7 +18,7 @@
 ## Other rules
 - Shapes apply in the order they were drawn, so a doorway opens an earlier wall, and a later wall closes it. Tubs and fixtures hide whatever they overlap.
 - A plan reaches 20 m each way from its origin. A tile's sides are 20 to 3,600 mm, in either order. Grout is up to 50 mm, the saw cut up to 20 mm, spares up to 100%, and a box holds 1 to 10,000 tiles. Anything else is refused, whether it's typed or in a file.
-- Staggered rows shift by a half or a third of a tile and its joint, rounded down to a millimeter. Herringbone works with any tile.
+- Staggered rows shift by a half or a third of a tile and its joint, rounded down to a millimeter. So the shifts may differ by a millimeter, and the sheet lists a tile in each course until the pattern starts again. Herringbone works with any tile.
 - A pattern is turned by 0° or 90°, since a half turn only gives the same pattern, slid.
 - The starting point is the top left corner of the pattern's first tile, and needn't be on the floor. The starting lines cross at the corner of the whole tile that's nearest to the middle of the floor, or of a cut one if none is whole.
 - Floor is in a doorway if it wouldn't be floor with no doorway drawn. So the part of a doorway that overlaps a room isn't, and doorways that touch count as one.

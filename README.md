@@ -32,7 +32,7 @@ These hold for every plan, with its own room, tile, saw, fixtures and sliver wid
 - Every piece fits in a whole tile, and the starting lines cross on the floor.
 
 ## What's only tested
-- **The sheet** is read back from its printed words, for small generated rooms in every pattern and turn. Its pieces are notched and laid as listed, and each square millimeter of the floor is looked at. Its tiles are sawn as the Tile column and OFFCUTS say, its first three tiles are laid, its distances are taped and its boxes are counted. A few sheets are also worked out by hand.
+- **The sheet** is read back from its printed words, for small generated rooms in every pattern and turn. Its pieces are notched and laid as listed, and each square millimeter of the floor is looked at. Its tiles are sawn as the Tile column and OFFCUTS say, its first tiles are laid and repeated over the whole floor, its distances are taped and its boxes are counted. A few sheets are also worked out by hand.
 - **The picture** has a mark within one character of every thin millimeter of a sliver that shows, in such rooms at many scales.
 - **The rest of the screen,** the keys, the forms and saving have examples and generated tests. Two scripts run the built program, through a whole job and on the largest floors.
 

@@ -23,6 +23,13 @@ pub table Style | title: Str {
   herringbone   | "herringbone"
 }
 
+// How many courses it takes for a pattern to start again.
+pub table courses_per_repeat(style: Style) -> Int {
+  :straight                  => 1
+  :staggered or :herringbone => 2
+  :thirds                    => 3
+}
+
 // `start` is the top left corner of the first tile, whose length runs across the plan, or down it
 // if the pattern is turned.
 pub data Pattern {

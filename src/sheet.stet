@@ -3,7 +3,7 @@ import unicode
 import ./geometry { Point, Side }
 import ./job { Job }
 import ./layout { Cut }
-import ./pattern { Slot }
+import ./pattern { Slot, Style, courses_per_repeat }
 import ./picture
 import ./room { Site }
 import ./slivers { Score, Verdict }
@@ -60,15 +60,23 @@ fn distance_text(site: Site, crossing: Point, side: Side) -> Text {
   }
 }
 
-fn starting_lines(job: Job) -> Text {
-  lines = job.lines else return "STARTING LINES\nNone, as no whole tile is laid.\n"
-  first = lines.slot
-  var rows: List<List<Text>> = [["Tile", "Size", "Its top left, from the crossing"]]
-  for (name, slot) in [
+// Returns the tiles that show how the pattern goes, as far as the one that starts it again.
+fn first_slots(first: Slot, style: Style) -> List<(Text, Slot)> {
+  var slots: List<(Text, Slot)> = [
     ("first", first),
     ("next in its course", Slot { ..first, place: first.place + 1 }),
-    ("in the next course", Slot { ..first, course: first.course + 1 }),
-  ] {
+  ]
+  for at, name in ["next", "third", "fourth"][..courses_per_repeat(style)] {
+    slots.push(("in the {name} course", Slot { ..first, course: first.course + at + 1 }))
+  }
+
+  slots
+}
+
+fn starting_lines(job: Job) -> Text {
+  lines = job.lines else return "STARTING LINES\nNone, as no whole tile is laid.\n"
+  var rows: List<List<Text>> = [["Tile", "Size", "Its top left, from the crossing"]]
+  for (name, slot) in first_slots(lines.slot, job.plan.pattern.style) {
     tile = job.plan.pattern.tile_in(slot).moved(-lines.crossing.x, -lines.crossing.y)
     rows.push([name, tile.size_text(), point_text(tile.corner())])
   }
@@ -83,6 +91,7 @@ fn starting_lines(job: Job) -> Text {
     ║  {left}, {right}
     ═  {top}, {bottom}
     The first tile touches both, to the right of ║ and below ═.
+    The pattern starts again from the last tile in this table.
 
     {unicode.format_table(rows, [])}
     """

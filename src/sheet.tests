@@ -21,6 +21,7 @@ test "a room that's worked out by hand" {
     ║  303 from the left wall, 397 from the right wall
     ═  303 from the top wall, 327 from the bottom wall
     The first tile touches both, to the right of ║ and below ═.
+    The pattern starts again from the last tile in this table.
 
     Tile                Size       Its top left, from the crossing
     first               300 × 300  0, 0
@@ -265,9 +266,12 @@ test "the first three tiles land on the plan's, a joint apart" (small: SmallPlan
   plan = small.plan()
   pattern = plan.pattern
   text = sheet(Job(plan))
-  [("first", first), ("next in its course", next), ("in the next course", beside)] = first_tiles(
-    text
-  ) else {
+  [
+    ("first", first),
+    ("next in its course", next),
+    ("in the next course", beside),
+    ..,
+  ] = first_tiles(text) else {
     expect text.contains("None, as no whole tile is laid.")
     expect numbers_after(text, "Whole tiles") == [0]
     return
@@ -317,12 +321,12 @@ test "repeating the listed tiles lays the plan's pattern, however far it goes" (
   }
 }
 
-// Returns each tile's size and place, for 600 × 200 tiles whose lines cross on the starting point.
+// Returns three tiles' sizes and places, for 600 × 200 tiles whose lines cross where they start.
 fn first_tile_rows(style: Style, is_turned: Bool) -> Text {
   tile = Tile { length: 600, width: 200 }
   pattern = Pattern { style, tile, grout: 5, is_turned, start_x: 1000, start_y: 900 }
   text = sheet(Job(Plan { ..Plan.sample(), shapes: [shape(:room, 0, 0, 2000, 1800)], pattern }))
-  first_tiles(text)
+  first_tiles(text)[..3]
     .map(((_, laid)) => "{laid.size_text()} at {laid.left - 1000}, {laid.top - 900}")
     .join("; ")
 }
