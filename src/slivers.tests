@@ -21,6 +21,13 @@ test "the thin leg of an L is a sliver, and a small notch isn't" {
   expect score_of([tile, shape(:wall, 290, 290, 10, 10)]).slivers == 0
 }
 
+test "the thin neck of a Z is a sliver, even if no row or column goes across it" {
+  // The upper wall's corner is 1 mm to the right of the lower one's, and about level with it.
+  upper = shape(:wall, 151, 0, 149, each(151, 150, 149))
+  expect score_of([shape(:room, 0, 0, 300, 300), upper, shape(:wall, 0, 150, 150, 150)])
+    == Score { slivers: 1, hidden_slivers: 0, narrowest: 1 }
+}
+
 test "a seam between two drawn shapes isn't a cut" {
   expect score_of([shape(:room, 0, 0, 10, 300), shape(:alcove, 10, 0, 200, 300)]).narrowest == 210
 }
