@@ -1,7 +1,8 @@
+import ./geometry { Rect }
 import ./layout { Layout }
 import ./measuring { slow_verdict }
 import ./room { Shape, Site }
-import ./samples { SmallPattern, SmallShape, Small, shape, small_room, squares }
+import ./samples { SmallPattern, SmallShape, Small, Tiny, shape, small_room, squares }
 import ./widths
 
 fn score_of(shapes: [Shape]) -> Score {
@@ -38,6 +39,22 @@ test "a sliver is discounted only if all of it is hidden, by one fixture or seve
   expect score_of([floor, tub]) == Score { slivers: 1, hidden_slivers: 0, narrowest: 17 }
   expect score_of([floor, tub, shape(:fixture, 303, 299, 17, 1)])
     == Score { slivers: 0, hidden_slivers: 1, narrowest: none }
+}
+
+data Post { left: Small, top: Small, width: Tiny, depth: Tiny }
+
+// It's near the middle of the tile, so the tile's sides are further away than any other post.
+fn Post.rect(self) -> Rect { Rect(118 + @left, 118 + @top, @width + 1, @depth + 1) }
+
+test "between two posts, a piece is as narrow as a ruler says, at any angle" (posts: (Post, Post)) {
+  (a, b) = (posts.0.rect(), posts.1.rect())
+  across = max(max(a.left - b.right, b.left - a.right), 0)
+  down = max(max(a.top - b.bottom, b.top - a.bottom), 0)
+  gap = F64(across * across + down * down).sqrt()
+  walls = [a, b].map(post => shape(:wall, post.left, post.top, post.width(), post.height()))
+  total = score_of([shape(:room, 0, 0, 300, 300)] + walls)
+  expect total.slivers == Int(0.0 < gap < 50.0)
+  if gap > 0.0 { expect total.narrowest == gap.floor().to_int() }
 }
 
 test "each verdict matches measuring through every millimeter of the piece" (
