@@ -5,7 +5,6 @@
 - **Is the floor tiled under the tub?** Here it is, since the spec has slivers hidden under fixtures. Draw a built-in tub as a wall, which isn't tiled.
 - **Should there be a movement gap at the walls?** The spec has only tiles and grout, so tiles run right up to the outline. To leave a gap, draw the room that much smaller.
 - **What if a doorway takes up the whole of its wall?** The sheet still measures to that wall's face and calls it a wall, though none of it is left to hold a tape against. Draw such an opening as an alcove, and the sheet measures through it.
-- **Is a Z-shaped piece with a thin neck a sliver?** Widths are measured along rows and columns of square millimeters. So two wide parts that share only a millimeter of one side, where two corners nearly meet, aren't marked, though the piece would snap there.
 
 ## Rules that must always hold
 1. Every millimeter of my floor has one tile or grout on it, and nothing lies outside the floor.
@@ -25,7 +24,7 @@
 - Each of the sheet's four distances runs from the crossing along a starting line. It stops where the floor ends, or sooner, where the line steps from other floor into a doorway, which is the near face of that doorway's wall. The picture still draws the lines through doorways.
 - The lines cross in a doorway if the square millimeter to the right of and below the crossing is in one. A distance that never leaves that doorway is given from "the doorway's top edge", or its left, right or bottom one. Any other is given from a wall.
 - A wall that ends inside a joint gets grout, and no cut.
-- A piece is a sliver if it's narrower than the chosen width anywhere, measured across or down, as in the thin leg of an L. A tile's own full width never counts, and nor does a wide piece that only peeps out from under a fixture.
+- A piece is a sliver if it's narrower than the chosen width anywhere, measured across or down, as in the thin leg of an L, or at a slant between two notches' tips, as in the neck of a Z. A neck's width is rounded down, and it's hidden if the whole rectangle from tip to tip is. A tile's own full width never counts, and nor does a wide piece that only peeps out from under a fixture.
 - A hidden sliver is still cut and listed, but doesn't count against an offset.
 - Suggestions are within half a tile's length each way, and within 300 mm. They keep the pattern and its turn, and may take more tiles.
 - A tile that a wall splits gives separate cuts. A notched piece takes up its whole rectangle on the saw, so what's removed from a notch isn't reused.

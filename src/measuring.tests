@@ -1,5 +1,5 @@
 // A slow model of slivers, which measures through every square millimeter of a piece.
-import ./geometry { Point }
+import ./geometry { Point, Rect }
 import ./layout { Cut }
 import ./room { Shape }
 import ./slivers { Verdict }
@@ -18,16 +18,46 @@ fn distance_through(cut: Cut, point: Point, dx: Int, dy: Int) -> Int {
   distance
 }
 
-pub fn thin_points(cut: Cut, min_width: Int) -> List<Point> {
+fn points_in(rect: Rect) -> List<Point> {
   var points = List<Point>()
-  for y in cut.bounds.top..cut.bounds.bottom {
-    for x in cut.bounds.left..cut.bounds.right {
-      point = Point { x, y }
-      if not cut.shape.has(point) { continue }
-      is_thin = distance_through(cut, point, 1, 0) < min(min_width, cut.tile.width())
-        or distance_through(cut, point, 0, 1) < min(min_width, cut.tile.height())
-      if is_thin { points.push(point) }
+  for y in rect.top..rect.bottom {
+    for x in rect.left..rect.right { points.push(Point { x, y }) }
+  }
+
+  points
+}
+
+// The tip of a notch is off the piece, and has the piece beside it both across and down.
+fn is_tip(cut: Cut, point: Point) -> Bool {
+  not cut.shape.has(point)
+    and (cut.shape.has(point.toward(:left, 1)) or cut.shape.has(point.toward(:right, 1)))
+    and (cut.shape.has(point.toward(:top, 1)) or cut.shape.has(point.toward(:bottom, 1)))
+}
+
+// Returns the points from one tip to another that's too close, where only tile lies between them.
+fn pinched_points(cut: Cut, min_width: Int) -> List<Point> {
+  limit = min(min_width, min(cut.tile.width(), cut.tile.height()))
+  tips = points_in(cut.bounds).filter(point => is_tip(cut, point))
+  var points = List<Point>()
+  for a in tips {
+    for b in tips.filter(tip => tip.x != a.x and tip.y > a.y) {
+      gap_squared = ((b.x - a.x).abs() - 1).pow(2) + (b.y - a.y - 1).pow(2)
+      if not (0 < gap_squared < limit * limit) { continue }
+      between = points_in(Rect(a.x, a.y, 1, 1).hull(Rect(b.x, b.y, 1, 1)))
+      if between.count(point => not cut.shape.has(point)) == 2 { points.append(between) }
     }
+  }
+
+  points
+}
+
+pub fn thin_points(cut: Cut, min_width: Int) -> List<Point> {
+  var points = pinched_points(cut, min_width)
+  for point in points_in(cut.bounds) {
+    if not cut.shape.has(point) { continue }
+    is_thin = distance_through(cut, point, 1, 0) < min(min_width, cut.tile.width())
+      or distance_through(cut, point, 0, 1) < min(min_width, cut.tile.height())
+    if is_thin { points.push(point) }
   }
 
   points

@@ -29,6 +29,16 @@ test "the thin neck of a Z is a sliver, even if no row or column goes across it"
     == Score { slivers: 1, hidden_slivers: 0, narrowest: 1 }
 }
 
+test "a thin neck is discounted only if it's hidden from tip to tip" {
+  piece = [
+    shape(:room, 0, 0, 300, 300),
+    shape(:wall, 0, 0, 130, 130),
+    shape(:wall, 160, 160, 140, 140),
+  ]
+  expect score_of(piece + [shape(:tub, 129, 129, 32, 32)]) is Score { hidden_slivers: 1, .. }
+  expect score_of(piece + [shape(:tub, 129, 129, 32, 30)]) is Score { slivers: 1, .. }
+}
+
 test "a seam between two drawn shapes isn't a cut" {
   expect score_of([shape(:room, 0, 0, 10, 300), shape(:alcove, 10, 0, 200, 300)]).narrowest == 210
 }

@@ -1,12 +1,13 @@
-// Measures a piece, from one side of it to the other, everywhere across and down.
+// Measures a piece, from one side of it to the other, everywhere across and down, and at each neck.
 import ./geometry { Mm, Point, Rect, layers }
 import ./layout { Cut }
+import ./necks
 
 pub type Way = across | down
 
 // A part of a piece that the saw has left narrower than its tile, such as one leg of an L.
-// `way` is the way that its width is measured.
-pub data Strip { rect: Rect, way: Way, width: Int }
+// `way` is the way that its width is measured, or none for the slant of a neck.
+pub data Strip { rect: Rect, way: Way?, width: Int }
 
 // The rectangle lies on the parts, and reaches from one side of them to the other.
 spec fn spans(rect: Rect, parts: [Rect], way: Way) -> Bool {
@@ -27,7 +28,12 @@ spec fn spans(rect: Rect, parts: [Rect], way: Way) -> Bool {
 
 // The strip goes right through the piece, where that's narrower than its tile.
 pub spec fn Strip.measures(self, cut: Cut) -> Bool {
-  spans(@rect, cut.shape.parts, @way) and match @way {
+  way = @way
+    else return necks.is_neck(@rect, cut.shape)
+      and @width == necks.width_of(@rect)
+      and 0 < @width < min(cut.tile.width(), cut.tile.height())
+
+  spans(@rect, cut.shape.parts, way) and match way {
     :across => @width == @rect.width() and @width < cut.tile.width()
     :down => @width == @rect.height() and @width < cut.tile.height()
   }
@@ -75,7 +81,7 @@ proof fn spans_no_less(a: Rect, b: Rect, parts: [Rect], way: Way, point: Point) 
   }
 }
 
-// Returns each stretch from one side of the piece to the other, both across and down.
+// Returns each stretch from one side of the piece to the other: across, down and at its necks.
 pub fn strips_of(cut: Cut) -> List<Strip> {
   claim are_strips_of(result, cut)
 
@@ -83,7 +89,20 @@ pub fn strips_of(cut: Cut) -> List<Strip> {
   var strips = List<Strip>()
   add_strips(edit strips, cut, runs_across(parts), :across)
   add_strips(edit strips, cut, runs_down(parts), :down)
+  strips.append(neck_strips(cut))
   strips
+}
+
+// Notches that touch at their tips have no tile between them to measure.
+fn neck_strips(cut: Cut) -> List<Strip> {
+  claim every strip in result { strip.measures(cut) }
+  claim every strip: Strip {
+    if strip.way is none and strip.measures(cut) { result.has(strip) }
+  }
+
+  necks.necks_of(cut.shape)
+    .map(rect => Strip { rect, way: none, width: necks.width_of(rect) })
+    .filter(strip => 0 < strip.width < min(cut.tile.width(), cut.tile.height()))
 }
 
 fn length_of(rect: Rect, way: Way) -> Int {
