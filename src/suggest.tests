@@ -37,6 +37,25 @@ test "the sample bathroom can be rid of slivers in every pattern" {
   expect found.all(suggestion => suggestion.job.score.slivers == 0)
 }
 
+test "a short slide that mends a sliver is suggested" {
+  shapes = [
+    shape(:room, 0, 0, 2686, 2633),
+    shape(:alcove, 2686, 258, 550, 982),
+    shape(:doorway, 297, 2633, 760, 120),
+    shape(:tub, 0, 0, 750, 1700),
+  ]
+  pattern = Pattern {
+    ..squares,
+    tile: Tile { length: 200, width: 100 },
+    start_x: 153,
+    start_y: 191,
+  }
+
+  job = Job(Plan { ..Plan.sample(), shapes, pattern, min_width: 33 })
+  expect job.score.slivers == 4
+  expect suggestions(job).first()?.job.score.slivers == 3
+}
+
 test "a suggestion only slides the pattern, by as much as it says" (
   extras: List<SmallShape>,
   small: SmallPattern,
