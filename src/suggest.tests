@@ -69,3 +69,24 @@ test "a suggestion only slides the pattern, by as much as it says" (
     expect 2 * max(found.dx.abs(), found.dy.abs()) <= plan.pattern.tile.length + plan.pattern.grout
   }
 }
+
+test "no nearby slide with one arrow key beats the suggestions" (small: samples.SmallPlan) {
+  plan = small.plan()
+  job = Job(plan)
+  found = suggestions(job)
+  half = (plan.pattern.tile.length + plan.pattern.grout) / 2
+  for by in -half..=half {
+    for (dx, dy) in [(by, 0), (0, by)] {
+      pattern = plan.pattern.slid(dx, dy) else panic("a small plan is near the origin")
+      slid = Job(Plan { ..plan, pattern })
+      if badness(slid) >= badness(job) { continue }
+      expect found.any(offer => badness(offer.job) <= badness(slid))
+
+      nearest = found[0]
+      expect (nearest.job.score.slivers, nearest.dx.pow(2) + nearest.dy.pow(2))
+        <= (slid.score.slivers, by * by)
+    }
+  }
+}
+
+fn badness(job: Job) -> (Int, Int) { (job.score.slivers, -(job.score.narrowest else 9999)) }
