@@ -26,7 +26,7 @@
 - A wall that ends inside a joint gets grout, and no cut.
 - A piece is a sliver if it's narrower than the chosen width anywhere, measured across or down, as in the thin leg of an L, or at a slant between two notches' tips, as in the neck of a Z. A neck's width is rounded down, and it's hidden if the whole rectangle from tip to tip is. A tile's own full width never counts, and nor does a wide piece that only peeps out from under a fixture.
 - A hidden sliver is still cut and listed, but doesn't count against an offset.
-- Suggestions are within half a tile's length each way, and within 300 mm. They keep the pattern and its turn, and may take more tiles.
+- Suggestions are within half a tile's length each way, and within 300 mm. They keep the pattern and its turn, and may take more tiles. No slide within that reach that's only across, or only down, is better.
 - A tile that a wall splits gives separate cuts. A notched piece takes up its whole rectangle on the saw, so what's removed from a notch isn't reused.
 - A piece keeps its grain along the tile, unless the tile is square. Unless the tiler turns it off, it also has a factory edge wherever a whole tile in its place would.
 - Spares are a percentage of the tiles that are used after reusing offcuts, rounded up to a whole tile.

@@ -57,16 +57,24 @@ fn try_slide(job: Job, dx: Int, dy: Int, only: Way? = none) -> Trial? {
 
 fn reach_of(pattern: Pattern) -> Int { min((pattern.tile.length + pattern.grout) / 2, max_reach) }
 
-// Tries every millimeter one way, with the other held at `held`, and returns the best distances.
-// A sliver that only sliding the other way can mend is left out, since it would mask the rest.
-fn shortlist(job: Job, way: Way, held: Int) -> Set<Int> {
+// Tries every millimeter one way, with the other held at `held`.
+fn sweep(job: Job, way: Way, held: Int, only: Way? = none) -> List<Trial> {
+  claim every trial in result { is_slid(trial.pattern, job.plan.pattern, trial.dx, trial.dy) }
+
   reach = reach_of(job.plan.pattern)
   var trials = List<Trial>()
   for by in -reach..=reach {
     (dx, dy) = if way is :across { (by, held) } else { (held, by) }
-    if try_slide(job, dx, dy, only: way) is some(trial) { trials.push(trial) }
+    if try_slide(job, dx, dy, only) is some(trial) { trials.push(trial) }
   }
 
+  trials
+}
+
+// Returns the best distances one way, with the other held at `held`. A sliver that only sliding the
+// other way can mend is left out, since it would mask the rest.
+fn shortlist(job: Job, way: Way, held: Int) -> Set<Int> {
+  trials = sweep(job, way, held, only: way)
   var distances = Set.of([0])
   for merit in Merit.all {
     for trial in ranked(trials, merit).first_items(shortlist_size) {
@@ -95,6 +103,9 @@ fn search(job: Job) -> List<Trial> {
     (x, y) = (best.dx, best.dy)
   }
 
+  // A slide one way can also change the slivers that are thin the other way, as by putting one
+  // under the tub. The shortlists don't see that.
+  for way in Way.all { trials.append(sweep(job, way, 0)) }
   trials
 }
 
