@@ -20,7 +20,7 @@ The plan is saved as it changes, in floor.json if you name no file. To try it, p
 These hold for every plan, with its own room, tile, saw, fixtures and sliver width. They're about what the program works out. Putting that on the screen and the sheet is only tested, and so is that it never panics.
 
 - **Cover.** The floor is exactly what's drawn. Each pattern's tiles, with their grout, leave no gap, and have at least the grout's width between any two. Where a tile can't be laid whole, one piece covers each millimeter of floor under it, and no piece lies anywhere else. That each piece holds together is only tested, and so is that a pattern looks as it's named.
-- **Sawing.** A cut's overall size is the smallest rectangle that holds its piece. Every cut is sawn exactly once, at that size, from a tile of the chosen size. The pieces from one tile lie inside it, with the saw's width between any two. Grain, factory edges and parting the pieces by cuts that go right through are only tested.
+- **Sawing.** A cut's overall size is the smallest rectangle that holds its piece. Every cut is sawn exactly once, at that size, from a tile of the chosen size. The pieces from one tile lie inside it, with the saw's width between any two. Each keeps its grain, and its factory edges unless that's turned off, and no tile is sawn for nothing. Parting the pieces by cuts that go right through is only tested.
 - **Boxes.** Given the count of whole tiles, they hold those, the sawn ones and the spares on top, and one box fewer wouldn't.
 - **Slivers.** A piece is a sliver just if it measures less than the chosen width, and less than its tile, somewhere across, down or at a slant between two notches. It's discounted just if tubs and fixtures hide all such places. The counts of slivers and the narrowest cut that shows follow the same rule. Marking them in the picture is only tested.
 - **Suggestions.** Each only slides the present pattern, by as much as it says. Taking it leaves fewer slivers showing, or as many and a wider narrowest cut, or no cut showing at all. That any are found, and are nearby, is only tested.

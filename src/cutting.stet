@@ -37,6 +37,40 @@ spec fn has_size_of(piece: Placement, cut: Cut) -> Bool {
   }
 }
 
+// Sides are numbered clockwise from the left one, so a quarter turn adds one.
+spec fn has_factory_edge(part: Rect, tile: Rect, side: Int) -> Bool {
+  match side % 4 {
+    0 => part.left == tile.left
+    1 => part.top == tile.top
+    2 => part.right == tile.right
+    else => part.bottom == tile.bottom
+  }
+}
+
+spec fn has_grain_of(piece: Placement, cut: Cut) -> Bool {
+  along = if piece.turns % 2 == 0 { cut.tile.width() } else { cut.tile.height() }
+  along == max(cut.tile.width(), cut.tile.height())
+}
+
+spec fn has_edges_of(piece: Placement, cut: Cut, outline: Rect) -> Bool {
+  every side in 0..4 {
+    if has_factory_edge(cut.bounds, cut.tile, side) {
+      has_factory_edge(piece.area, outline, side + piece.turns)
+    }
+  }
+}
+
+spec fn gives(piece: Placement, cut: Cut, outline: Rect, keeps_edges: Bool) -> Bool {
+  has_size_of(piece, cut)
+    and has_grain_of(piece, cut)
+    and (not keeps_edges or has_edges_of(piece, cut, outline))
+}
+
+spec fn is_cut_from(cut: Cut, length: Int, width: Int) -> Bool {
+  max(cut.tile.width(), cut.tile.height()) == length
+    and min(cut.tile.width(), cut.tile.height()) == width
+}
+
 // Returns a corner of the offcut that can give a piece like `wanted`, which is in its own tile.
 fn fit(wanted: Rect, offcut: Rect, outline: Rect, keeps_edges: Bool) -> Rect? {
   claim if result is some(area) {
@@ -63,7 +97,15 @@ data Source { tile: Size, offcut: Size, piece: Placement }
 
 // Returns the smallest offcut that can give this cut, so that larger ones are saved.
 fn best_source(stocks: [Stock], index: Size, cut: Cut, keeps_edges: Bool) -> Source? {
-  claim if result is some(source) { source.piece.cut == index and has_size_of(source.piece, cut) }
+  proved require every stock in stocks {
+    is_cut_from(cut, stock.outline.width(), stock.outline.height())
+  }
+
+  claim if result is some(source) {
+    source.piece.cut == index
+      and source.tile < stocks.size
+      and gives(source.piece, cut, stocks[source.tile].outline, keeps_edges)
+  }
 
   var best: Source? = none, best_area = Int.max_value()
   for turns in allowed_turns(cut) {
@@ -85,19 +127,22 @@ pub spec fn times_sawn(stocks: [Stock], cut: Int) -> Int {
   stocks.sum(stock => stock.pieces.count(piece => piece.cut == cut))
 }
 
-// It's the tiler's tile and saw, and each piece is as large as the cut that it's for.
+// It's the tiler's tile and saw, it isn't wasted, and each piece gives the cut that it's for.
 pub spec fn is_as_ordered(stock: Stock, cuts: [Cut], tile: Tile, saw: Saw) -> Bool {
   stock.outline.width() == tile.length
     and stock.outline.height() == tile.width
     and stock.kerf == saw.kerf
+    and not stock.pieces.is_empty()
     and every piece in stock.pieces {
-      piece.cut < cuts.size and has_size_of(piece, cuts[piece.cut])
+      piece.cut < cuts.size and gives(piece, cuts[piece.cut], stock.outline, saw.keeps_edges)
     }
 }
 
 // Returns the tiles to saw, starting with those that give the most pieces. The largest pieces are
 // placed first, as their offcuts can give the small ones.
 pub fn plan_cutting(cuts: [Cut], tile: Tile, saw: Saw) -> List<Stock> {
+  proved require every cut in cuts { is_cut_from(cut, tile.length, tile.width) }
+
   claim every cut in 0..cuts.size { times_sawn(result, cut) == 1 }
   claim every stock in result { is_as_ordered(stock, cuts, tile, saw) }
 

@@ -185,6 +185,9 @@ proof fn rim_finds_overhangs(site: Site, tile: Rect) {
 
 pub fn Layout.new(site: Site, pattern: Pattern) -> Layout {
   claim are_cuts_for(result.cuts, site.floor, pattern)
+  claim result.tile_area
+    == result.whole_tiles * pattern.tile.length * pattern.tile.width
+      + result.cuts.sum(cut => cut.shape.area())
   claim result.tile_area + result.grout_area == site.floor.area()
 
   var whole_tiles = 0, grout_area = 0

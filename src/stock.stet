@@ -18,6 +18,8 @@ pub type Stock {
   pub readonly pieces: List<Placement>,
   pub readonly offcuts: List<Rect>,
 }
+  claim @outline.left == 0 and @outline.top == 0 and @outline.height() <= @outline.width()
+
   // The pieces really fit, with room for the saw between any two.
   claim every piece in @pieces { @outline.contains(piece.area) }
   claim every i, a in @pieces {
