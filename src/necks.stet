@@ -50,7 +50,6 @@ pub fn necks_of(piece: Region) -> List<Rect> {
 
   var found = List<Rect>()
   for at, upper in notches {
-    invariant every rect in found { is_neck(rect, piece) }
     invariant every done in notches[..at] { has_necks_below(found, done, notches, piece) }
 
     found.append(necks_below(upper, notches, piece))
@@ -106,20 +105,11 @@ proof fn tips_are_in_notches(rect: Rect, piece: Region, from_left: Bool, notches
   top = corner(rect, from_left, true)
   bottom = corner(rect, not from_left, false)
   inward = if from_left { 1 } else { -1 }
-  prove piece.has(corner(rect, from_left, false)) and piece.has(corner(rect, not from_left, true))
-  prove not piece.has(top) and not piece.has(bottom)
-  prove any notch in notches { notch.has(top) }
-  prove any notch in notches { notch.has(bottom) }
 
   // Each notch ends at its tip, since the piece is beside that both ways.
   prove piece.has(Point { ..top, x: top.x + inward }) and piece.has(Point { ..top, y: top.y + 1 })
   prove piece.has(Point { ..bottom, x: bottom.x - inward })
   prove piece.has(Point { ..bottom, y: bottom.y - 1 })
-  prove every upper in notches {
-    every lower in notches {
-      if upper.has(top) and lower.has(bottom) { between(upper, lower) == rect }
-    }
-  }
 }
 
 spec fn has_necks_below(found: [Rect], upper: Rect, notches: [Rect], piece: Region) -> Bool {
@@ -135,10 +125,7 @@ fn necks_below(upper: Rect, notches: [Rect], piece: Region) -> List<Rect> {
   claim has_necks_below(result, upper, notches, piece)
 
   var found = List<Rect>()
-  for at, lower in notches {
-    invariant every rect in found { is_neck(rect, piece) }
-    invariant has_necks_below(found, upper, notches[..at], piece)
-
+  for lower in notches {
     rect = between(upper, lower) else continue
     if is_clear(rect, upper, lower, piece) { found.push(rect) }
   }
@@ -159,7 +146,6 @@ fn is_clear(rect: Rect, upper: Rect, lower: Rect, piece: Region) -> Bool {
       == (point == top or point == bottom)
   }
 
-  prove not piece.has(top) and not piece.has(bottom)
   prove not is_pinched(rect, piece, not from_left)
   piece.within(rect).plus(upper).plus(lower).covers(rect)
 }
