@@ -1,6 +1,6 @@
 // Finds where two notches pinch a piece at a slant, as at the waist of a Z. No row or column of
 // square millimeters goes across such a place.
-import ./geometry { Point, Rect }
+import ./geometry { Point, Rect, layers }
 import ./region { Region }
 
 // Returns the point in the rectangle's top row or its bottom row, at one end or the other.
@@ -39,48 +39,57 @@ pub fn necks_of(piece: Region) -> List<Rect> {
     if is_neck(rect, piece) { result.has(rect) }
   }
 
-  notches = notches_of(piece)
+  if piece.parts.size < 2 {
+    prove every rect: Rect {
+      every from_left: Bool { not is_pinched(rect, piece, from_left) }
+    } by {
+      a_neck_takes_two_parts(rect, piece, from_left)
+    }
+
+    return []
+  }
+
+  bounds = piece.bounds() else panic("it has parts")
+  notches = piece.missing_from(bounds).parts
   prove every rect: Rect {
     every from_left: Bool {
       if is_pinched(rect, piece, from_left) { lies_between_two(rect, notches) }
     }
   } by {
-    tips_are_in_notches(rect, piece, from_left, notches)
+    tips_are_in_notches(rect, piece, from_left, notches, bounds)
   }
 
   var found = List<Rect>()
   for at, upper in notches {
     invariant every done in notches[..at] { has_necks_below(found, done, notches, piece) }
 
-    found.append(necks_below(upper, notches, piece))
+    for lower_at, lower in notches {
+      invariant every done in notches[..at] { has_necks_below(found, done, notches, piece) }
+      invariant has_necks_below(found, upper, notches[..lower_at], piece)
+
+      rect = between(upper, lower) else continue
+      proof clear_means_neck(piece, bounds, notches, upper, lower, rect)
+      if is_clear(rect, upper, lower, notches) { found.push(rect) }
+    }
   }
 
   found
 }
 
-spec fn are_off(notches: [Rect], piece: Region) -> Bool {
-  every notch in notches {
-    every point: Point { not (notch.has(point) and piece.has(point)) }
+proof fn a_neck_takes_two_parts(rect: Rect, piece: Region, from_left: Bool) {
+  claim if is_pinched(rect, piece, from_left) { piece.parts.size >= 2 }
+
+  if is_pinched(rect, piece, from_left) {
+    prove piece.has(corner(rect, from_left, false)) and piece.has(corner(rect, not from_left, true))
+    prove not piece.has(corner(rect, from_left, true))
   }
 }
 
-// They have every point that's off the piece, and shares both a row and a column with it.
-spec fn are_notches_of(notches: [Rect], piece: Region) -> Bool {
-  are_off(notches, piece) and every a: Point {
-    every b: Point {
-      point = Point { x: a.x, y: b.y }
-      if piece.has(a) and piece.has(b) and not piece.has(point) {
-        any notch in notches { notch.has(point) }
-      }
-    }
+// They're all that the piece lacks of its bounds, and don't overlap.
+spec fn are_notches_of(notches: [Rect], piece: Region, bounds: Rect) -> Bool {
+  every point: Point {
+    layers(notches, point) + Int(piece.has(point)) == Int(bounds.has(point))
   }
-}
-
-fn notches_of(piece: Region) -> List<Rect> {
-  claim are_notches_of(result, piece)
-
-  if piece.parts.size == 1 { return [] }
-  piece.missing_from(piece.bounds() else return []).parts
 }
 
 // Returns the rectangle from one notch's tip to the other's, if they face each other at a slant.
@@ -91,14 +100,25 @@ fn between(upper: Rect, lower: Rect) -> Rect? {
   Rect { left: left - 1, top: upper.bottom - 1, right: right + 1, bottom: lower.top + 1 }
 }
 
+// No other notch is in the way.
+fn is_clear(rect: Rect, upper: Rect, lower: Rect, notches: [Rect]) -> Bool {
+  notches.all(other => not other.overlaps(rect) or other == upper or other == lower)
+}
+
 spec fn lies_between_two(rect: Rect, notches: [Rect]) -> Bool {
   any upper in notches {
     any lower in notches { between(upper, lower) == rect }
   }
 }
 
-proof fn tips_are_in_notches(rect: Rect, piece: Region, from_left: Bool, notches: [Rect]) {
-  require is_pinched(rect, piece, from_left) and are_notches_of(notches, piece)
+proof fn tips_are_in_notches(
+  rect: Rect,
+  piece: Region,
+  from_left: Bool,
+  notches: [Rect],
+  bounds: Rect,
+) {
+  require is_pinched(rect, piece, from_left) and are_notches_of(notches, piece, bounds)
 
   claim lies_between_two(rect, notches)
 
@@ -118,34 +138,38 @@ spec fn has_necks_below(found: [Rect], upper: Rect, notches: [Rect], piece: Regi
   }
 }
 
-fn necks_below(upper: Rect, notches: [Rect], piece: Region) -> List<Rect> {
-  proved require are_off(notches, piece) and notches.has(upper)
+proof fn clear_means_neck(
+  piece: Region,
+  bounds: Rect,
+  notches: [Rect],
+  upper: Rect,
+  lower: Rect,
+  rect: Rect,
+) {
+  require are_notches_of(notches, piece, bounds) and notches.has(upper) and notches.has(lower)
+  require between(upper, lower) == rect
 
-  claim every rect in result { is_neck(rect, piece) }
-  claim has_necks_below(result, upper, notches, piece)
+  claim is_clear(rect, upper, lower, notches) == is_neck(rect, piece)
 
-  var found = List<Rect>()
-  for lower in notches {
-    rect = between(upper, lower) else continue
-    if is_clear(rect, upper, lower, piece) { found.push(rect) }
-  }
-
-  found
-}
-
-fn is_clear(rect: Rect, upper: Rect, lower: Rect, piece: Region) -> Bool {
-  proved require between(upper, lower) == rect and are_off([upper, lower], piece)
-
-  claim result == is_neck(rect, piece)
-
-  spec from_left = upper.right <= lower.left
-  spec top = corner(rect, from_left, true)
-  spec bottom = corner(rect, not from_left, false)
+  from_left = upper.right <= lower.left
+  top = corner(rect, from_left, true)
+  bottom = corner(rect, not from_left, false)
   prove every point: Point {
     (rect.has(point) and (upper.has(point) or lower.has(point)))
       == (point == top or point == bottom)
   }
 
+  prove upper.has(top) and lower.has(bottom)
+  prove layers(notches, top) == 1 and layers(notches, bottom) == 1
+  prove bounds.contains(rect)
   prove not is_pinched(rect, piece, not from_left)
-  piece.within(rect).plus(upper).plus(lower).covers(rect)
+  if is_pinched(rect, piece, from_left) {
+    prove every other in notches {
+      if other.overlaps(rect) { other == upper or other == lower }
+    } by {
+      common = Point { x: max(other.left, rect.left), y: max(other.top, rect.top) }
+      prove other.has(common) and rect.has(common) and layers(notches, common) == 1
+      prove upper.has(common) or lower.has(common)
+    }
+  }
 }

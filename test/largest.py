@@ -8,9 +8,10 @@ import subprocess
 SIDE = 40_000
 
 
-def sheet_for(style, length, width):
+def sheet_for(style, length, width, walls=()):
+    room = {"kind": "room", "left": -20_000, "top": -20_000, "width": SIDE, "depth": SIDE}
     plan = {
-        "shapes": [{"kind": "room", "left": -20_000, "top": -20_000, "width": SIDE, "depth": SIDE}],
+        "shapes": [room, *walls],
         "pattern": {
             "style": style,
             "tile": {"length": length, "width": width},
@@ -26,7 +27,7 @@ def sheet_for(style, length, width):
     with open("plan.json", "w") as file:
         json.dump(plan, file)
     command = [os.environ["PROGRAM"], "plan.json", "--print"]
-    return subprocess.run(command, check=True, capture_output=True, encoding="utf-8").stdout
+    return subprocess.check_output(command, encoding="utf-8", timeout=30)
 
 
 def number(sheet, label):
@@ -44,3 +45,11 @@ for style in ["straight", "staggered", "thirds", "herringbone"]:
         tiles = whole + number(sheet, "Tiles to cut")
         assert tiles * length * width >= SIDE * SIDE, (style, length, width)
         assert number(sheet, "Buy") == -(-tiles * 110 // 800), (style, length, width)
+
+# Any two of these posts in one slab might have a neck between them.
+posts = [
+    {"kind": "wall", "left": 50 + 270 * x, "top": 50 + 270 * y + x, "width": 100, "depth": 100}
+    for x in range(13)
+    for y in range(13)
+]
+assert sheet_for("straight", 3600, 3600, posts).count("remove ") >= len(posts)
