@@ -61,8 +61,6 @@ pub fn necks_of(piece: Region) -> List<Rect> {
 
   var found = List<Rect>()
   for at, upper in notches {
-    invariant every done in notches[..at] { has_necks_below(found, done, notches, piece) }
-
     for lower_at, lower in notches {
       invariant every done in notches[..at] { has_necks_below(found, done, notches, piece) }
       invariant has_necks_below(found, upper, notches[..lower_at], piece)
@@ -81,7 +79,6 @@ proof fn a_neck_takes_two_parts(rect: Rect, piece: Region, from_left: Bool) {
 
   if is_pinched(rect, piece, from_left) {
     prove piece.has(corner(rect, from_left, false)) and piece.has(corner(rect, not from_left, true))
-    prove not piece.has(corner(rect, from_left, true))
   }
 }
 
