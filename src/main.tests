@@ -118,3 +118,24 @@ test "--print needs a plan, and no terminal" {
 test "any plan reads back as it was saved" (plan: Plan) {
   expect json.decode_strict<Plan>(to_json(plan)) == plan
 }
+
+test "a saved plan with every kind of shape is printed" {
+  run_as_written()
+  saved = [
+    `{"shapes": [`,
+    `  {"kind": "room", "left": 0, "top": 0, "width": 2450, "depth": 1850},`,
+    `  {"kind": "alcove", "left": 2450, "top": 0, "width": 620, "depth": 940},`,
+    `  {"kind": "doorway", "left": 1400, "top": 1850, "width": 760, "depth": 120},`,
+    `  {"kind": "tub", "left": 0, "top": 0, "width": 750, "depth": 1700},`,
+    `  {"kind": "wall", "left": 1225, "top": 0, "width": 100, "depth": 600},`,
+    `  {"kind": "fixture", "left": 1850, "top": 0, "width": 600, "depth": 450}],`,
+    ` "pattern": {"style": "herringbone", "tile": {"length": 600, "width": 300}, "grout": 3,`,
+    `  "is_turned": true, "start_x": -22, "start_y": 29},`,
+    ` "min_width": 60, "saw": {"kerf": 2, "keeps_edges": true},`,
+    ` "spares_percent": 10, "tiles_per_box": 8}`,
+  ].join("\n")
+  Fs.files["floor.json"] = copy saved.bytes
+  Env.arguments = ["--print"]
+  expect main() == 0 and Stdout.out.contains("5,146,500 mm²")
+  expect Stdout.out.contains("herringbone, turned 90°, starting at -22, 29")
+}
