@@ -4,7 +4,11 @@
 - **Should a pattern turn by 45°?** The spec says "turn", and also that tiles cover the floor exactly in whole millimeters. A diagonal tile's corners don't fall on whole millimeters, so patterns turn by 90° only, and walls meet at right angles.
 - **Is the floor tiled under the tub?** Here it is, since the spec has slivers hidden under fixtures. Draw a built-in tub as a wall, which isn't tiled.
 - **Should there be a movement gap at the walls?** The spec has only tiles and grout, so tiles run right up to the outline. To leave a gap, draw the room that much smaller.
-- **What if a doorway takes up the whole of its wall?** The sheet still measures to that wall's face and calls it a wall, though none of it is left to hold a tape against. Draw such an opening as an alcove, and the sheet measures through it.
+- **What if a doorway takes up the whole of its wall?** The sheet still measures to that wall's face and calls it a wall, though none of it is left to hold a tape against. A tiler who measures from the doorway's far side instead is out by its depth. The sheet could name that far edge, but the owner's rule for distances says to stop at the face. Draw such an opening as an alcove, and the sheet measures through it.
+- **Should there be starting lines when no tile has its top left corner on the floor?** That happens with 1,200 mm tiles across a 900 mm room, and the sheet then gives none. It could give a line along any joint.
+- **Should what's removed from a notch be reused?** It isn't, so that every saw cut between pieces goes right through. In the sample bathroom, the notch of cut 4 could give cut 12, and save a tile.
+- **Is a wide piece a sliver if only 5 mm of it shows beside the tub?** Here it isn't, since it's easy to cut, though it looks like one.
+- **Should a save stop if the file has changed since it was opened?** If two copies of the program edit one file, the later save wins, and the other's changes are lost with no warning.
 
 ## Rules that must always hold
 1. Every millimeter of my floor has one tile or grout on it, and nothing lies outside the floor.
@@ -32,4 +36,4 @@
 - Spares are a percentage of the tiles that are used after reusing offcuts, rounded up to a whole tile.
 - Cuts are numbered in reading order, and renumbered at each change. The picture moves a number in from its side rather than show part of it. It leaves out one that has no room, but the cut list says where every piece goes.
 - No name, and no number but a sliver's, is written over the mark of a sliver that shows. It moves up or down a row, or is left out. On the Room and Offcuts screens, the highlight of a thin selection does replace the mark.
-- Nothing is written until the plan changes. A file that isn't a valid plan is refused and left alone. If the plan can't be saved at the end, it's printed. If two copies of the program edit one file, the later save wins.
+- Nothing is written until the plan changes. A file that isn't a valid plan is refused and left alone. If the plan can't be saved at the end, it's printed.
