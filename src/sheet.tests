@@ -350,6 +350,48 @@ test "a staggered pattern's courses are listed until one lines up with the first
     == [(0, 0), (602, 0), (200, 302), (401, 604), (0, 906)]
 }
 
+fn straight(length: Int, width: Int, start_x: Int, start_y: Int) -> Pattern {
+  Pattern { ..squares, tile: Tile { length, width }, start_x, start_y }
+}
+
+test "a room that's narrower than its tiles starts from a cut piece" {
+  shapes = [shape(:room, 0, 0, 900, 1400)]
+  job = Job(Plan { ..Plan.sample(), shapes, pattern: straight(1200, 600, -150, -200) })
+  expect starting_lines(job) == """
+    STARTING LINES
+    They cross at 0, 403. Measure to each along the other.
+    ║  0 from the left wall, 900 from the right wall
+    ═  403 from the top wall, 997 from the bottom wall
+    Cut 2 touches both, to the right of ║ and below ═.
+    The pattern starts again from the last tile in this table.
+
+    Tile                Size        Its top left, from the crossing
+    first               1200 × 600  -150, 0
+    next in its course  1200 × 600  1053, 0
+    in the next course  1200 × 600  -150, 603
+
+    """
+  expect floor_plan(job).contains("╬═══")
+}
+
+test "a room inside one tile starts from its own corner" {
+  shapes = [shape(:room, 0, 0, 400, 400)]
+  plan = Plan { ..Plan.sample(), shapes, pattern: straight(600, 600, -100, -100) }
+  expect starting_lines(Job(plan)).lines()[1..5] == [
+    "They cross at 0, 0. Measure to each along the other.",
+    "║  0 from the left wall, 400 from the right wall",
+    "═  0 from the top wall, 400 from the bottom wall",
+    "Cut 1 touches both, to the right of ║ and below ═.",
+  ]
+  expect first_tiles(sheet(Job(plan)))[0] == ("first", Rect(-100, -100, 600, 600))
+}
+
+test "there are no starting lines with no floor, or with only grout on it" {
+  floors: List<List<Shape>> = [[], [shape(:room, 300, 0, 3, 400)]]
+  job = Job(Plan { ..Plan.sample(), shapes: each(floors), pattern: squares })
+  expect starting_lines(job) == "STARTING LINES\nNone, as no tile is laid.\n"
+}
+
 // Returns the sheet's two rows of distances, for the ║ line and then the ═ line.
 fn distance_rows(shapes: [Shape], pattern: Pattern) -> List<Text> {
   text = starting_lines(Job(Plan { ..Plan.sample(), shapes, pattern }))
