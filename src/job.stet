@@ -25,6 +25,9 @@ pub type Job {
   claim layout.are_cuts_for(@layout.cuts, @site.floor, @plan.pattern)
   claim @lines == starting.starting_lines(@site.floor, @plan.pattern)
 
+  // If any piece is laid, there are lines to start from.
+  claim if not @layout.cuts.is_empty() { @lines is not none }
+
   // Each cut has a verdict, by the plan's fixtures and sliver width, and the score adds those up.
   claim @verdicts.size == @layout.cuts.size
   claim every index, cut in @layout.cuts {

@@ -65,6 +65,16 @@ pub fn SmallPlan.plan(self) -> Plan {
   }
 }
 
+// Its tiles are longer than the room, so often none of them has its top left corner on the floor.
+pub data SlabPlan { small: SmallPlan, extra_width: Small }
+
+pub fn SlabPlan.plan(self) -> Plan {
+  var plan = @small.plan()
+  tile = plan.pattern.tile
+  plan.pattern.tile = Tile { length: tile.length + 100, width: tile.width + @extra_width }
+  plan
+}
+
 pub fn shape(kind: Kind, left: Int, top: Int, width: Int, depth: Int) -> Shape {
   Shape { kind, left, top, width, depth }
 }

@@ -3,11 +3,11 @@ import ./geometry { Rect }
 import ./measuring { slow_verdict }
 import ./pattern { Pattern, Style, Tile }
 import ./plan { Plan }
-import ./reading { first_tiles, listed_cuts, numbers_after, sawn_pieces }
+import ./reading { ListedCut, first_tiles, listed_cuts, numbers_after, sawn_pieces }
 import ./room { Shape }
 import ./samples {
-  Small, SmallPattern, SmallPlan, SmallShape, factory_edges, high, is_drawn_as_floor, low, shape,
-  small_room, squares,
+  SlabPlan, Small, SmallPattern, SmallPlan, SmallShape, factory_edges, high, is_drawn_as_floor, low,
+  shape, small_room, squares,
 }
 
 test "a room that's worked out by hand" {
@@ -256,6 +256,62 @@ test "the boxes to buy hold the sheet's tiles and the spares, and one fewer woul
   expect numbers_after(text, "Spares, {small.spares_percent}%") == [spares]
   expect numbers_after(text, "Total") == [used + spares]
   expect numbers_after(text, "Buy") == [boxes, small.tiles_per_box]
+}
+
+// Returns each square millimeter of the floor, in reading order.
+fn floor_points(shapes: [Shape]) -> List<Point> {
+  var points = List<Point>()
+  for y in low..high {
+    for x in low..high {
+      if is_drawn_as_floor(shapes, x, y) { points.push(Point { x, y }) }
+    }
+  }
+
+  points
+}
+
+fn check_crossing(plan: Plan) {
+  text = sheet(Job(plan))
+  floor = floor_points(plan.shapes)
+  tiled = floor.filter(point => tile_at(plan.pattern, point).has(point))
+  expect text.contains("None, as no tile is laid.") == tiled.is_empty()
+  if tiled.is_empty() { return }
+
+  [x, y] = numbers_after(text, "They cross at") else panic("can't read the crossing")
+  crossing = Point { x, y }
+  expect first_tiles(text)[0] == ("first", tile_at(plan.pattern, crossing))
+
+  var bounds = Rect(x, y, 1, 1)
+  for point in floor { bounds = bounds.hull(Rect(point.x, point.y, 1, 1)) }
+  corners = tiled.filter(point => tile_at(plan.pattern, point).corner() == point)
+  cuts = listed_cuts(text)
+  if corners.is_empty() {
+    nearest = cuts.min_by(
+      cut => (steps_apart(first_point(cut, floor), bounds.middle()), cut.number)
+    ) else panic("no tile is whole, so there are cuts")
+    expect crossing == first_point(nearest, floor)
+    expect text.contains("\nCut {nearest.number} touches both,")
+  } else {
+    whole = corners.filter(corner => not cuts.any(cut => cut.has(corner)))
+    choices = if whole.is_empty() { corners } else { whole }
+    expect choices.has(crossing) and text.contains("\nThe first tile touches both,")
+    for other in choices {
+      expect steps_apart(crossing, bounds.middle()) <= steps_apart(other, bounds.middle())
+    }
+  }
+}
+
+fn first_point(cut: ListedCut, floor: [Point]) -> Point {
+  floor.first_where(point => cut.has(point)) else panic("cut {cut.number} isn't on the floor")
+}
+
+fn steps_apart(a: Point, b: Point) -> Int { (a.x - b.x).abs() + (a.y - b.y).abs() }
+
+test "whenever anything is laid, the lines cross at the nearest corner of a tile, or of a piece" (
+  slabs: SlabPlan,
+) {
+  check_crossing(slabs.small.plan())
+  check_crossing(slabs.plan())
 }
 
 fn gap_between(a: Rect, b: Rect) -> Int {
