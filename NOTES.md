@@ -5,7 +5,6 @@
 - **Is the floor tiled under the tub?** Here it is, since the spec has slivers hidden under fixtures. Draw a built-in tub as a wall, which isn't tiled.
 - **Should there be a movement gap at the walls?** The spec has only tiles and grout, so tiles run right up to the outline. To leave a gap, draw the room that much smaller.
 - **What if a doorway takes up the whole of its wall?** The sheet still measures to that wall's face and calls it a wall, though none of it is left to hold a tape against. A tiler who measures from the doorway's far side instead is out by its depth. The sheet could name that far edge, but the owner's rule for distances says to stop at the face. Draw such an opening as an alcove, and the sheet measures through it.
-- **Should there be starting lines when no tile has its top left corner on the floor?** That happens with 1,200 mm tiles across a 900 mm room, and the sheet then gives none. It could give a line along any joint.
 - **Should what's removed from a notch be reused?** It isn't, so that every saw cut between pieces goes right through. In the sample bathroom, the notch of cut 4 could give cut 12, and save a tile.
 - **Is a wide piece a sliver if only 5 mm of it shows beside the tub?** Here it isn't, since it's easy to cut, though it looks like one.
 - **Should a save stop if the file has changed since it was opened?** If two copies of the program edit one file, the later save wins, and the other's changes are lost with no warning.
@@ -17,13 +16,16 @@
 4. Every sliver that I'd see is marked. One is discounted only if fixtures hide all of its thin part.
 5. A suggested offset really is better than the one I have.
 6. If I measure from the wall or the edge that the sheet names, and snap my line there, the tiles land where the plan shows them.
+7. Whenever any tile or piece is laid, I get starting lines.
 
 ## Other rules
 - Shapes apply in the order they were drawn, so a doorway opens an earlier wall, and a later wall closes it. Tubs and fixtures hide whatever they overlap.
 - A plan reaches 20 m each way from its origin. A tile's sides are 20 to 3,600 mm, in either order. Grout is up to 50 mm, the saw cut up to 20 mm, spares up to 100%, and a box holds 1 to 10,000 tiles. Anything else is refused, whether it's typed or in a file.
 - Staggered rows shift by a half or a third of a tile and its joint, rounded down to a millimeter. So the shifts may differ by a millimeter, and the sheet lists a tile in each course until the pattern starts again. Herringbone works with any tile.
 - A pattern is turned by 0° or 90°, since a half turn only gives the same pattern, slid.
-- The starting point is the top left corner of the pattern's first tile, and needn't be on the floor. The starting lines cross at the corner of the whole tile that's nearest to the middle of the floor, or of a cut one if none is whole.
+- The starting point is the top left corner of the pattern's first tile, and needn't be on the floor.
+- The starting lines cross at the top left corner of a tile, if any tile has that corner on the floor. A whole tile is preferred, and then the corner that's nearest to the middle of the floor, adding the distances across and down.
+- Otherwise they cross at the left end of a cut piece's top row: the nearest, and on a tie the lower number. The sheet names that cut, and its table starts with the whole tile that the piece is part of, where that would lie.
 - Floor is in a doorway if it wouldn't be floor with no doorway drawn. So the part of a doorway that overlaps a room isn't, and doorways that touch count as one.
 - Each of the sheet's four distances runs from the crossing along a starting line. It stops where the floor ends, or sooner, where the line steps from other floor into a doorway, which is the near face of that doorway's wall. The picture still draws the lines through doorways.
 - The lines cross in a doorway if the square millimeter to the right of and below the crossing is in one. A distance that never leaves that doorway is given from "the doorway's top edge", or its left, right or bottom one. Any other is given from a wall.

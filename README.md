@@ -24,7 +24,8 @@ These hold for every plan, with its own room, tile, saw, fixtures and sliver wid
 - **Boxes.** Given the count of whole tiles, they hold those, the sawn ones and the spares on top, and one box fewer wouldn't.
 - **Slivers.** A piece is a sliver just if it measures less than the chosen width, and less than its tile, somewhere across, down or at a slant between two notches. It's discounted just if tubs and fixtures hide all such places. The counts of slivers and the narrowest cut that shows follow the same rule. Marking them in the picture is only tested.
 - **Suggestions.** Each only slides the present pattern, by as much as it says. Taking it leaves fewer slivers showing, or as many and a wider narrowest cut, or no cut showing at all. That they're nearby, and that no nearby slide only across or only down beats them, is only tested.
-- **Distances.** The starting lines cross at the corner of one of the pattern's tiles. From there, each distance runs over floor to the first wall's face on that side, counting a wall that has a doorway in it, even one that leaves none of the wall. It's from a doorway's edge just if the floor ends there before any wall's face. Choosing that tile is only tested.
+- **Starting lines.** There are lines whenever any piece is cut. They cross at the top left corner of one of the pattern's tiles, or at the left end of a cut's top row, and the first tile is then the one that the cut is part of. Choosing the nearest corner is only tested, and so is that a floor with only whole tiles gets lines.
+- **Distances.** From the crossing, each distance runs over floor to the first wall's face on that side, counting a wall that has a doorway in it, even one that leaves none of the wall. It's from a doorway's edge just if the floor ends there before any wall's face.
 
 ## What's checked as it runs
 - In every layout, the areas of the whole tiles, the pieces and the grout add up to the floor's. That checks the count of whole tiles.
@@ -32,8 +33,8 @@ These hold for every plan, with its own room, tile, saw, fixtures and sliver wid
 - Every piece fits in a whole tile, and the starting lines cross on the floor.
 
 ## What's only tested
-- **The sheet** is read back from its printed words, for small generated rooms in every pattern and turn. Its pieces are notched and laid as listed, and each square millimeter of the floor is looked at. Its tiles are sawn as the Tile column and OFFCUTS say, its first tiles are laid and repeated over the whole floor, its distances are taped and its boxes are counted. A few sheets are also worked out by hand.
-- **The picture** has a mark within one character of every thin millimeter of a sliver that shows, in such rooms at many scales. Each number in it is whole, and is on its own cut.
+- **The sheet** is read back from its printed words, for small generated rooms in every pattern and turn. Its pieces are notched and laid as listed, and each square millimeter of the floor is looked at. Its tiles are sawn as the Tile column and OFFCUTS say, its first tiles are laid and repeated over the whole floor, its crossing is compared with every other corner, its distances are taped and its boxes are counted. A few sheets are also worked out by hand.
+- **The picture** has a mark within one character of every thin millimeter of a sliver that shows, in such rooms at many scales. Each number in it is whole, and is on its own cut. Lines that start from a piece are drawn through its corner.
 - **The rest of the screen,** the keys, the forms and saving have examples and generated tests. Two scripts run the built program, through a whole job and on the largest floors.
 
 Reusing offcuts and suggesting offsets are quick searches, which may miss the very best answer.

@@ -124,7 +124,11 @@ pub fn App.take_suggestion(edit self) {
     @job.plan == chosen.job.plan and suggest.looks_better(@job, old @job)
   }
 
-  if @suggestions.get(@previewed) is some(chosen) { @change(chosen.job.plan) }
+  chosen = @suggestions.get(@previewed) else return
+  spec before = @job
+  spec previewed = chosen.job
+  @change(chosen.job.plan)
+  proof suggest.looks_the_same_again(previewed, @job, before)
 }
 
 pub fn App.drop_suggestions(edit self) { @suggestions.clear() }

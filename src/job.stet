@@ -23,7 +23,7 @@ pub type Job {
   claim @site == Site(@plan.shapes)
   claim @layout == Layout(@site, @plan.pattern)
   claim layout.are_cuts_for(@layout.cuts, @site.floor, @plan.pattern)
-  claim @lines == starting.starting_lines(@site.floor, @plan.pattern)
+  claim @lines == starting.starting_lines(@site.floor, @plan.pattern, @layout.cuts)
 
   // If any piece is laid, there are lines to start from.
   claim if not @layout.cuts.is_empty() { @lines is not none }
@@ -65,7 +65,7 @@ pub fn Job.new(take plan: Plan) -> Job {
   score = slivers.score(layout.cuts, site.fixtures, plan.min_width)
   stocks = cutting.plan_cutting(layout.cuts, plan.pattern.tile, plan.saw)
   order = boxes.order_for(layout.whole_tiles + stocks.size, plan.spares_percent, plan.tiles_per_box)
-  lines = starting.starting_lines(site.floor, plan.pattern)
+  lines = starting.starting_lines(site.floor, plan.pattern, layout.cuts)
   Job { plan, site, layout, lines, verdicts, score, stocks, order }
 }
 

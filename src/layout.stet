@@ -26,6 +26,19 @@ fn Cut.new(tile: Rect, take shape: Region) -> Cut {
   Cut { tile, shape, bounds }
 }
 
+// Returns the left end of the piece's top row. If a notch takes the corner of `bounds`, it's to the
+// right of that.
+pub fn Cut.corner(self) -> Point {
+  claim @shape.has(result)
+  claim every point: Point {
+    if @shape.has(point) {
+      result.y < point.y or (result.y == point.y and result.x <= point.x)
+    }
+  }
+
+  @shape.parts.min_by(part => (part.top, part.left))?.corner() else panic("a piece is never empty")
+}
+
 pub fn Cut.is_notched(self) -> Bool {
   // Comparing areas finds a notch quickly, and `covers` is what's proved to rule one out.
   @shape.parts.size > 1 and (@shape.area() < @bounds.area() or not @shape.covers(@bounds))

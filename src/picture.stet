@@ -155,10 +155,15 @@ fn Picture.draw_wall(edit self, floor: Region, strip: Rect) {
 fn Picture.draw_starting_lines(edit self, job: Job) {
   lines = job.lines else return
 
-  // Joints are drawn at the edges of cells, so the lines have to be too.
-  cell = job.plan.pattern.cell(lines.slot)
-  column = @view.column_of(cell.left)
-  row = @view.row_of(cell.top)
+  // Joints are drawn at the edges of cells, so the lines have to be too. A piece's cell may start
+  // behind a wall, and its line is then drawn on the wall.
+  var corner = job.plan.pattern.cell(lines.slot).corner()
+  if lines.cut is not none {
+    corner = Point { x: max(corner.x, lines.across.left), y: max(corner.y, lines.down.top) }
+  }
+
+  column = @view.column_of(corner.x)
+  row = @view.row_of(corner.y)
   across = Rect { ..@view.inside(lines.across), top: row, bottom: row + 1 }
   down = Rect { ..@view.inside(lines.down), left: column, right: column + 1 }
   @paint(across, spot => (spot.mark, spot.style.color) = ('═', line_style.color))

@@ -134,3 +134,22 @@ test "each number is that of a cut that lies there, wherever the tiler looks" (
     expect around.overlaps(view.inside(job.layout.cuts[number - 1].bounds))
   }
 }
+
+test "lines that start from a piece are drawn through its corner, at any scale" (
+  slabs: samples.SlabPlan,
+  columns: samples.Small,
+  rows: samples.Small,
+) {
+  job = Job(slabs.plan())
+  lines = job.lines else return
+  if lines.cut is none { return }
+
+  // Nothing else is drawn, since a number or a sliver's mark may cover the crossing.
+  view = Viewport.fitting(job.plan.extent(), columns + 3, rows + 3)
+  var picture = Picture { view, spots: List.filled(view.columns * view.rows, Spot {}) }
+  picture.draw_starting_lines(job)
+  at = picture.spots.find_where(spot => spot.mark == '╬') else panic("the lines aren't in view")
+  Point { x, y } = lines.crossing
+  expect at / view.columns == view.row_of(y)
+  expect view.column_of(x - job.plan.pattern.grout) <= at % view.columns <= view.column_of(x)
+}

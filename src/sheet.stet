@@ -74,13 +74,14 @@ fn first_slots(first: Slot, style: Style) -> List<(Text, Slot)> {
 }
 
 fn starting_lines(job: Job) -> Text {
-  lines = job.lines else return "STARTING LINES\nNone, as no whole tile is laid.\n"
+  lines = job.lines else return "STARTING LINES\nNone, as no tile is laid.\n"
   var rows: List<List<Text>> = [["Tile", "Size", "Its top left, from the crossing"]]
   for (name, slot) in first_slots(lines.slot, job.plan.pattern.style) {
     tile = job.plan.pattern.tile_in(slot).moved(-lines.crossing.x, -lines.crossing.y)
     rows.push([name, tile.size_text(), point_text(tile.corner())])
   }
 
+  first = if lines.cut is some(index) { "Cut {index + 1}" } else { "The first tile" }
   left = distance_text(job.site, lines.crossing, :left)
   right = distance_text(job.site, lines.crossing, :right)
   top = distance_text(job.site, lines.crossing, :top)
@@ -90,7 +91,7 @@ fn starting_lines(job: Job) -> Text {
     They cross at {point_text(lines.crossing)}. Measure to each along the other.
     ║  {left}, {right}
     ═  {top}, {bottom}
-    The first tile touches both, to the right of ║ and below ═.
+    {first} touches both, to the right of ║ and below ═.
     The pattern starts again from the last tile in this table.
 
     {unicode.format_table(rows, [])}

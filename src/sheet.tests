@@ -318,8 +318,12 @@ fn gap_between(a: Rect, b: Rect) -> Int {
   max(max(a.left - b.right, b.left - a.right), max(a.top - b.bottom, b.top - a.bottom))
 }
 
-test "the first three tiles land on the plan's, a joint apart" (small: SmallPlan) {
-  plan = small.plan()
+test "the first three tiles land on the plan's, a joint apart" (slabs: SlabPlan) {
+  check_first_tiles(slabs.small.plan())
+  check_first_tiles(slabs.plan())
+}
+
+fn check_first_tiles(plan: Plan) {
   pattern = plan.pattern
   text = sheet(Job(plan))
   [
@@ -328,12 +332,15 @@ test "the first three tiles land on the plan's, a joint apart" (small: SmallPlan
     ("in the next course", beside),
     ..,
   ] = first_tiles(text) else {
-    expect text.contains("None, as no whole tile is laid.")
-    expect numbers_after(text, "Whole tiles") == [0]
+    expect text.contains("None, as no tile is laid.")
+    expect numbers_after(text, "Whole tiles") == [0] and listed_cuts(text).is_empty()
     return
   }
 
-  expect numbers_after(text, "They cross at") == [first.left, first.top]
+  if text.contains("The first tile touches both") {
+    expect numbers_after(text, "They cross at") == [first.left, first.top]
+  }
+
   for tile in [first, next, beside] { expect tile == tile_at(pattern, tile.corner()) }
   for tile in [next, beside] { expect gap_between(first, tile) == pattern.grout }
 
@@ -350,8 +357,12 @@ test "the first three tiles land on the plan's, a joint apart" (small: SmallPlan
   }
 }
 
-test "repeating the listed tiles lays the plan's pattern, however far it goes" (small: SmallPlan) {
-  plan = small.plan()
+test "repeating the listed tiles lays the plan's pattern, however far it goes" (slabs: SlabPlan) {
+  check_repeating(slabs.small.plan())
+  check_repeating(slabs.plan())
+}
+
+fn check_repeating(plan: Plan) {
   listed = first_tiles(sheet(Job(plan))).map(((_, tile)) => tile)
   [first, next, ..] = listed else return
   last = listed[listed.size - 1]

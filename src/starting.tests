@@ -1,6 +1,10 @@
 import ./layout { Layout }
 import ./room { Site }
-import ./samples { SmallPattern, SmallShape, shape, small_room, squares }
+import ./samples { SlabPlan, shape, squares }
+
+fn lines_for(site: Site, pattern: Pattern) -> StartingLines? {
+  starting_lines(site.floor, pattern, Layout(site, pattern).cuts)
+}
 
 // To the left, right, top and bottom.
 fn lengths(site: Site, crossing: Point) -> List<Int> {
@@ -9,7 +13,7 @@ fn lengths(site: Site, crossing: Point) -> List<Int> {
 
 test "the lines are measured to the nearest walls, and not past a partition" {
   site = Site([shape(:room, 0, 0, 2000, 1300), shape(:wall, 200, 0, 100, 1000)])
-  lines = starting_lines(site.floor, squares) else panic("there are whole tiles")
+  lines = lines_for(site, squares) else panic("there are whole tiles")
   expect lengths(site, lines.crossing) == [609, 1091, 606, 694]
 }
 
@@ -34,7 +38,16 @@ test "a tape that has left one doorway stops at the next" {
   expect measure(site, crossing, :right) == Distance { length: 304, landmark: :wall }
 }
 
-expect starting_lines(Site([shape(:room, 10, 10, 100, 100)]).floor, squares) is none
+test "a notched piece's corner is the left end of its top row" {
+  site = Site([shape(:room, 10, 10, 100, 100), shape(:wall, 10, 10, 30, 20)])
+  expect lines_for(site, squares)?.crossing == Point { x: 40, y: 10 }
+}
+
+test "of two pieces that are as near to the middle, the lower number is chosen" {
+  // The middle is at 60, 253, and the two corners are at 10, 203 and 10, 303.
+  site = Site([shape(:room, 10, 203, 100, 101)])
+  expect lines_for(site, squares) is some(StartingLines { cut: some(0), .. })
+}
 
 // Counts the millimeters of floor in one direction, including the one that it starts on.
 fn tape(floor: Region, from: Point, dx: Int, dy: Int) -> Int {
@@ -43,20 +56,21 @@ fn tape(floor: Region, from: Point, dx: Int, dy: Int) -> Int {
   length
 }
 
-test "the lines cross at the corner of a tile, and run as far as the floor does" (
-  extras: List<SmallShape>,
-  small: SmallPattern,
+test "the lines cross at the corner of a tile or a piece, and run as far as the floor does" (
+  slabs: SlabPlan,
 ) {
-  site = Site(small_room(extras))
-  pattern = small.pattern()
-  whole_tiles = Layout(site, pattern).whole_tiles
-  lines = starting_lines(site.floor, pattern) else {
-    expect whole_tiles == 0
-    return
-  }
+  for plan in [slabs.small.plan(), slabs.plan()] { check_lines(Site(plan.shapes), plan.pattern) }
+}
 
+fn check_lines(site: Site, pattern: Pattern) {
+  layout = Layout(site, pattern)
+  found = starting_lines(site.floor, pattern, layout.cuts)
+  expect (found is none) == (layout.tile_area == 0)
+
+  lines = found else return
   tile = pattern.tile_in(pattern.slot_at(lines.crossing))
-  expect tile.corner() == lines.crossing and site.floor.covers(tile) == (whole_tiles > 0)
+  expect (tile.corner() == lines.crossing) == (lines.cut is none)
+  expect site.floor.covers(tile) == (layout.whole_tiles > 0)
   expect tape(site.floor, lines.crossing, -1, 0) == lines.crossing.x - lines.across.left + 1
   expect tape(site.floor, lines.crossing, 1, 0) == lines.across.right - lines.crossing.x
   expect tape(site.floor, lines.crossing, 0, -1) == lines.crossing.y - lines.down.top + 1

@@ -139,6 +139,20 @@ proof fn a_better_score_looks_better(job: Job, than: Job) {
   prove slivers.is_under(than.score.narrowest, width) == shows_cut_under(than, width)
 }
 
+// A plan that's laid out again has the same cuts and verdicts.
+pub proof fn looks_the_same_again(job: Job, again: Job, than: Job) {
+  require again.plan == job.plan
+
+  claim if looks_better(job, than) { looks_better(again, than) }
+
+  prove again.site == job.site
+  prove again.layout == job.layout
+  prove every index in 0..job.verdicts.size { again.verdicts[index] == job.verdicts[index] }
+  prove again.verdicts == job.verdicts
+  prove slivers_showing(again) == slivers_showing(job)
+  prove every width: Int { shows_cut_under(again, width) == shows_cut_under(job, width) }
+}
+
 // Returns the offsets with the fewest slivers that were found, or none if nothing is better.
 pub fn suggestions(job: Job) -> List<Suggestion> {
   claim every suggestion in result { suggestion.improves(job) }
