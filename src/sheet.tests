@@ -516,6 +516,31 @@ test "lines that cross in a doorway are measured from its edges, unless they lea
   ]
 }
 
+// Returns where the lines cross in a room of 900 × 1400, and the distances for the ═ line.
+fn measured_down(extras: [Shape]) -> Text {
+  shapes = [shape(:room, 0, 0, 900, 1400)] + extras
+  pattern = straight(300, 300, 100, 100)
+  [x, y] = numbers_after(sheet(Job(Plan { ..Plan.sample(), shapes, pattern })), "They cross at")
+    else panic("can't read the crossing")
+  "{x}, {y} {distance_rows(shapes, pattern)[1]}"
+}
+
+test "a doorway that takes up its whole wall is measured to its far edge" {
+  expect measured_down([shape(:doorway, 0, 1400, 900, 120)])
+    == "403, 706 ═  706 from the top wall, 814 from the doorway's bottom edge"
+}
+
+test "any wall that's left beside a doorway is measured to" {
+  (left, width) = each((0, 880), (0, 899), (1, 899))
+  expect measured_down([shape(:doorway, left, 1400, width, 120)])
+    == "403, 706 ═  706 from the top wall, 694 from the bottom wall"
+}
+
+test "the tape goes through a doorway that takes up its whole wall, and into the next room" {
+  expect measured_down([shape(:doorway, 0, 1400, 900, 120), shape(:room, 0, 1520, 900, 1000)])
+    == "403, 1312 ═  1312 from the top wall, 1208 from the bottom wall"
+}
+
 // Generated rooms seldom have a doorway in their middle, so these are drawn there on purpose.
 type Opening = in_outer_wall | in_partition_across | in_partition_down
 data SmallDoorway { opening: Opening, left: Small, top: Small, width: Small, depth: Small }
