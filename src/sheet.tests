@@ -541,8 +541,18 @@ test "the tape goes through a doorway that takes up its whole wall, and into the
     == "403, 1312 ═  1312 from the top wall, 1208 from the bottom wall"
 }
 
-// Generated rooms seldom have a doorway in their middle, so these are drawn there on purpose.
-type Opening = in_outer_wall | in_partition_across | in_partition_down
+// Generated rooms seldom have a doorway in their middle, or one that takes up its whole wall, so
+// these are drawn on purpose.
+type Opening =
+  | in_outer_wall
+  | in_partition_across
+  | in_partition_down
+  | whole_wall_across(Nudge, Nudge)
+  | whole_wall_down(Nudge, Nudge)
+
+// How far each end of a doorway is from the end of its wall.
+type Nudge = Int where -1 <= it <= 1
+
 data SmallDoorway { opening: Opening, left: Small, top: Small, width: Small, depth: Small }
 
 fn SmallDoorway.shapes(self) -> List<Shape> {
@@ -551,6 +561,14 @@ fn SmallDoorway.shapes(self) -> List<Shape> {
     :in_outer_wall => [doorway]
     :in_partition_across => [shape(:wall, 0, doorway.top, 70, doorway.depth), doorway]
     :in_partition_down => [shape(:wall, doorway.left, 0, doorway.width, 55), doorway]
+    :whole_wall_across(start, end) => [
+      shape(:wall, 0, @top - 5, 70, @depth / 4 + 5),
+      shape(:doorway, start, @top - 5, 70 + end - start, @depth / 4 + 5),
+    ]
+    :whole_wall_down(start, end) => [
+      shape(:wall, @left * 5 / 4 - 5, 0, @width / 4 + 5, 55),
+      shape(:doorway, @left * 5 / 4 - 5, start, @width / 4 + 5, 55 + end - start),
+    ]
   }
 }
 
@@ -562,12 +580,29 @@ fn ground_at(shapes: [Shape], x: Int, y: Int) -> Ground {
   if is_drawn_as_floor(others, x, y) { :other_floor } else { :doorway }
 }
 
+// Follows the face between a square and the next one sideways, both ways, to where it ends.
+fn can_find_face(shapes: [Shape], x: Int, y: Int, dx: Int, dy: Int) -> Bool {
+  for way in [-1, 1] {
+    var at_x = x, at_y = y
+    loop {
+      near = is_drawn_as_floor(shapes, at_x, at_y)
+      far = is_drawn_as_floor(shapes, at_x + dx, at_y + dy)
+      if near != far { return true }
+      if not near { break }
+      (at_x, at_y) = (at_x + way * dy, at_y + way * dx)
+    }
+  }
+
+  false
+}
+
 // Runs a tape from the crossing, a millimeter at a time, and says what it stops at.
 fn tape(shapes: [Shape], crossing: Point, side: Str, dx: Int, dy: Int) -> Text {
   var x = crossing.x, y = crossing.y, here = ground_at(shapes, x, y)
   loop {
     next = ground_at(shapes, x + dx, y + dy)
-    if next is :no_floor or (here is :other_floor and next is :doorway) { break }
+    if next is :no_floor { break }
+    if here is :other_floor and next is :doorway and can_find_face(shapes, x, y, dx, dy) { break }
     (x, y, here) = (x + dx, y + dy, next)
   }
 
@@ -581,20 +616,27 @@ fn tape(shapes: [Shape], crossing: Point, side: Str, dx: Int, dy: Int) -> Text {
 }
 
 test "a tape from each wall or edge that the sheet names ends at the crossing" (
-  extras: List<SmallShape>,
+  slabs: SlabPlan,
   doorways: List<SmallDoorway>,
   are_doorways_last: Bool,
-  small: SmallPattern,
 ) {
-  var shapes = small_room(extras)
-  for doorway in doorways.first_items(3) {
-    at = if are_doorways_last { shapes.size } else { 1 }
-    shapes = shapes[..at] + doorway.shapes() + shapes[at..]
-  }
+  for plan in [slabs.small.plan(), slabs.plan()] {
+    // In the plain room, no other shape gets in the way of a doorway's ends.
+    for room in [plan.shapes, small_room([])] {
+      var shapes = copy room
+      for doorway in doorways.first_items(3) {
+        at = if are_doorways_last { shapes.size } else { 1 }
+        shapes = shapes[..at] + doorway.shapes() + shapes[at..]
+      }
 
-  job = Job(Plan { ..Plan.sample(), shapes, pattern: small.pattern() })
-  crossing = job.lines?.crossing else return
-  expect distance_rows(shapes, small.pattern()) == [
+      check_distances(shapes, plan.pattern)
+    }
+  }
+}
+
+fn check_distances(shapes: [Shape], pattern: Pattern) {
+  crossing = Job(Plan { ..Plan.sample(), shapes, pattern }).lines?.crossing else return
+  expect distance_rows(shapes, pattern) == [
     "║  {tape(shapes, crossing, "left", -1, 0)}, {tape(shapes, crossing, "right", 1, 0)}",
     "═  {tape(shapes, crossing, "top", 0, -1)}, {tape(shapes, crossing, "bottom", 0, 1)}",
   ]

@@ -93,11 +93,40 @@ fn end_to_end(floor: Region, line: Rect, through: Point) -> Rect {
 pub type Landmark = wall | doorway_edge
 pub data Distance { length: Int, landmark: Landmark }
 
+// Whether there's floor so many steps from a square toward that side, and so many to its right or
+// below it, whichever is sideways.
+spec fn is_floor_at(floor: Region, square: Point, side: Side, ahead: Int, aside: Int) -> Bool {
+  (x, y) = match side {
+    :left => (square.x - ahead, square.y + aside)
+    :right => (square.x + ahead, square.y + aside)
+    :top => (square.x + aside, square.y - ahead)
+    :bottom => (square.x + aside, square.y + ahead)
+  }
+
+  any part in floor.parts { part.left <= x < part.right and part.top <= y < part.bottom }
+}
+
+// Whether some wall really stands in line with that side of a square, with only floor on the way to
+// it. A wall has floor on just one side.
+spec fn is_in_line_with_wall(floor: Region, square: Point, side: Side) -> Bool {
+  any aside: Int {
+    is_floor_at(floor, square, side, 0, aside) != is_floor_at(floor, square, side, 1, aside)
+      and every nearer: Int {
+        if 0 <= nearer < aside or aside < nearer <= 0 {
+          is_floor_at(floor, square, side, 0, nearer)
+            and is_floor_at(floor, square, side, 1, nearer)
+        }
+      }
+  }
+}
+
 // Whether there's such a landmark along that side of a square.
 spec fn is_landmark(site: Site, landmark: Landmark, square: Point, side: Side) -> Bool {
   next = square.toward(side, 1)
   match landmark {
-    :wall => site.walled_floor.has(square) and not site.walled_floor.has(next)
+    :wall => site.walled_floor.has(square)
+      and not site.walled_floor.has(next)
+      and is_in_line_with_wall(site.floor, square, side)
     :doorway_edge => site.doorways.has(square) and not site.floor.has(next)
   }
 }
