@@ -4,7 +4,7 @@
 - **Should a pattern turn by 45°?** The spec says "turn", and also that tiles cover the floor exactly in whole millimeters. A diagonal tile's corners don't fall on whole millimeters, so patterns turn by 90° only, and walls meet at right angles.
 - **Is the floor tiled under the tub?** Here it is, since the spec has slivers hidden under fixtures. Draw a built-in tub as a wall, which isn't tiled.
 - **Should there be a movement gap at the walls?** The spec has only tiles and grout, so tiles run right up to the outline. To leave a gap, draw the room that much smaller.
-- **What if a doorway takes up the whole of its wall?** The sheet still measures to that wall's face and calls it a wall, though none of it is left to hold a tape against. A tiler who measures from the doorway's far side instead is out by its depth. The sheet could name that far edge, but the owner's rule for distances says to stop at the face. Draw such an opening as an alcove, and the sheet measures through it.
+- **What if a doorway is wider than the room that it leads from?** The floor then goes on sideways on the doorway's side of the face, so by the owner's rule the tape stops there, and the sheet says "from the bottom wall". That face is really there, but from inside the room it shows only as the corners where the side walls end.
 - **Should what's removed from a notch be reused?** It isn't, so that every saw cut between pieces goes right through. In the sample bathroom, the notch of cut 4 could give cut 12, and save a tile.
 - **Is a wide piece a sliver if only 5 mm of it shows beside the tub?** Here it isn't, since it's easy to cut, though it looks like one.
 - **Should a save stop if the file has changed since it was opened?** If two copies of the program edit one file, the later save wins, and the other's changes are lost with no warning.
@@ -15,7 +15,7 @@
 3. I never buy too few boxes: my spares are added first, and then the boxes are rounded up.
 4. Every sliver that I'd see is marked. One is discounted only if fixtures hide all of its thin part.
 5. A suggested offset really is better than the one I have.
-6. If I measure from the wall or the edge that the sheet names, and snap my line there, the tiles land where the plan shows them.
+6. The wall or the edge that the sheet names is really there. If I measure from it, and snap my line there, the tiles land where the plan shows them.
 7. Whenever any tile or piece is laid, I get starting lines.
 
 ## Other rules
@@ -27,8 +27,9 @@
 - The starting lines cross at the top left corner of a tile, if any tile has that corner on the floor. A whole tile is preferred, and then the corner that's nearest to the middle of the floor, adding the distances across and down.
 - Otherwise they cross at the left end of a cut piece's top row: the nearest, and on a tie the lower number. The sheet names that cut, and its table starts with the whole tile that the piece is part of, where that would lie.
 - Floor is in a doorway if it wouldn't be floor with no doorway drawn. So the part of a doorway that overlaps a room isn't, and doorways that touch count as one.
-- Each of the sheet's four distances runs from the crossing along a starting line. It stops where the floor ends, or sooner, where the line steps from other floor into a doorway, which is the near face of that doorway's wall. The picture still draws the lines through doorways.
-- The lines cross in a doorway if the square millimeter to the right of and below the crossing is in one. A distance that never leaves that doorway is given from "the doorway's top edge", or its left, right or bottom one. Any other is given from a wall.
+- Each of the sheet's four distances runs from the crossing along a starting line. It stops where the floor ends, or sooner, where the line steps from other floor into a doorway, which is the near face of that doorway's wall, however little of the wall is left. The picture still draws the lines through doorways.
+- The tape goes on into the doorway if nothing marks that face. To tell, follow the face sideways, both ways, while there's floor on both sides of it. Nothing marks it if, at both ends, the floor ends on both sides at once.
+- A distance is given from "the doorway's top edge", or its left, right or bottom one, just if the tape's last millimeter is in a doorway. Any other is given from a wall. A distance of 0 goes by the square millimeter to the right of and below the crossing.
 - A wall that ends inside a joint gets grout, and no cut.
 - A piece is a sliver if it's narrower than the chosen width anywhere, measured across or down, as in the thin leg of an L, or at a slant between two notches' tips, as in the neck of a Z. A neck's width is rounded down, and it's hidden if the whole rectangle from tip to tip is. A tile's own full width never counts, and nor does a wide piece that only peeps out from under a fixture.
 - A hidden sliver is still cut and listed, but doesn't count against an offset.

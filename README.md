@@ -25,7 +25,7 @@ These hold for every plan, with its own room, tile, saw, fixtures and sliver wid
 - **Slivers.** A piece is a sliver just if it measures less than the chosen width, and less than its tile, somewhere across, down or at a slant between two notches. It's discounted just if tubs and fixtures hide all such places. The counts of slivers and the narrowest cut that shows follow the same rule. Marking them in the picture is only tested.
 - **Suggestions.** Each only slides the present pattern, by as much as it says. Taking it leaves fewer slivers showing, or as many and a wider narrowest cut, or no cut showing at all. That they're nearby, and that no nearby slide only across or only down beats them, is only tested.
 - **Starting lines.** There are lines whenever any piece is cut. They cross at the top left corner of one of the pattern's tiles, or at the left end of a cut's top row, and the first tile is then the one that the cut is part of. Choosing the nearest corner is only tested, and so is that a floor with only whole tiles gets lines.
-- **Distances.** From the crossing, each distance runs over floor to the first wall's face on that side, counting a wall that has a doorway in it, even one that leaves none of the wall. It's from a doorway's edge just if the floor ends there before any wall's face.
+- **Distances.** From the crossing, each distance runs over floor to the first wall's face on that side. A face that has a doorway in it counts just if some wall really stands in line with it, with only floor on the way there. A distance is from a doorway's edge just if the floor ends in a doorway before any such face.
 
 ## What's checked as it runs
 - In every layout, the areas of the whole tiles, the pieces and the grout add up to the floor's. That checks the count of whole tiles.

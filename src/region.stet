@@ -101,12 +101,13 @@ pub fn Region.covers(self, rect: Rect) -> Bool {
   false
 }
 
-// How many steps it takes to get out of the region in a straight line, or 0 from outside it.
-pub fn Region.steps_out(self, from: Point, side: Side) -> Int {
-  claim result >= 0 and not @has(from.toward(side, result))
-  claim every step in 0..result { @has(from.toward(side, step)) }
+// How many steps it takes to get out of the region in a straight line, or 0 from outside it. To
+// go on from further along that line, pass the steps that are already `taken`, which still count.
+pub fn Region.steps_out(self, from: Point, side: Side, taken: Int = 0) -> Int {
+  claim result >= taken and not @has(from.toward(side, result))
+  claim every step in taken..result { @has(from.toward(side, step)) }
 
-  var steps = 0
+  var steps = taken
   loop {
     point = from.toward(side, steps)
     part = @parts.first_where(part => part.has(point)) else return steps

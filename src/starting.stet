@@ -106,29 +106,37 @@ spec fn is_floor_at(floor: Region, square: Point, side: Side, ahead: Int, aside:
   any part in floor.parts { part.left <= x < part.right and part.top <= y < part.bottom }
 }
 
-// Whether some wall really stands in line with that side of a square, with only floor on the way to
-// it. A wall has floor on just one side.
-spec fn is_in_line_with_wall(floor: Region, square: Point, side: Side) -> Bool {
-  any aside: Int {
-    is_floor_at(floor, square, side, 0, aside) != is_floor_at(floor, square, side, 1, aside)
-      and every nearer: Int {
-        if 0 <= nearer < aside or aside < nearer <= 0 {
-          is_floor_at(floor, square, side, 0, nearer)
-            and is_floor_at(floor, square, side, 1, nearer)
-        }
+// Whether a wall stands that far aside, in line with that side of a square, with only floor on the
+// way to it. A wall has floor on just one side.
+spec fn is_wall_at(floor: Region, square: Point, side: Side, aside: Int) -> Bool {
+  is_floor_at(floor, square, side, 0, aside) != is_floor_at(floor, square, side, 1, aside)
+    and every nearer: Int {
+      if 0 <= nearer < aside or aside < nearer <= 0 {
+        is_floor_at(floor, square, side, 0, nearer) and is_floor_at(floor, square, side, 1, nearer)
       }
+    }
+}
+
+spec fn is_in_line_with_wall(floor: Region, square: Point, side: Side) -> Bool {
+  opaque
+
+  any aside: Int { is_wall_at(floor, square, side, aside) }
+}
+
+// Whether the floor without its doorways, or a doorway at the end of the floor, stops along that
+// side of a square.
+spec fn is_edge(site: Site, landmark: Landmark, square: Point, side: Side) -> Bool {
+  next = square.toward(side, 1)
+  match landmark {
+    :wall => site.walled_floor.has(square) and not site.walled_floor.has(next)
+    :doorway_edge => site.doorways.has(square) and not site.floor.has(next)
   }
 }
 
 // Whether there's such a landmark along that side of a square.
 spec fn is_landmark(site: Site, landmark: Landmark, square: Point, side: Side) -> Bool {
-  next = square.toward(side, 1)
-  match landmark {
-    :wall => site.walled_floor.has(square)
-      and not site.walled_floor.has(next)
-      and is_in_line_with_wall(site.floor, square, side)
-    :doorway_edge => site.doorways.has(square) and not site.floor.has(next)
-  }
+  is_edge(site, landmark, square, side)
+    and (landmark is :doorway_edge or is_in_line_with_wall(site.floor, square, side))
 }
 
 // How many steps it is from the crossing's square to the one whose far side is `length` away.
@@ -136,8 +144,8 @@ spec fn last_step(side: Side, length: Int) -> Int {
   if side is :left | :top { length } else { length - 1 }
 }
 
-// Measures from the crossing to the first wall's face on one side. If the lines cross in a doorway
-// and the floor ends before the tape has left it, there's only the doorway's edge to measure to.
+// Measures from the crossing to the first wall's face on one side that the tiler can find. If the
+// floor ends while the tape is in a doorway, there's only the doorway's edge to measure to.
 pub fn measure(site: Site, crossing: Point, side: Side) -> Distance {
   require site.floor.has(crossing)
 
@@ -156,17 +164,78 @@ pub fn measure(site: Site, crossing: Point, side: Side) -> Distance {
       and not is_landmark(site, :wall, crossing.toward(side, step), side)
   }
 
-  in_doorway = site.doorways.steps_out(crossing, side)
-  threshold = crossing.toward(side, in_doorway)
-  beyond = site.walled_floor.steps_out(threshold, side)
-  prove every step in in_doorway..in_doorway + beyond {
-    site.walled_floor.has(crossing.toward(side, step))
-  }
-
   // The steps start on the square to the right of the crossing and below it.
   behind = if side is :left | :top { 1 } else { 0 }
-  Distance {
-    length: in_doorway + beyond - behind,
-    landmark: if beyond > 0 { :wall } else { :doorway_edge },
+  var steps = 0
+  loop {
+    invariant steps >= 0 and site.floor.has(crossing.toward(side, steps))
+    invariant every step in 0..steps {
+      site.floor.has(crossing.toward(side, step))
+        and not is_landmark(site, :wall, crossing.toward(side, step), side)
+    }
+
+    (end, landmark) = next_edge(site, crossing, side, steps)
+    if landmark is :doorway_edge or is_marked(site.floor, crossing.toward(side, end - 1), side) {
+      return Distance { length: end - behind, landmark }
+    }
+
+    steps = end
   }
+}
+
+// Goes on from `start` steps out, to where the floor ends or the tape would step into a doorway.
+fn next_edge(site: Site, crossing: Point, side: Side, start: Int) -> (Int, Landmark) {
+  require site.floor.has(crossing.toward(side, start))
+
+  claim result.0 > start
+  claim is_edge(site, result.1, crossing.toward(side, result.0 - 1), side)
+  claim every step in start..result.0 { site.floor.has(crossing.toward(side, step)) }
+  claim every step in start..result.0 - 1 {
+    not is_edge(site, :wall, crossing.toward(side, step), side)
+  }
+
+  threshold = site.doorways.steps_out(crossing, side, taken: start)
+  end = site.walled_floor.steps_out(crossing, side, taken: threshold)
+  prove every step in threshold..end { site.walled_floor.has(crossing.toward(side, step)) }
+  (end, if end > threshold { :wall } else { :doorway_edge })
+}
+
+// Whether the tiler can find the face along that side of a square. Nothing marks it if, at both of
+// its ends, the floor ends on both of its sides at once.
+fn is_marked(floor: Region, square: Point, side: Side) -> Bool {
+  require floor.has(square)
+
+  claim result == is_in_line_with_wall(floor, square, side)
+  claim result or floor.has(square.toward(side, 1))
+
+  (near_back, near_forth) = floor_beside(floor, square, side, 0)
+  (far_back, far_forth) = floor_beside(floor, square, side, 1)
+  prove if near_back != far_back { is_wall_at(floor, square, side, -min(near_back, far_back)) }
+  prove if near_forth != far_forth { is_wall_at(floor, square, side, min(near_forth, far_forth)) }
+  near_back != far_back or near_forth != far_forth
+}
+
+// How far the floor goes sideways, each way, from so many steps ahead of a square.
+fn floor_beside(floor: Region, square: Point, side: Side, ahead: Int) -> (Int, Int) {
+  claim result.0 >= 0 and not is_floor_at(floor, square, side, ahead, -result.0)
+  claim result.1 >= 0 and not is_floor_at(floor, square, side, ahead, result.1)
+  claim every aside: Int {
+    if -result.0 < aside <= 0 or 0 <= aside < result.1 {
+      is_floor_at(floor, square, side, ahead, aside)
+    }
+  }
+
+  from = square.toward(side, ahead)
+  ways: (Side, Side) = if side is :left | :right { (:top, :bottom) } else { (:left, :right) }
+  back = floor.steps_out(from, ways.0)
+  forth = floor.steps_out(from, ways.1)
+  prove every aside in 1 - back..1 { is_floor_at(floor, square, side, ahead, aside) } by {
+    prove floor.has(from.toward(ways.0, -aside))
+  }
+
+  prove every aside in 0..forth { is_floor_at(floor, square, side, ahead, aside) } by {
+    prove floor.has(from.toward(ways.1, aside))
+  }
+
+  (back, forth)
 }
