@@ -43,7 +43,7 @@ fn load(path: Path) -> Plan? {
   }
 }
 
-fn to_json(plan: Plan) -> Text { json.pretty(json.encode(plan)) + "\n" }
+pub fn to_json(plan: Plan) -> Text { json.pretty(json.encode(plan)) + "\n" }
 
 fn save_changes(path: Path, edit state: State) {
   if state.app.job.plan == state.saved { return }
@@ -103,7 +103,7 @@ fn run(options: Options) -> u8 {
   }
 }
 
-fn main() -> u8 {
+pub fn main() -> u8 {
   options = cli.read<Options>("tiles") catch e { return cli.report(e) }
   run(options) catch failure { io.report(1, "tiles: {failure.message}") }
 }
