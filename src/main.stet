@@ -2,6 +2,7 @@
 //
 // Lays out floor tiles on the terminal until the user quits. The plan is saved as it changes.
 import cli
+import file_changes
 import io
 import json
 import screen_io { ScreenIo }
@@ -20,6 +21,13 @@ data Options {
 }
 
 Options is cli.Cli { file as "FILE" }
+
+// No file is written without a look at what it holds.
+claim never uses files except [
+  io.read,
+  file_changes.snapshot,
+  file_changes.Snapshot.replace_if_unchanged,
+]
 
 // How long the program has to finish after a signal such as SIGTERM.
 const time_to_stop = 5s

@@ -1,4 +1,5 @@
 // These tests run several copies of the real main, which share one simulated disk.
+import json
 import extra/tui
 import server/scenarios { HostProcess, read_file, remove_file, start_command, write_file }
 import ./main { to_json }
@@ -79,5 +80,101 @@ test "a file that was deleted is written again" with scenarios {
     press(window, right)
     expect read_file("floor.json") == to_json(slid(Plan.sample(), 10, 0))
     expect quit(window) == 0 and not window.terminal_output().contains("Not saved")
+  })
+}
+
+// `known` is what the window last read or wrote, and `saved` is the plan that it had then.
+data Window { process: HostProcess, plan: Plan, past: List<Plan> = [], saved: Plan, known: Text? }
+
+fn Window.new() -> Window {
+  known = read_file("floor.json")
+  plan = if known is some(text) { json.decode<Plan>(text) } else { Plan.sample() }
+  Window { process: open_window(), plan, saved: plan, known }
+}
+
+fn Window.is_behind(self) -> Bool { @plan != @saved }
+
+// What ought to be in the file and in each of two windows.
+data Model { file: Text?, windows: List<Window> }
+
+// Lets the windows take turns at saving, until none can.
+fn Model.after_saves(self, first: Size) -> Model {
+  var model = copy self
+  for turn in first..first + 4 {
+    edit window = model.windows[turn % 2]
+    if window.is_behind() and (model.file is none or model.file == window.known) {
+      model.file = to_json(window.plan)
+      (window.saved, window.known) = (window.plan, model.file)
+    }
+  }
+
+  model
+}
+
+fn Model.is_what_happened(self) -> Bool {
+  read_file("floor.json") == @file and @windows.all(window => {
+    screen_of(window.process).contains(changed_elsewhere) == window.is_behind()
+  })
+}
+
+type Which = Int where 0 <= it <= 1
+
+type Step =
+  | slide_right(Which)
+  | slide_down(Which)
+  | undo(Which)
+  | quit_and_open(Which)
+  | delete
+  | rewrite_the_same
+  | replace(is_compact: Bool)
+
+fn Model.take_step(edit self, step: Step) {
+  match step {
+    :slide_right(at) => @windows[at].slide(right, 10, 0)
+    :slide_down(at) => @windows[at].slide(down, 0, 10)
+    :undo(at) => {
+      edit window = @windows[at]
+      window.process.type_text("u")
+      if window.past.pop() is some(plan) { window.plan = plan }
+    }
+    :quit_and_open(at) => {
+      window = @windows[at]
+      expect quit(window.process) == Int(window.is_behind())
+      expect has_printed(window.process, window.plan) == window.is_behind()
+      @windows[at] = Window()
+    }
+    :delete => if @file.take() is not none { remove_file("floor.json") }
+    :rewrite_the_same => if @file is some(text) { write_file("floor.json", text) }
+    :replace(is_compact) => {
+      text = if is_compact { json.encode(Plan.sample()) } else { to_json(Plan.sample()) }
+      write_file("floor.json", text)
+      @file = text
+    }
+  }
+}
+
+fn Window.slide(edit self, key: Str, dx: Int, dy: Int) {
+  @process.type_text(key)
+  @past.push(@plan)
+  @plan = slid(@plan, dx, dy)
+}
+
+test "a window saves just if the file is gone, or holds what it last read or wrote" (
+  is_saved: Bool,
+  steps: List<Step>,
+) with scenarios {
+  set_time_limit(120s)
+  scenarios.run(main.main, autostart: false, () => {
+    if is_saved { write_file("floor.json", to_json(Plan.sample())) }
+    var model = Model { file: read_file("floor.json"), windows: [Window(), Window()] }
+    for step in steps.first_items(10) {
+      model.take_step(step)
+      scenarios.wait(1s)
+
+      // If both windows are waiting to save when the file is deleted, either may be first.
+      likely = model.after_saves(0)
+      model = if likely.is_what_happened() { likely } else { model.after_saves(1) }
+      expect model.is_what_happened()
+    }
   })
 }
