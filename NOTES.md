@@ -7,7 +7,6 @@
 - **What if a doorway is wider than the room that it leads from?** The floor then goes on sideways on the doorway's side of the face, so by the owner's rule the tape stops there, and the sheet says "from the bottom wall". That face is really there, but from inside the room it shows only as the corners where the side walls end.
 - **Should what's removed from a notch be reused?** It isn't, so that every saw cut between pieces goes right through. In the sample bathroom, the notch of cut 4 could give cut 12, and save a tile.
 - **Is a wide piece a sliver if only 5 mm of it shows beside the tub?** Here it isn't, since it's easy to cut, though it looks like one.
-- **Should a save stop if the file has changed since it was opened?** If two copies of the program edit one file, the later save wins, and the other's changes are lost with no warning.
 
 ## Rules that must always hold
 1. Every millimeter of my floor has one tile or grout on it, and nothing lies outside the floor.
@@ -17,6 +16,7 @@
 5. A suggested offset really is better than the one I have.
 6. The wall or the edge that the sheet names is really there. If I measure from it, and snap my line there, the tiles land where the plan shows them.
 7. Whenever any tile or piece is laid, I get starting lines.
+8. A save never wipes out changes that were saved elsewhere before it began.
 
 ## Other rules
 - Shapes apply in the order they were drawn, so a doorway opens an earlier wall, and a later wall closes it. Tubs and fixtures hide whatever they overlap.
@@ -40,3 +40,5 @@
 - Cuts are numbered in reading order, and renumbered at each change. The picture moves a number in from its side rather than show part of it. It leaves out one that has no room, but the cut list says where every piece goes.
 - No name, and no number but a sliver's, is written over the mark of a sliver that shows. It moves up or down a row, or is left out. On the Room and Offcuts screens, the highlight of a thin selection does replace the mark.
 - Nothing is written until the plan changes. A file that isn't a valid plan is refused and left alone. If the plan can't be saved at the end, it's printed.
+- A save leaves the file alone if it no longer holds what this window last read or wrote, or has appeared since the window found none. Bytes are compared, so the same plan with other spacing is a change. A file that was deleted is written again at the next save.
+- A window that can't save keeps trying, and its warning goes once it has saved, or its changes are undone. A window with nothing to save quits quietly, whatever the file holds.

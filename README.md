@@ -7,6 +7,8 @@ Slide and turn a tile pattern under a room's outline to get rid of slivers, see 
 
 The plan is saved as it changes, in floor.json if you name no file. To try it, press `s` and Enter to get rid of the sample's 12 slivers, and then `4` and `p` to print its sheet.
 
+If the file is changed elsewhere, as by a second window, it's left alone, and the screen says "Not saved: the file was changed elsewhere". You can go on working, and quitting then prints your plan and exits with 1. Windows on one machine take turns, so of two that save at the same instant, one gets that warning. But what an editor, another program or another machine writes in the instant between a save's last look at the file and its replacing it can be lost.
+
 | Screen | Keys |
 |-|-|
 | `1` Layout | The arrows slide the pattern. `p` changes it, `t` turns it, and `s` suggests better offsets. `e` sets the tile, grout, saw cut, sliver width, spares and box size. |
@@ -26,6 +28,7 @@ These hold for every plan, with its own room, tile, saw, fixtures and sliver wid
 - **Suggestions.** Each only slides the present pattern, by as much as it says. Taking it leaves fewer slivers showing, or as many and a wider narrowest cut, or no cut showing at all. That they're nearby, and that no nearby slide only across or only down beats them, is only tested.
 - **Starting lines.** There are lines whenever any piece is cut. They cross at the top left corner of one of the pattern's tiles, or at the left end of a cut's top row, and the first tile is then the one that the cut is part of. Choosing the nearest corner is only tested, and so is that a floor with only whole tiles gets lines.
 - **Distances.** From the crossing, each distance runs over floor to the first wall's face on that side. A face that has a doorway in it counts just if some wall really stands in line with it, with only floor on the way there. A distance is from a doorway's edge just if the floor ends in a doorway before any such face.
+- **Saving.** The only way that a file is written is by Stet's replace-if-unchanged, and only after the file was found missing, or holding the bytes that this window has on record as its own. Keeping that record, and the warning, are only tested.
 
 ## What's checked as it runs
 - In every layout, the areas of the whole tiles, the pieces and the grout add up to the floor's. That checks the count of whole tiles.
@@ -35,6 +38,7 @@ These hold for every plan, with its own room, tile, saw, fixtures and sliver wid
 ## What's only tested
 - **The sheet** is read back from its printed words, for small generated rooms in every pattern and turn. Its pieces are notched and laid as listed, and each square millimeter of the floor is looked at. Its tiles are sawn as the Tile column and OFFCUTS say, its first tiles are laid and repeated over the whole floor, its crossing is compared with every other corner, its distances are taped and its boxes are counted. A few sheets are also worked out by hand.
 - **The picture** has a mark within one character of every thin millimeter of a sliver that shows, in such rooms at many scales. Each number in it is whole, and is on its own cut. Lines that start from a piece are drawn through its corner.
-- **The rest of the screen,** the keys, the forms and saving have examples and generated tests. Two scripts run the built program, through a whole job and on the largest floors.
+- **Saving** is tried with two windows on one simulated disk, in generated orders and at the same instant, while the file is deleted and rewritten. It's also tried with a disk that fails at each step of a save.
+- **The rest of the screen,** the keys and the forms have examples and generated tests. Two scripts run the built program, through a whole job and on the largest floors.
 
 Reusing offcuts and suggesting offsets are quick searches, which may miss the very best answer.

@@ -35,16 +35,20 @@ const save_interval = 250ms
 
 type Failure { message: LogLine }
 
-// `saved` is the plan as it was opened or last saved.
-type State { app: App, saved: Plan }
+// `saved` is the plan as it was opened or last saved, and `contents` is what the file held then, if
+// there was one. `attempted` is from a save that has failed since. It may be in the file all the
+// same, as when only the last sync failed, and mustn't be taken for another window's work.
+type State { app: App, saved: Plan, contents: List<u8>?, attempted: List<u8>? = none }
 
 // Returns none if there's no such file.
-fn load(path: Path) -> Plan? {
-  bytes = io.read(path) catch e {
+fn read(path: Path) -> List<u8>? {
+  io.read(path) catch e {
     if e.reason is :missing { return none }
     fail Failure { message: "can't read the plan: {e}" }
   }
+}
 
+fn from_json(bytes: [u8]) -> Plan {
   // A field that's unknown is refused, since the next save would drop it.
   json.decode_strict<Plan>(bytes) catch e {
     fail Failure { message: "that file doesn't hold a plan: {e}" }
@@ -53,10 +57,30 @@ fn load(path: Path) -> Plan? {
 
 pub fn to_json(plan: Plan) -> Text { json.pretty(json.encode(plan)) + "\n" }
 
+// Fails with `changed`, and leaves the file alone, if it holds anything but this window's own.
 fn save_changes(path: Path, edit state: State) {
+  claim before file_changes.Snapshot.replace_if_unchanged(found, _, _, _) {
+    found.bytes is none or found.bytes == old state.contents or found.bytes == old state.attempted
+  }
+
   if state.app.job.plan == state.saved { return }
-  io.save(path, to_json(state.app.job.plan))
-  state.saved = state.app.job.plan
+  found = file_changes.snapshot(path)
+  if found.bytes is not none and found.bytes != state.contents {
+    if found.bytes != state.attempted { fail io.error(path, :changed) }
+    state.contents = found.bytes
+  }
+
+  bytes = to_json(state.app.job.plan).into_bytes()
+  found.replace_if_unchanged(path, bytes) catch e {
+    if e.reason is not :changed { state.attempted = bytes }
+    fail e
+  }
+
+  (state.saved, state.contents, state.attempted) = (state.app.job.plan, bytes, none)
+}
+
+fn why_not_saved(e: io.Error) -> LogLine {
+  if e.reason is :changed { "the file was changed elsewhere" } else { "{e}" }
 }
 
 // A save that fails is reported on the screen, and tried again.
@@ -64,7 +88,9 @@ fn autosave(path: Path, edit state: State) {
   is_behind = state.app.job.plan != state.saved or not state.app.save_problem.is_empty()
   if is_behind and ui.every("save", save_interval) {
     state.app.save_problem.clear()
-    save_changes(path, edit state) catch e { state.app.save_problem = "Not saved: {e}" }
+    save_changes(path, edit state) catch e {
+      state.app.save_problem = "Not saved: {why_not_saved(e)}"
+    }
   }
 }
 
@@ -90,18 +116,19 @@ fn run_on_screen(path: Path, edit state: State) -> ui.Ending {
 
 fn run(options: Options) -> u8 {
   path: Path = options.file?.path() else "floor.json"
-  loaded = load(path)
+  contents = read(path)
+  loaded = contents.map(bytes => from_json(bytes))
   if options.print {
     print_sheet(Job(loaded else fail Failure { message: "{io.error(path, :missing)}" }))
     return 0
   }
 
   plan = loaded else Plan.sample()
-  var state = State { app: App(plan), saved: plan }
+  var state = State { app: App(plan), saved: plan, contents }
   ending = run_on_screen(path, edit state)
   save_changes(path, edit state) catch e {
     Console.print(to_json(state.app.job.plan))
-    fail Failure { message: "can't save the plan, so it's printed above: {e}" }
+    fail Failure { message: "can't save the plan, so it's printed above: {why_not_saved(e)}" }
   }
 
   if state.app.prints_sheet { print_sheet(state.app.job) }

@@ -13,6 +13,8 @@ with Env = FakeEnv.new(),
   Stdout, Console = FakeStdout.new(),
   Terminal = FakeTerminal.new()
 
+fn load(path: Path) -> Plan? { from_json(try read(path)) }
+
 test "q quits, and the terminal is put back" {
   // If the q were lost, the program would rightly keep running.
   run_as_written()
@@ -88,6 +90,21 @@ test "a plan that can't be saved says so, and is printed at the end" {
   Stdin.after(1s, "ppp")
   Stdin.after(2s, "q")
   expect main() == 1 and Stdout.out.contains("Not saved") and Stdout.out.contains(`"herringbone"`)
+}
+
+test "a save that fails at any point is tried again, and isn't taken for another window's" {
+  run_as_written()
+  if each(false, true) { io.save("floor.json", to_json(Plan.sample())) }
+  changes = each(0..=20)
+  Fs.failing_changes = [changes]
+
+  // The plan changes again before the second try, or after it.
+  Stdin.after(1s, "p")
+  Stdin.after(each(1300ms, 2s), "p")
+  Stdin.after(4s, "q")
+  expect main() == 0 and not Stdout.out.contains("elsewhere")
+  if changes == 20 { expect not Fs.failing_changes.is_empty() }  // So no change was left out.
+  expect load("floor.json")?.pattern.style == :thirds
 }
 
 test "a file that isn't a valid plan is left alone" {

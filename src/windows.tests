@@ -83,6 +83,27 @@ test "a file that was deleted is written again" with scenarios {
   })
 }
 
+test "of two windows that save at the same time, just one succeeds" with scenarios {
+  scenarios.run(main.main, autostart: false, () => {
+    if each(false, true) { write_file("floor.json", to_json(Plan.sample())) }
+    first = open_window()
+    second = open_window()
+
+    // Either may be paused before any of its file operations.
+    exit_codes = simulate(only: [], () => {
+      first.type_text("{right}q")
+      second.type_text("{down}q")
+      (first.wait_for_exit(1m), second.wait_for_exit(1m))
+    })
+
+    if exit_codes == (0, 1) {
+      expect read_file("floor.json") == to_json(slid(Plan.sample(), 10, 0))
+    } else {
+      expect exit_codes == (1, 0) and read_file("floor.json") == to_json(slid(Plan.sample(), 0, 10))
+    }
+  })
+}
+
 // `known` is what the window last read or wrote, and `saved` is the plan that it had then.
 data Window { process: HostProcess, plan: Plan, past: List<Plan> = [], saved: Plan, known: Text? }
 
