@@ -1,12 +1,7 @@
 # Notes
 
 ## Open questions
-- **Should a pattern turn by 45°?** The spec says "turn", and also that tiles cover the floor exactly in whole millimeters. A diagonal tile's corners don't fall on whole millimeters, so patterns turn by 90° only, and walls meet at right angles.
-- **Is the floor tiled under the tub?** Here it is, since the spec has slivers hidden under fixtures. Draw a built-in tub as a wall, which isn't tiled.
-- **Should there be a movement gap at the walls?** The spec has only tiles and grout, so tiles run right up to the outline. To leave a gap, draw the room that much smaller.
 - **What if a doorway is wider than the room that it leads from?** The floor then goes on sideways on the doorway's side of the face, so by the owner's rule the tape stops there, and the sheet says "from the bottom wall". That face is really there, but from inside the room it shows only as the corners where the side walls end.
-- **Should what's removed from a notch be reused?** It isn't, so that every saw cut between pieces goes right through. In the sample bathroom, the notch of cut 4 could give cut 12, and save a tile.
-- **Is a wide piece a sliver if only 5 mm of it shows beside the tub?** Here it isn't, since it's easy to cut, though it looks like one.
 
 ## Rules that must always hold
 1. Every millimeter of my floor has one tile or grout on it, and nothing lies outside the floor.
@@ -20,9 +15,11 @@
 
 ## Other rules
 - Shapes apply in the order they were drawn, so a doorway opens an earlier wall, and a later wall closes it. Tubs and fixtures hide whatever they overlap.
+- The floor is tiled under tubs and fixtures. Draw a built-in tub as a wall, which isn't tiled.
+- Tiles run right up to the outline. The owner wants a movement gap, in a later ticket. Until then, draw the room that much smaller.
 - A plan reaches 20 m each way from its origin. A tile's sides are 20 to 3,600 mm, in either order. Grout is up to 50 mm, the saw cut up to 20 mm, spares up to 100%, and a box holds 1 to 10,000 tiles. Anything else is refused, whether it's typed or in a file.
 - Staggered rows shift by a half or a third of a tile and its joint, rounded down to a millimeter. So the shifts may differ by a millimeter, and the sheet lists a tile in each course until the pattern starts again. Herringbone works with any tile.
-- A pattern is turned by 0° or 90°, since a half turn only gives the same pattern, slid.
+- A pattern is turned by 0° or 90° only, and walls meet at right angles. A diagonal tile's corners wouldn't fall on whole millimeters, and a half turn only gives the same pattern, slid.
 - The starting point is the top left corner of the pattern's first tile, and needn't be on the floor.
 - The starting lines cross at the top left corner of a tile, if any tile has that corner on the floor. A whole tile is preferred, and then the corner that's nearest to the middle of the floor, adding the distances across and down.
 - Otherwise they cross at the left end of a cut piece's top row: the nearest, and on a tie the lower number. The sheet names that cut, and its table starts with the whole tile that the piece is part of, where that would lie.
