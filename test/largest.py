@@ -8,10 +8,10 @@ import subprocess
 SIDE = 40_000
 
 
-def sheet_for(style, length, width, walls=()):
+def sheet_for(style, length, width, extras=()):
     room = {"kind": "room", "left": -20_000, "top": -20_000, "width": SIDE, "depth": SIDE}
     plan = {
-        "shapes": [room, *walls],
+        "shapes": [room, *extras],
         "pattern": {
             "style": style,
             "tile": {"length": length, "width": width},
@@ -53,3 +53,17 @@ posts = [
     for y in range(13)
 ]
 assert sheet_for("straight", 3600, 3600, posts).count("remove ") >= len(posts)
+
+# The tape runs down a corridor that has no tile's corner in it, through 200 wide-open doorways.
+corridor = [
+    {"kind": "wall", "left": -20_000, "top": -20_000, "width": SIDE, "depth": SIDE},
+    {"kind": "room", "left": 10, "top": -20_000, "width": 900, "depth": SIDE},
+    *(
+        {"kind": kind, "left": 10, "top": top, "width": 900, "depth": 100}
+        for top in range(-19_900, 20_000, 200)
+        for kind in ["wall", "doorway"]
+    ),
+]
+sheet = sheet_for("straight", 3600, 20, corridor)
+assert "20005 from the top wall, 19995 from the doorway's bottom edge" in sheet
+assert "Cut 1002 touches both" in sheet
