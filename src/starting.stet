@@ -210,8 +210,6 @@ fn is_marked(floor: Region, square: Point, side: Side) -> Bool {
 
   (near_back, near_forth) = floor_beside(floor, square, side, 0)
   (far_back, far_forth) = floor_beside(floor, square, side, 1)
-  prove if near_back != far_back { is_wall_at(floor, square, side, -min(near_back, far_back)) }
-  prove if near_forth != far_forth { is_wall_at(floor, square, side, min(near_forth, far_forth)) }
   near_back != far_back or near_forth != far_forth
 }
 
@@ -227,15 +225,5 @@ fn floor_beside(floor: Region, square: Point, side: Side, ahead: Int) -> (Int, I
 
   from = square.toward(side, ahead)
   ways: (Side, Side) = if side is :left | :right { (:top, :bottom) } else { (:left, :right) }
-  back = floor.steps_out(from, ways.0)
-  forth = floor.steps_out(from, ways.1)
-  prove every aside in 1 - back..1 { is_floor_at(floor, square, side, ahead, aside) } by {
-    prove floor.has(from.toward(ways.0, -aside))
-  }
-
-  prove every aside in 0..forth { is_floor_at(floor, square, side, ahead, aside) } by {
-    prove floor.has(from.toward(ways.1, aside))
-  }
-
-  (back, forth)
+  (floor.steps_out(from, ways.0), floor.steps_out(from, ways.1))
 }

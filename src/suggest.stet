@@ -145,12 +145,8 @@ pub proof fn looks_the_same_again(job: Job, again: Job, than: Job) {
 
   claim if looks_better(job, than) { looks_better(again, than) }
 
-  prove again.site == job.site
   prove again.layout == job.layout
   prove every index in 0..job.verdicts.size { again.verdicts[index] == job.verdicts[index] }
-  prove again.verdicts == job.verdicts
-  prove slivers_showing(again) == slivers_showing(job)
-  prove every width: Int { shows_cut_under(again, width) == shows_cut_under(job, width) }
 }
 
 // Returns the offsets with the fewest slivers that were found, or none if nothing is better.
