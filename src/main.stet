@@ -22,12 +22,8 @@ data Options {
 
 Options is cli.Cli { file as "FILE" }
 
-// No file is written without a look at what it holds.
-claim never uses files except [
-  io.read,
-  file_changes.snapshot,
-  file_changes.Snapshot.replace_if_unchanged,
-]
+// No file is written except by `save_changes`, which looks at what it holds first.
+claim never uses files except [io.read, save_changes]
 
 // How long the program has to finish after a signal such as SIGTERM.
 const time_to_stop = 5s
@@ -59,6 +55,7 @@ pub fn to_json(plan: Plan) -> Text { json.pretty(json.encode(plan)) + "\n" }
 
 // Fails with `changed`, and leaves the file alone, if it holds anything but this window's own.
 fn save_changes(path: Path, edit state: State) {
+  claim never uses files except [file_changes.snapshot, file_changes.Snapshot.replace_if_unchanged]
   claim before file_changes.Snapshot.replace_if_unchanged(found, _, _, _) {
     found.bytes is none or found.bytes == old state.contents or found.bytes == old state.attempted
   }
