@@ -23,6 +23,7 @@
 - The starting point is the top left corner of the pattern's first tile, and needn't be on the floor.
 - The starting lines cross at the top left corner of a tile, if any tile has that corner on the floor. A whole tile is preferred, and then the corner that's nearest to the middle of the floor, adding the distances across and down.
 - Otherwise they cross at the left end of a cut piece's top row: the nearest, and on a tie the lower number. The sheet names that cut, and its table starts with the whole tile that the piece is part of, where that would lie.
+- Where a starting line runs along a sliver, the picture shows the sliver's mark in its place.
 - Floor is in a doorway if it wouldn't be floor with no doorway drawn. So the part of a doorway that overlaps a room isn't, and doorways that touch count as one.
 - Each of the sheet's four distances runs from the crossing along a starting line. It stops where the floor ends, or sooner, where the line steps from other floor into a doorway, which is the near face of that doorway's wall, however little of the wall is left. The picture still draws the lines through doorways.
 - The tape goes on into the doorway if nothing marks that face. To tell, follow the face sideways, both ways, while there's floor on both sides of it. Nothing marks it if, at both ends, the floor ends on both sides at once.
