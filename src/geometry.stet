@@ -21,6 +21,11 @@ pub fn Point.toward(self, side: Side, steps: Int) -> Point {
   }
 }
 
+// The other point is at most so many steps away across, and at most so many down.
+pub spec fn Point.is_near(self, other: Point, steps: Int) -> Bool {
+  -steps <= other.x - @x <= steps and -steps <= other.y - @y <= steps
+}
+
 pub fn Rect.new(left: Mm, top: Mm, width: Int, height: Int) -> Rect {
   Rect { left, top, right: left + width, bottom: top + height }
 }
@@ -54,6 +59,11 @@ pub fn Rect.steps_out(self, from: Point, side: Side) -> Int {
 
 pub fn Rect.moved(self, dx: Int, dy: Int) -> Rect {
   Rect { left: @left + dx, top: @top + dy, right: @right + dx, bottom: @bottom + dy }
+}
+
+// Moves each side outward.
+pub fn Rect.grown(self, by: Int) -> Rect {
+  Rect { left: @left - by, top: @top - by, right: @right + by, bottom: @bottom + by }
 }
 
 // Swaps x and y, so that code for rows also works for columns.

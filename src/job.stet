@@ -19,11 +19,11 @@ pub type Job {
   pub readonly order: Order,
 }
   // It's the plan's own room and pattern.
-  claim @site.is_as_drawn(@plan.shapes)
-  claim @site == Site(@plan.shapes)
+  claim @site.is_as_drawn(@plan.shapes, @plan.wall_gap)
+  claim @site == Site(@plan.shapes, @plan.wall_gap)
   claim @layout == Layout(@site, @plan.pattern)
-  claim layout.are_cuts_for(@layout.cuts, @site.floor, @plan.pattern)
-  claim @lines == starting.starting_lines(@site.floor, @plan.pattern, @layout.cuts)
+  claim layout.are_cuts_for(@layout.cuts, @site.tiled, @plan.pattern)
+  claim @lines == starting.starting_lines(@site, @plan.pattern, @layout.cuts)
 
   // If any piece is laid, there are lines to start from.
   claim if not @layout.cuts.is_empty() { @lines is not none }
@@ -59,13 +59,13 @@ pub type Job {
 pub fn Job.new(take plan: Plan) -> Job {
   claim result.plan == old plan
 
-  site = Site(plan.shapes)
+  site = Site(plan.shapes, plan.wall_gap)
   layout = Layout(site, plan.pattern)
   verdicts = layout.cuts.map(cut => slivers.verdict_of(cut, site.fixtures, plan.min_width))
   score = slivers.score(layout.cuts, site.fixtures, plan.min_width)
   stocks = cutting.plan_cutting(layout.cuts, plan.pattern.tile, plan.saw)
   order = boxes.order_for(layout.whole_tiles + stocks.size, plan.spares_percent, plan.tiles_per_box)
-  lines = starting.starting_lines(site.floor, plan.pattern, layout.cuts)
+  lines = starting.starting_lines(site, plan.pattern, layout.cuts)
   Job { plan, site, layout, lines, verdicts, score, stocks, order }
 }
 

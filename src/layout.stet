@@ -1,10 +1,10 @@
-// A pattern laid on a floor: the whole tiles, the cut pieces and the grout.
+// A pattern laid on a floor, clear of its gaps: the whole tiles, the cut pieces and the grout.
 import ./geometry { Point, Rect, layers }
 import ./pattern { Pattern, Slot, cells_never_overlap }
 import ./region { Region }
 import ./room { Site }
 
-// One piece to cut. `tile` is where the whole tile would lie if the walls weren't in its way.
+// One piece to cut. `tile` is where the whole tile would lie if no wall or gap were in its way.
 pub type Cut { pub readonly tile: Rect, pub readonly shape: Region, pub readonly bounds: Rect }
   // `bounds` is what's listed and sawn, so it has to be the piece's true overall size.
   claim @shape.just_fits(@bounds)
@@ -59,19 +59,19 @@ pub type Layout {
   pub readonly grout_area: Int,
 }
 
-// Returns the pieces of a tile that lie on the floor. A thin wall can leave more than one.
-fn trim(tile: Rect, floor: Region) -> List<Cut> {
+// Returns the pieces of a tile that are laid. A thin wall or a gap can leave more than one.
+fn trim(tile: Rect, tiled: Region) -> List<Cut> {
   claim every cut in result { cut.tile == tile }
   claim every point: Point {
-    result.count(cut => cut.shape.has(point)) == Int(tile.has(point) and floor.has(point))
+    result.count(cut => cut.shape.has(point)) == Int(tile.has(point) and tiled.has(point))
   }
 
-  shapes = floor.within(tile).pieces()
+  shapes = tiled.within(tile).pieces()
   spec all = shapes
 
   // Without these two steps, the proof can take a long search.
   prove every point: Point {
-    all.count(shape => shape.has(point)) == Int(tile.has(point) and floor.has(point))
+    all.count(shape => shape.has(point)) == Int(tile.has(point) and tiled.has(point))
   }
 
   // A piece that had a point outside the tile would be counted there.
@@ -99,11 +99,11 @@ spec fn is_in_pattern(cut: Cut, pattern: Pattern) -> Bool {
   any slot: Slot { cut.tile == pattern.tile_in(slot) }
 }
 
-fn trim_all(slots: Set<Slot>, floor: Region, pattern: Pattern) -> List<Cut> {
+fn trim_all(slots: Set<Slot>, tiled: Region, pattern: Pattern) -> List<Cut> {
   claim every cut in result { is_in_pattern(cut, pattern) }
   claim every point: Point {
     pieces_on(result, point) == Int(
-      floor.has(point) and any slot: Slot { slots.has(slot) and pattern.tile_in(slot).has(point) }
+      tiled.has(point) and any slot: Slot { slots.has(slot) and pattern.tile_in(slot).has(point) }
     )
   }
 
@@ -111,7 +111,7 @@ fn trim_all(slots: Set<Slot>, floor: Region, pattern: Pattern) -> List<Cut> {
   for slot in slots {
     invariant every point: Point {
       pieces_on(cuts, point) == Int(
-        floor.has(point) and any done: Slot {
+        tiled.has(point) and any done: Slot {
           slots.has(done) and not _rest.has(done) and pattern.tile_in(done).has(point)
         }
       )
@@ -124,92 +124,93 @@ fn trim_all(slots: Set<Slot>, floor: Region, pattern: Pattern) -> List<Cut> {
       cells_never_overlap(pattern, other, slot)
     }
 
-    cuts.append(trim(tile, floor))
+    cuts.append(trim(tile, tiled))
   }
 
   cuts
 }
 
-spec fn overhangs(tile: Rect, floor: Region) -> Bool {
-  any point: Point { tile.has(point) and not floor.has(point) }
+spec fn overhangs(tile: Rect, tiled: Region) -> Bool {
+  any point: Point { tile.has(point) and not tiled.has(point) }
 }
 
-spec fn needs_piece(floor: Region, pattern: Pattern, point: Point) -> Bool {
-  floor.has(point) and any slot: Slot {
-    pattern.tile_in(slot).has(point) and overhangs(pattern.tile_in(slot), floor)
+spec fn needs_piece(tiled: Region, pattern: Pattern, point: Point) -> Bool {
+  tiled.has(point) and any slot: Slot {
+    pattern.tile_in(slot).has(point) and overhangs(pattern.tile_in(slot), tiled)
   }
 }
 
-// There's one piece wherever the floor has a tile that can't be laid whole, and none anywhere else.
-pub spec fn are_cuts_for(cuts: [Cut], floor: Region, pattern: Pattern) -> Bool {
+// There's one piece wherever the tiled floor has a tile that can't be laid whole, and none anywhere
+// else.
+pub spec fn are_cuts_for(cuts: [Cut], tiled: Region, pattern: Pattern) -> Bool {
   (every cut in cuts { is_in_pattern(cut, pattern) }) and every point: Point {
-    pieces_on(cuts, point) == Int(needs_piece(floor, pattern, point))
+    pieces_on(cuts, point) == Int(needs_piece(tiled, pattern, point))
   }
 }
 
-// Returns the cuts in no particular order. A tile that's partly on the floor has to cross its rim,
-// so this only looks there, and is quick enough to try at hundreds of offsets.
+// Returns the cuts in no particular order. A tile that's partly on the tiled floor has to cross its
+// rim, so this only looks there, and is quick enough to try at hundreds of offsets.
 pub fn find_cuts(site: Site, pattern: Pattern) -> List<Cut> {
-  claim are_cuts_for(result, site.floor, pattern)
+  claim are_cuts_for(result, site.tiled, pattern)
 
-  slots = pattern.slots_over(site.rim)
+  slots = pattern.slots_over(site.tiled_rim)
   prove every slot: Slot {
     every point: Point {
-      if pattern.tile_in(slot).has(point) and site.floor.has(point) {
-        slots.has(slot) == overhangs(pattern.tile_in(slot), site.floor)
+      if pattern.tile_in(slot).has(point) and site.tiled.has(point) {
+        slots.has(slot) == overhangs(pattern.tile_in(slot), site.tiled)
       }
     }
   } by {
     rim_finds_overhangs(site, pattern.tile_in(slot))
   }
 
-  trim_all(slots, site.floor, pattern)
+  trim_all(slots, site.tiled, pattern)
 }
 
 proof fn rim_finds_overhangs(site: Site, tile: Rect) {
   claim every point: Point {
-    if tile.has(point) and site.floor.has(point) {
-      overhangs(tile, site.floor) == any strip in site.rim { tile.overlaps(strip) }
+    if tile.has(point) and site.tiled.has(point) {
+      overhangs(tile, site.tiled) == any strip in site.tiled_rim { tile.overlaps(strip) }
     }
   }
 
-  prove every strip in site.rim {
-    if tile.overlaps(strip) { overhangs(tile, site.floor) }
+  prove every strip in site.tiled_rim {
+    if tile.overlaps(strip) { overhangs(tile, site.tiled) }
   } by {
     corner = Point { x: max(tile.left, strip.left), y: max(tile.top, strip.top) }
     prove strip.has(corner) and tile.has(corner)
-    prove not site.floor.has(corner)
+    prove not site.tiled.has(corner)
   }
 
   prove every inside: Point {
-    if tile.has(inside) and site.floor.has(inside) and overhangs(tile, site.floor) {
-      any strip in site.rim { tile.overlaps(strip) }
+    if tile.has(inside) and site.tiled.has(inside) and overhangs(tile, site.tiled) {
+      any strip in site.tiled_rim { tile.overlaps(strip) }
     }
   } by {
     prove every outside: Point {
-      if tile.has(outside) and not site.floor.has(outside) {
-        any strip in site.rim { tile.overlaps(strip) }
+      if tile.has(outside) and not site.tiled.has(outside) {
+        any strip in site.tiled_rim { tile.overlaps(strip) }
       }
     } by {
-      region.crosses_rim(site.floor, site.rim, tile, inside, outside)
+      region.crosses_rim(site.tiled, site.tiled_rim, tile, inside, outside)
     }
   }
 }
 
 pub fn Layout.new(site: Site, pattern: Pattern) -> Layout {
-  claim are_cuts_for(result.cuts, site.floor, pattern)
+  claim are_cuts_for(result.cuts, site.tiled, pattern)
   claim result.tile_area
     == result.whole_tiles * pattern.tile.length * pattern.tile.width
       + result.cuts.sum(cut => cut.shape.area())
-  claim result.tile_area + result.grout_area == site.floor.area()
+  claim result.tile_area + result.grout_area + site.gap_area() == site.floor.area()
 
   var whole_tiles = 0, grout_area = 0
-  if site.floor.bounds() is some(bounds) {
+  if site.tiled.bounds() is some(bounds) {
     pattern.each_slot(bounds, slot => {
       tile = pattern.tile_in(slot)
-      on_floor = site.floor.area_in(tile)
-      if on_floor == tile.area() { whole_tiles += 1 }
-      grout_area += site.floor.area_in(pattern.cell(slot)) - on_floor
+      laid = site.tiled.area_in(tile)
+      if laid == tile.area() { whole_tiles += 1 }
+      grout_area += site.tiled.area_in(pattern.cell(slot)) - laid
     })
   }
 
@@ -218,6 +219,6 @@ pub fn Layout.new(site: Site, pattern: Pattern) -> Layout {
   tile_area = whole_area + cuts.sum(cut => cut.shape.area())
 
   // The cuts and the whole tiles were found separately, so this would catch a missed piece.
-  if tile_area + grout_area != site.floor.area() { panic("the layout doesn't cover the floor") }
+  if tile_area + grout_area != site.tiled.area() { panic("the layout doesn't cover the floor") }
   Layout { whole_tiles, cuts, tile_area, grout_area }
 }

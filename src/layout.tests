@@ -1,8 +1,6 @@
 import ./geometry { Side }
 import ./room { Shape }
-import ./samples {
-  SmallPattern, SmallShape, high, is_drawn_as_floor, low, shape, small_room, squares,
-}
+import ./samples { SmallPlan, high, low, shape, squares, tiled_points }
 
 fn lay(shapes: [Shape]) -> Layout { Layout(Site(shapes), squares) }
 
@@ -34,20 +32,20 @@ test "parts that only meet at a corner are two pieces" {
 
 expect lay([]).whole_tiles == 0
 
-test "each millimeter of floor has a whole tile, one piece or grout" (
-  extras: List<SmallShape>,
-  small: SmallPattern,
+test "each millimeter of floor but the gaps has a whole tile, one piece or grout" (
+  small: SmallPlan,
 ) {
-  shapes = small_room(extras)
-  pattern = small.pattern()
-  layout = Layout(Site(shapes), pattern)
+  plan = small.plan()
+  pattern = plan.pattern
+  layout = Layout(Site(plan.shapes, plan.wall_gap), pattern)
+  tiled = tiled_points(plan)
   var grout = 0, uncut = Map<Slot, Int>()
   for y in low..high {
     for x in low..high {
       point = Point { x, y }
       slot = pattern.slot_at(point)
       pieces = layout.cuts.count(cut => cut.shape.has(point))
-      if not is_drawn_as_floor(shapes, x, y) {
+      if not tiled.has(point) {
         expect pieces == 0
       } else if not pattern.tile_in(slot).has(point) {
         expect pieces == 0
@@ -64,11 +62,11 @@ test "each millimeter of floor has a whole tile, one piece or grout" (
   expect layout.cuts.all(cut => cut.shape.area() < whole) and grout == layout.grout_area
 }
 
-// Counts the square millimeters of floor that can be reached from a point, without leaving a tile.
-fn reachable(shapes: [Shape], tile: Rect, from: Point) -> Int {
+// Counts the square millimeters that can be reached from a point, on one tile and with no gap.
+fn reachable(tiled: Set<Point>, tile: Rect, from: Point) -> Int {
   var seen = Set<Point>(), waiting: List<Point> = [from]
   while waiting.pop() is some(point) {
-    if tile.has(point) and is_drawn_as_floor(shapes, point.x, point.y) and not seen.has(point) {
+    if tile.has(point) and tiled.has(point) and not seen.has(point) {
       seen.add(point)
       for side in Side.all { waiting.push(point.toward(side, 1)) }
     }
@@ -77,12 +75,10 @@ fn reachable(shapes: [Shape], tile: Rect, from: Point) -> Int {
   seen.size
 }
 
-test "each piece holds together, and only a wall splits a tile" (
-  extras: List<SmallShape>,
-  small: SmallPattern,
-) {
-  shapes = small_room(extras)
-  for cut in Layout(Site(shapes), small.pattern()).cuts {
-    expect reachable(shapes, cut.tile, cut.shape.parts[0].corner()) == cut.shape.area()
+test "each piece holds together, and only a wall or a gap splits a tile" (small: SmallPlan) {
+  plan = small.plan()
+  tiled = tiled_points(plan)
+  for cut in Layout(Site(plan.shapes, plan.wall_gap), plan.pattern).cuts {
+    expect reachable(tiled, cut.tile, cut.shape.parts[0].corner()) == cut.shape.area()
   }
 }

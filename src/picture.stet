@@ -119,7 +119,7 @@ fn Picture.draw_tiles(edit self, job: Job) {
         (spot.fill, spot.style) = ('·', fixture_style)
       } else if slot_on_floor(job, middle) is some(slot) {
         tile = job.plan.pattern.tile_in(slot)
-        spot.style = if job.site.floor.area_in(tile) == tile.area() {
+        spot.style = if job.site.tiled.area_in(tile) == tile.area() {
           whole_style
         } else {
           cut_style
@@ -156,10 +156,12 @@ fn Picture.draw_starting_lines(edit self, job: Job) {
   lines = job.lines else return
 
   // Joints are drawn at the edges of cells, so the lines have to be too. A piece's cell may start
-  // behind a wall, and its line is then drawn on the wall.
+  // behind a wall or a gap, and its line is then drawn where that ends.
   var corner = job.plan.pattern.cell(lines.slot).corner()
   if lines.cut is not none {
-    corner = Point { x: max(corner.x, lines.across.left), y: max(corner.y, lines.down.top) }
+    is_sawn = lines.crossing.x > job.plan.pattern.tile_in(lines.slot).left
+    x = if is_sawn { lines.crossing.x } else { max(corner.x, lines.across.left) }
+    corner = Point { ..lines.crossing, x }
   }
 
   column = @view.column_of(corner.x)

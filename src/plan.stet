@@ -4,7 +4,7 @@ import ./boxes { SparesPercent, TilesPerBox }
 import ./cutting { Saw }
 import ./geometry { Rect }
 import ./pattern { Pattern, Tile, max_side }
-import ./room { Shape }
+import ./room { Shape, WallGap }
 
 pub type MinWidth = Int where 0 <= it <= max_side
 
@@ -16,6 +16,8 @@ pub data Plan {
   saw: Saw,
   spares_percent: SparesPercent,
   tiles_per_box: TilesPerBox,
+  // A plan that was saved before there were gaps has none.
+  wall_gap: WallGap = 0,
 }
 
 pub Plan is Json { is_saved = true }

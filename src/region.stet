@@ -173,6 +173,21 @@ pub proof fn crosses_rim(region: Region, rim: [Rect], rect: Rect, inside: Point,
   }
 }
 
+// Takes a margin off along every edge. Corners stay square.
+pub fn Region.shrunk(self, margin: Size) -> Region {
+  claim every point: Point {
+    result.has(point) == every other: Point {
+      if point.is_near(other, margin) { @has(other) }
+    }
+  }
+
+  if margin == 0 { return self }
+  var rest = copy self
+  for strip in @rim() { rest = rest.without(strip.grown(margin)) }
+
+  rest
+}
+
 // Splits the region into the pieces that hold together.
 pub fn Region.pieces(self) -> List<Region> {
   claim every point: Point { result.count(piece => piece.has(point)) == Int(@has(point)) }

@@ -25,6 +25,11 @@ pub const too_far = "That would be over {max_distance} mm from the plan's origin
 pub type Position = Int where -max_distance <= it <= max_distance
 pub type Extent = Int where 1 <= it <= 2 * max_distance
 
+pub const max_wall_gap = 50
+
+// How much floor is left bare along each wall, so that the tiles can move.
+pub type WallGap = Int where 0 <= it <= max_wall_gap
+
 pub data Shape { kind: Kind, left: Position, top: Position, width: Extent, depth: Extent }
   where left + width <= max_distance and top + depth <= max_distance, "goes off the plan"
 
@@ -92,14 +97,23 @@ fn fixtures_of(shapes: [Shape]) -> Region {
   fixtures
 }
 
+spec fn is_gap(shapes: [Shape], wall_gap: Int, point: Point) -> Bool {
+  is_floor(shapes, point) and any other: Point {
+    point.is_near(other, wall_gap) and not is_floor(shapes, other)
+  }
+}
+
 // What a pattern needs to know about a room, worked out once for all of its offsets.
 // `walled_floor` is what the floor would be if no doorway were drawn, so each of its edges is the
-// face of a wall. `doorways` is the rest of the floor.
+// face of a wall. `doorways` is the rest of the floor. `tiled` is the floor less its gaps, which is
+// all that gets tile or grout.
 pub type Site {
   pub readonly floor: Region,
   pub readonly walled_floor: Region,
   pub readonly doorways: Region,
   pub readonly rim: List<Rect>,
+  pub readonly tiled: Region,
+  pub readonly tiled_rim: List<Rect>,
   pub readonly fixtures: Region,
 }
   claim every point: Point {
@@ -108,18 +122,23 @@ pub type Site {
   claim every point: Point {
     if @walled_floor.has(point) { @floor.has(point) }
   }
+  claim every point: Point {
+    if @tiled.has(point) { @floor.has(point) }
+  }
   claim @floor.is_ringed_by(@rim)
+  claim @tiled.is_ringed_by(@tiled_rim)
 
-pub spec fn Site.is_as_drawn(self, shapes: [Shape]) -> Bool {
+pub spec fn Site.is_as_drawn(self, shapes: [Shape], wall_gap: Int) -> Bool {
   every point: Point {
     @floor.has(point) == is_floor(shapes, point)
       and @walled_floor.has(point) == is_walled_floor(shapes, point)
+      and @tiled.has(point) == (is_floor(shapes, point) and not is_gap(shapes, wall_gap, point))
       and @fixtures.has(point) == is_hidden(shapes, point)
   }
 }
 
-pub fn Site.new(shapes: [Shape]) -> Site {
-  claim result.is_as_drawn(shapes)
+pub fn Site.new(shapes: [Shape], wall_gap: WallGap = 0) -> Site {
+  claim result.is_as_drawn(shapes, wall_gap)
 
   floor = floor_of(shapes)
   walled_floor = floor_of(shapes.filter(shape => shape.kind is not :doorway))
@@ -130,8 +149,13 @@ pub fn Site.new(shapes: [Shape]) -> Site {
   }
 
   doorways = floor.minus(walled_floor)
-  Site { floor, walled_floor, doorways, rim: floor.rim(), fixtures: fixtures_of(shapes) }
+  tiled = floor.shrunk(wall_gap)
+  rim = floor.rim()
+  tiled_rim = if tiled == floor { copy rim } else { tiled.rim() }
+  Site { floor, walled_floor, doorways, rim, tiled, tiled_rim, fixtures: fixtures_of(shapes) }
 }
+
+pub fn Site.gap_area(self) -> Int { @floor.area() - @tiled.area() }
 
 // Returns a shape of the usual size, somewhere likely in the first room, for the tiler to adjust.
 pub fn new_shape(kind: Kind, shapes: [Shape]) -> Shape {

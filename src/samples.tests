@@ -2,13 +2,14 @@
 // square millimeter, and so that walls often meet tiles' edges and each other.
 import ./boxes { SparesPercent, TilesPerBox }
 import ./cutting { Saw }
-import ./geometry { Rect }
+import ./geometry { Point, Rect, Side }
 import ./pattern { Pattern, Style, Tile }
 import ./plan { Plan }
 import ./room { Kind, Shape }
 
 pub type Small = Int where 0 <= it <= 60
 pub type Tiny = Int where 0 <= it <= 4
+pub type SmallGap = Int where 1 <= it <= 12
 
 pub data SmallShape { kind: Kind, left: Small, top: Small, width: Small, depth: Small }
 
@@ -52,6 +53,7 @@ pub data SmallPlan {
   keeps_edges: Bool,
   spares_percent: SparesPercent,
   tiles_per_box: TilesPerBox,
+  wall_gap: SmallGap?,
 }
 
 pub fn SmallPlan.plan(self) -> Plan {
@@ -62,6 +64,7 @@ pub fn SmallPlan.plan(self) -> Plan {
     saw: Saw { kerf: @kerf, keeps_edges: @keeps_edges },
     spares_percent: @spares_percent,
     tiles_per_box: @tiles_per_box,
+    wall_gap: @wall_gap else 0,
   }
 }
 
@@ -89,6 +92,31 @@ pub fn is_drawn_as_floor(shapes: [Shape], x: Int, y: Int) -> Bool {
   }
 
   is_floor
+}
+
+// Returns each square millimeter of a small room's floor, in reading order.
+pub fn floor_points(shapes: [Shape]) -> List<Point> {
+  var points = List<Point>()
+  for y in low..high {
+    for x in low..high {
+      if is_drawn_as_floor(shapes, x, y) { points.push(Point { x, y }) }
+    }
+  }
+
+  points
+}
+
+// Returns those that aren't gap. They have only floor as far as the gap reaches across, and so do
+// all that are within its reach above and below them.
+pub fn tiled_points(plan: Plan) -> Set<Point> {
+  steps = List.filled_by(2 * plan.wall_gap + 1, at => at - plan.wall_gap)
+  var points = Set.of(floor_points(plan.shapes))
+  for side in [Side.right, Side.bottom] {
+    points = Set.of(points.keys()
+      .filter(point => { steps.all(step => points.has(point.toward(side, step))) }))
+  }
+
+  points
 }
 
 // Says whether the left, top, right and bottom sides of the part lie on the tile's.

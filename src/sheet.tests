@@ -6,8 +6,8 @@ import ./plan { Plan }
 import ./reading { ListedCut, first_tiles, listed_cuts, numbers_after, sawn_pieces }
 import ./room { Shape }
 import ./samples {
-  SlabPlan, Small, SmallPattern, SmallPlan, SmallShape, factory_edges, high, is_drawn_as_floor, low,
-  shape, small_room, squares,
+  SlabPlan, Small, SmallPattern, SmallPlan, SmallShape, factory_edges, floor_points, high,
+  is_drawn_as_floor, low, shape, small_room, squares, tiled_points,
 }
 
 test "a room that's worked out by hand" {
@@ -92,13 +92,14 @@ test "pieces that are notched and laid as listed leave just the whole tiles to l
   plan = small.plan()
   text = sheet(Job(plan))
   cuts = listed_cuts(text)
+  tiled = tiled_points(plan)
   var bare = Map<Rect, Int>()
   for y in low..high {
     for x in low..high {
       point = Point { x, y }
       tile = tile_at(plan.pattern, point)
       pieces = cuts.count(cut => cut.has(point))
-      if is_drawn_as_floor(plan.shapes, x, y) and tile.has(point) {
+      if tiled.has(point) and tile.has(point) {
         expect pieces <= 1
         if pieces == 0 { bare.increment(tile) }
       } else {
@@ -258,22 +259,10 @@ test "the boxes to buy hold the sheet's tiles and the spares, and one fewer woul
   expect numbers_after(text, "Buy") == [boxes, small.tiles_per_box]
 }
 
-// Returns each square millimeter of the floor, in reading order.
-fn floor_points(shapes: [Shape]) -> List<Point> {
-  var points = List<Point>()
-  for y in low..high {
-    for x in low..high {
-      if is_drawn_as_floor(shapes, x, y) { points.push(Point { x, y }) }
-    }
-  }
-
-  points
-}
-
 fn check_crossing(plan: Plan) {
   text = sheet(Job(plan))
   floor = floor_points(plan.shapes)
-  tiled = floor.filter(point => tile_at(plan.pattern, point).has(point))
+  tiled = tiled_points(plan).keys().filter(point => tile_at(plan.pattern, point).has(point))
   expect text.contains("None, as no tile is laid.") == tiled.is_empty()
   if tiled.is_empty() { return }
 
@@ -629,14 +618,16 @@ test "a tape from each wall or edge that the sheet names ends at the crossing" (
         shapes = shapes[..at] + doorway.shapes() + shapes[at..]
       }
 
-      check_distances(shapes, plan.pattern)
+      check_distances(Plan { ..plan, shapes })
     }
   }
 }
 
-fn check_distances(shapes: [Shape], pattern: Pattern) {
-  crossing = Job(Plan { ..Plan.sample(), shapes, pattern }).lines?.crossing else return
-  expect distance_rows(shapes, pattern) == [
+fn check_distances(plan: Plan) {
+  job = Job(plan)
+  shapes = plan.shapes
+  crossing = job.lines?.crossing else return
+  expect starting_lines(job).lines()[2..4].map(line => copy line) == [
     "║  {tape(shapes, crossing, "left", -1, 0)}, {tape(shapes, crossing, "right", 1, 0)}",
     "═  {tape(shapes, crossing, "top", 0, -1)}, {tape(shapes, crossing, "bottom", 0, 1)}",
   ]

@@ -9,12 +9,12 @@ import ./room { Site }
 
 // The lines cross at the top left corner of the tile in `slot`, or else of a piece of that tile,
 // whose index is then `cut`. `across` and `down` are the lines themselves, a millimeter thick, as
-// far as the floor goes, which may be through a doorway.
+// far as the floor goes, which may be over a gap or through a doorway.
 pub data StartingLines { slot: Slot, cut: Size?, crossing: Point, across: Rect, down: Rect }
 
 // Returns none if nothing is laid.
-pub fn starting_lines(floor: Region, pattern: Pattern, cuts: [Cut]) -> StartingLines? {
-  proved require layout.are_cuts_for(cuts, floor, pattern)
+pub fn starting_lines(site: Site, pattern: Pattern, cuts: [Cut]) -> StartingLines? {
+  proved require layout.are_cuts_for(cuts, site.tiled, pattern)
 
   claim if not cuts.is_empty() { result is not none }
   claim if result is some(lines) {
@@ -27,10 +27,10 @@ pub fn starting_lines(floor: Region, pattern: Pattern, cuts: [Cut]) -> StartingL
     }
   }
 
-  prove if not cuts.is_empty() { floor.has(cuts[0].corner()) }
-  bounds = try floor.bounds()
-  if first_slot(floor, bounds, pattern) is some(slot) {
-    return lines_through(pattern.tile_in(slot).corner(), slot, none, floor, bounds)
+  prove if not cuts.is_empty() { site.tiled.has(cuts[0].corner()) }
+  bounds = try site.floor.bounds()
+  if first_slot(site.tiled, bounds, pattern) is some(slot) {
+    return lines_through(pattern.tile_in(slot).corner(), slot, none, site.floor, bounds)
   }
 
   index = try cuts.find_min_by(cut => from_middle(bounds, cut.corner()))
@@ -42,7 +42,7 @@ pub fn starting_lines(floor: Region, pattern: Pattern, cuts: [Cut]) -> StartingL
     cells_never_overlap(pattern, other, slot)
   }
 
-  lines_through(corner, slot, index, floor, bounds)
+  lines_through(corner, slot, index, site.floor, bounds)
 }
 
 fn lines_through(
@@ -69,14 +69,14 @@ fn from_middle(bounds: Rect, point: Point) -> Int {
 }
 
 // Chooses a whole tile if there is one, and then the one that's nearest to the middle. Returns none
-// if no tile has its top left corner on the floor.
-fn first_slot(floor: Region, bounds: Rect, pattern: Pattern) -> Slot? {
+// if no tile has its top left corner on the tiled floor.
+fn first_slot(tiled: Region, bounds: Rect, pattern: Pattern) -> Slot? {
   var best: Slot? = none, best_rank = (true, Int.max_value())
   pattern.each_slot(bounds, slot => {
     tile = pattern.tile_in(slot)
     distance = from_middle(bounds, tile.corner())
-    if (false, distance) < best_rank and floor.has(tile.corner()) {
-      rank = (floor.area_in(tile) < tile.area(), distance)
+    if (false, distance) < best_rank and tiled.has(tile.corner()) {
+      rank = (tiled.area_in(tile) < tile.area(), distance)
       if rank < best_rank { (best, best_rank) = (slot, rank) }
     }
   })

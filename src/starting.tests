@@ -3,7 +3,7 @@ import ./room { Site }
 import ./samples { SlabPlan, shape, squares }
 
 fn lines_for(site: Site, pattern: Pattern) -> StartingLines? {
-  starting_lines(site.floor, pattern, Layout(site, pattern).cuts)
+  starting_lines(site, pattern, Layout(site, pattern).cuts)
 }
 
 // To the left, right, top and bottom.
@@ -59,18 +59,20 @@ fn tape(floor: Region, from: Point, dx: Int, dy: Int) -> Int {
 test "the lines cross at the corner of a tile or a piece, and run as far as the floor does" (
   slabs: SlabPlan,
 ) {
-  for plan in [slabs.small.plan(), slabs.plan()] { check_lines(Site(plan.shapes), plan.pattern) }
+  for plan in [slabs.small.plan(), slabs.plan()] {
+    check_lines(Site(plan.shapes, plan.wall_gap), plan.pattern)
+  }
 }
 
 fn check_lines(site: Site, pattern: Pattern) {
   layout = Layout(site, pattern)
-  found = starting_lines(site.floor, pattern, layout.cuts)
+  found = starting_lines(site, pattern, layout.cuts)
   expect (found is none) == (layout.tile_area == 0)
 
   lines = found else return
   tile = pattern.tile_in(pattern.slot_at(lines.crossing))
   expect (tile.corner() == lines.crossing) == (lines.cut is none)
-  expect site.floor.covers(tile) == (layout.whole_tiles > 0)
+  expect site.tiled.covers(tile) == (layout.whole_tiles > 0)
   expect tape(site.floor, lines.crossing, -1, 0) == lines.crossing.x - lines.across.left + 1
   expect tape(site.floor, lines.crossing, 1, 0) == lines.across.right - lines.crossing.x
   expect tape(site.floor, lines.crossing, 0, -1) == lines.crossing.y - lines.down.top + 1

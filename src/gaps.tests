@@ -1,0 +1,63 @@
+// Movement gaps, from a plan to its printed sheet.
+import ./geometry { Rect }
+import ./job { Job }
+import ./pattern { Pattern, Tile }
+import ./plan { Plan }
+import ./reading { listed_cuts, numbers_after }
+import ./room { Shape, Site, WallGap }
+import ./samples { SmallPlan, shape, squares, tiled_points }
+import ./sheet
+
+// The tiles are square, and start as far across as down.
+fn sheet_for(shapes: [Shape], wall_gap: WallGap = 6, side: Int = 300, start: Int = 6) -> Text {
+  tile = Tile { length: side, width: side }
+  pattern = Pattern { ..squares, tile, start_x: start, start_y: start }
+  sheet.sheet(Job(Plan { ..Plan.sample(), shapes, pattern, wall_gap }))
+}
+
+fn cuts_in(text: Str) -> List<Rect> { listed_cuts(text).map(cut => cut.laid) }
+fn whole_tiles_in(text: Str) -> Int { numbers_after(text, "Whole tiles")[0] }
+
+test "a room that just holds its tiles and the gap has no cuts, however it's drawn" {
+  drawings: List<List<Shape>> = [
+    [shape(:room, 0, 0, 918, 615)],
+    [shape(:room, 0, 0, 500, 615), shape(:room, 500, 0, 418, 615), shape(:tub, 0, 0, 400, 615)],
+  ]
+  text = sheet_for(each(drawings))
+  expect whole_tiles_in(text) == 6 and text.contains("nothing to cut")
+  expect text.contains("║  309 from the left wall, 609 from the right wall")
+  expect text.contains("═  309 from the top wall, 306 from the bottom wall")
+}
+
+test "a cut that the gap narrows is a sliver" {
+  text = sheet_for([shape(:room, 0, 0, 675, 312)])
+  expect whole_tiles_in(text) == 2 and cuts_in(text) == [Rect(612, 6, 57, 300)]
+  expect listed_cuts(text)[0].remark == "SLIVER"
+}
+
+test "the lines don't cross at a tile's corner that's in the gap" {
+  text = sheet_for([shape(:room, 0, 0, 400, 400)], side: 600, start: 0)
+  expect cuts_in(text) == [Rect(6, 6, 388, 388)]
+  expect numbers_after(text, "They cross at") == [6, 6] and text.contains("Cut 1 touches both")
+  expect text.contains("║  6 from the left wall, 394 from the right wall")
+}
+
+test "nothing is laid in a room that's all gap" {
+  text = sheet_for([shape(:room, 0, 0, 100, 900)], wall_gap: 50)
+  expect text.contains("None, as no tile is laid.") and text.contains("Buy 0 boxes")
+}
+
+test "one millimeter between two gaps is tiled" {
+  text = sheet_for([shape(:room, 0, 0, 101, 900)], wall_gap: 50, start: 0)
+  expect cuts_in(text) == [Rect(50, 50, 1, 250), Rect(50, 303, 1, 300), Rect(50, 606, 1, 244)]
+  expect listed_cuts(text).all(cut => cut.remark == "SLIVER")
+}
+
+test "a gap of any size is left just where it's asked for" (small: SmallPlan, wall_gap: WallGap) {
+  // The floor is as large as a small room's can be, so that the widest gap leaves some of it.
+  var plan = Plan { ..small.plan(), wall_gap }
+  plan.shapes[0] = shape(:room, -15, -15, 110, 110)
+  tiled = Site(plan.shapes, wall_gap).tiled
+  expected = tiled_points(plan)
+  expect tiled.area() == expected.size and expected.all(point => tiled.has(point))
+}
