@@ -71,8 +71,7 @@ fn App.lay_out(edit self, take plan: Plan) {
 }
 
 fn App.write_sheet(edit self) {
-  text = if @screen is :sheet { sheet.sheet(@job) } else { "" }
-  @sheet = Frozen.of(text.lines().map(line => copy line))
+  @sheet = Frozen.of(if @screen is :sheet { sheet.screen_rows(@job) } else { [] })
 }
 
 pub fn App.undo(edit self) {

@@ -1,11 +1,11 @@
 // Movement gaps, from a plan to its printed sheet.
-import ./geometry { Rect }
+import ./geometry { Rect, Side }
 import ./job { Job }
 import ./pattern { Pattern, Tile }
 import ./plan { Plan }
 import ./reading { listed_cuts, numbers_after }
 import ./room { Shape, Site, WallGap }
-import ./samples { SmallPlan, shape, squares, tiled_points }
+import ./samples { SmallPlan, floor_points, shape, squares, tiled_points }
 import ./sheet
 
 // The tiles are square, and start as far across as down.
@@ -27,12 +27,15 @@ test "a room that just holds its tiles and the gap has no cuts, however it's dra
   expect whole_tiles_in(text) == 6 and text.contains("nothing to cut")
   expect text.contains("║  309 from the left wall, 609 from the right wall")
   expect text.contains("═  309 from the top wall, 306 from the bottom wall")
+  expect text.contains("Tile     300 × 300, grout 3, saw cut 2, gap at walls 6\n")
+  expect text.contains("564,570 mm² = 540,000 of tile + 6,318 of grout + 18,252 of gap\n")
+  expect text.ends_with("Buy 1 box of 8.\nBuy 4 m of edge foam.\n")
 }
 
 test "a cut that the gap narrows is a sliver" {
   text = sheet_for([shape(:room, 0, 0, 675, 312)])
   expect whole_tiles_in(text) == 2 and cuts_in(text) == [Rect(612, 6, 57, 300)]
-  expect listed_cuts(text)[0].remark == "SLIVER"
+  expect listed_cuts(text)[0].remark == "SLIVER" and text.contains("Buy 2 m of edge foam.")
 }
 
 test "the lines don't cross at a tile's corner that's in the gap" {
@@ -45,12 +48,14 @@ test "the lines don't cross at a tile's corner that's in the gap" {
 test "nothing is laid in a room that's all gap" {
   text = sheet_for([shape(:room, 0, 0, 100, 900)], wall_gap: 50)
   expect text.contains("None, as no tile is laid.") and text.contains("Buy 0 boxes")
+  expect text.contains("Buy 2 m of edge foam.")
 }
 
 test "one millimeter between two gaps is tiled" {
   text = sheet_for([shape(:room, 0, 0, 101, 900)], wall_gap: 50, start: 0)
   expect cuts_in(text) == [Rect(50, 50, 1, 250), Rect(50, 303, 1, 300), Rect(50, 606, 1, 244)]
   expect listed_cuts(text).all(cut => cut.remark == "SLIVER")
+  expect text.contains("Buy 3 m of edge foam.")
 }
 
 test "a gap of any size is left just where it's asked for" (small: SmallPlan, wall_gap: WallGap) {
@@ -60,4 +65,36 @@ test "a gap of any size is left just where it's asked for" (small: SmallPlan, wa
   tiled = Site(plan.shapes, wall_gap).tiled
   expected = tiled_points(plan)
   expect tiled.area() == expected.size and expected.all(point => tiled.has(point))
+}
+
+test "the sheet counts each millimeter once, and only names a gap that's there" (small: SmallPlan) {
+  plan = small.plan()
+  text = sheet.sheet(Job(plan))
+  floor = floor_points(plan.shapes).size
+  tiled = tiled_points(plan)
+  tile = tiled.count(point => plan.pattern.tile_in(plan.pattern.slot_at(point)).has(point))
+  var areas = "{tile.with_commas()} of tile + {(tiled.size - tile).with_commas()} of grout"
+  if floor > tiled.size { areas.add(" + {(floor - tiled.size).with_commas()} of gap") }
+  expect text.contains("\nFloor    {floor.with_commas()} mm² = {areas}\n")
+  expect text.contains("gap at walls") == (plan.wall_gap > 0)
+  expect text.contains("edge foam") == (plan.wall_gap > 0)
+}
+
+test "the foam goes along every edge of the floor, and a meter less wouldn't" (small: SmallPlan) {
+  shapes = small.plan().shapes
+  floor = Set.of(floor_points(shapes))
+  edges = Side.all.sum(side => floor.count(point => not floor.has(point.toward(side, 1))))
+
+  // The room is drawn 125 times as large, so that 8 of those edges make a meter.
+  large = shapes.map(drawn => {
+    shape(drawn.kind, 125 * drawn.left, 125 * drawn.top, 125 * drawn.width, 125 * drawn.depth)
+  })
+
+  expect sheet_for(large, side: 3600).ends_with("\nBuy {edges.ceil_div(8)} m of edge foam.\n")
+}
+
+test "both sides of a pillar's corner count toward the foam, to the millimeter" {
+  (depth, meters) = each((100, 4), (101, 5))
+  text = sheet_for([shape(:room, 0, 0, 900, 900), shape(:wall, 400, 400, 100, depth)])
+  expect text.contains("Buy {meters} m of edge foam.")
 }

@@ -20,26 +20,44 @@ pub fn sheet(job: Job) -> Text {
     starting_lines(job),
     cut_list(job),
     shared_tiles(job),
-    to_buy(job),
+    to_buy(job) + edge_foam(job),
   ].join("\n")
+}
+
+// A large floor's areas don't fit on one row of the screen, so the last of them goes on the next.
+pub fn screen_rows(job: Job) -> List<Text> {
+  var rows = List<Text>()
+  for line in sheet(job).lines() {
+    if line.cut_last('+') is (start, some(last)) and line.char_count() > page_columns {
+      rows.append([copy start.trim_end(), "         +{last}"])
+    } else {
+      rows.push(line)
+    }
+  }
+
+  rows
 }
 
 fn point_text(point: Point) -> Text { "{point.x}, {point.y}" }
 
 fn overview(job: Job) -> Text {
   pattern = job.plan.pattern
-  tile = pattern.tile
+  size = "{pattern.tile.length} × {pattern.tile.width}"
   turned = if pattern.is_turned { ", turned 90°" } else { "" }
+  wall_gap = if job.plan.wall_gap > 0 { ", gap at walls {job.plan.wall_gap}" } else { "" }
+  floor_area = job.site.floor.area().with_commas()
   tile_area = job.layout.tile_area.with_commas()
   grout_area = job.layout.grout_area.with_commas()
+  gap_area = job.site.gap_area()
+  gap = if gap_area > 0 { " + {gap_area.with_commas()} of gap" } else { "" }
   Score { slivers, hidden_slivers, .. } = job.score
   """
     FLOOR TILE LAYOUT
     Sizes are in mm, across × down the plan. Positions are across, down.
 
     Pattern  {pattern.style.title}{turned}, starting at {pattern.start_x}, {pattern.start_y}
-    Tile     {tile.length} × {tile.width}, grout {pattern.grout}, saw cut {job.plan.saw.kerf}
-    Floor    {job.site.floor.area().with_commas()} mm² = {tile_area} of tile + {grout_area} of grout
+    Tile     {size}, grout {pattern.grout}, saw cut {job.plan.saw.kerf}{wall_gap}
+    Floor    {floor_area} mm² = {tile_area} of tile + {grout_area} of grout{gap}
     Slivers  {slivers} showing (█) and {hidden_slivers} hidden (▒), under {job.plan.min_width} wide
 
     """
@@ -183,4 +201,8 @@ fn to_buy(job: Job) -> Text {
     Buy {order.boxes.with_noun("box", "boxes")} of {job.plan.tiles_per_box}.
 
     """
+}
+
+fn edge_foam(job: Job) -> Text {
+  if job.plan.wall_gap > 0 { "Buy {job.foam_meters()} m of edge foam.\n" } else { "" }
 }

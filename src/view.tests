@@ -12,9 +12,9 @@ fn render(edit session: ui.Session, edit app: App) -> Text {
   session.render((edit provider) => with ui.View = edit provider { show(edit app) }).text()
 }
 
-// Returns the state and the screen after these keys are typed at the sample bathroom.
-fn after(keys: Str) -> (App, Text) {
-  var app = App(Plan.sample()), session = ui.Session.new((80, 24))
+// Returns the state and the screen after these keys are typed at a plan.
+fn after(keys: Str, plan: Plan = Plan.sample()) -> (App, Text) {
+  var app = App(plan), session = ui.Session.new((80, 24))
   session.send_keys(keys, uses_alt: false)
   screen = render(edit session, edit app)
   (app, screen)
@@ -23,8 +23,8 @@ fn after(keys: Str) -> (App, Text) {
 fn plan_after(keys: Str) -> Plan { after(keys).0.job.plan }
 
 // Whether the screen shows this text, with any number of spaces between its words.
-fn shows(keys: Str, text: Str) -> Bool {
-  after(keys).1.lines().any(line => line.words().list().join(" ").contains(text))
+fn shows(keys: Str, text: Str, plan: Plan = Plan.sample()) -> Bool {
+  after(keys, plan).1.lines().any(line => line.words().list().join(" ").contains(text))
 }
 
 test "the sample bathroom starts with slivers" {
@@ -133,6 +133,12 @@ test "the sheet scrolls, and follows an undo" {
   expect shows("p4", "Pattern staggered 1/2") and shows("p4u", "Pattern straight")
   expect shows("4\x1b[F", "Buy 5 boxes of 8.")
   expect after("4p").0.prints_sheet and not after("4q").0.prints_sheet
+}
+
+test "all of a large floor's areas are on the screen" {
+  plan = Plan { ..Plan.sample(), shapes: [shape(:room, 0, 0, 12_000, 12_000)], wall_gap: 50 }
+  expect shows("4", "144,000,000 mm² =", plan) and shows("4", "of grout", plan)
+  expect shows("4", "+ 2,390,000 of gap", plan)
 }
 
 test "the selected room doesn't hide the tub that's in it" {
