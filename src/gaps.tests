@@ -5,7 +5,7 @@ import ./pattern { Pattern, Tile }
 import ./plan { Plan }
 import ./reading { listed_cuts, numbers_after }
 import ./room { Shape, Site, WallGap }
-import ./samples { SmallPlan, floor_points, shape, squares, tiled_points }
+import ./samples { SlabPlan, SmallGap, SmallPlan, floor_points, shape, squares, tiled_points }
 import ./sheet
 
 // The tiles are square, and start as far across as down.
@@ -36,6 +36,30 @@ test "a cut that the gap narrows is a sliver" {
   text = sheet_for([shape(:room, 0, 0, 675, 312)])
   expect whole_tiles_in(text) == 2 and cuts_in(text) == [Rect(612, 6, 57, 300)]
   expect listed_cuts(text)[0].remark == "SLIVER" and text.contains("Buy 2 m of edge foam.")
+}
+
+test "the gap goes around a pillar and along a doorway, and each notch is listed whole" {
+  shapes = [
+    shape(:room, 0, 0, 1000, 1000),
+    shape(:doorway, 200, 1000, 600, 120),
+    shape(:wall, 400, 400, 100, 100),
+  ]
+  text = sheet_for(shapes, wall_gap: 10, side: 1200, start: -50)
+  expect cuts_in(text) == [Rect(10, 10, 980, 1100)]
+  expect text.lines().filter_map(line => line.cut_text("remove ").1)
+    == ["120 × 120 at 380, 380", "200 × 120 at 0, 980", "200 × 120 at 780, 980"]
+  expect text.contains("1,062,000 mm² = 1,015,600 of tile + 0 of grout + 46,400 of gap")
+  expect text.contains("Buy 5 m of edge foam.")
+}
+
+test "no two notches of a piece could be listed as one" (slabs: SlabPlan, wall_gap: SmallGap) {
+  for cut in listed_cuts(sheet.sheet(Job(Plan { ..slabs.plan(), wall_gap }))) {
+    for at, a in cut.notches {
+      for b in cut.notches[..at] {
+        expect not a.overlaps(b) and a.hull(b).area() > a.area() + b.area()
+      }
+    }
+  }
 }
 
 test "the lines don't cross at a tile's corner that's in the gap" {

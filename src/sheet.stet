@@ -9,6 +9,7 @@ import ./room { Site }
 import ./slivers { Score, Verdict }
 import ./starting
 import ./viewport { Viewport }
+import ./widths
 
 const page_columns = 78
 const max_plan_rows = 50
@@ -123,8 +124,12 @@ table remark(verdict: Verdict) -> Str {
 }
 
 // Each notch is measured from the top left corner of the piece's overall size.
-fn notches(cut: Cut) -> List<Text> {
-  cut.shape.missing_from(cut.bounds).parts.map(notch => {
+fn notches(cut: Cut, has_gaps: Bool) -> List<Text> {
+  // A gap is taken off an edge at a time, which leaves a notch in many parts. With no gap, they're
+  // left as they are, so that an older plan's sheet doesn't change.
+  missing = cut.shape.missing_from(cut.bounds)
+  rects = if has_gaps { widths.without_seams(missing) } else { missing.parts }
+  rects.map(notch => {
     corner = notch.moved(-cut.bounds.left, -cut.bounds.top).corner()
     "remove {notch.size_text()} at {point_text(corner)}"
   })
@@ -138,10 +143,11 @@ fn cut_list(job: Job) -> Text {
     for piece in stock.pieces { sources[piece.cut] = tile }
   }
 
+  has_gaps = job.site.gap_area() > 0
   var rows: List<List<Text>> = [["No.", "Size", "Laid at", "Tile", "Notes"]]
   for index, cut in job.layout.cuts {
     tile = sources.get(index) else panic("every cut comes from a tile")
-    var notes = notches(cut)
+    var notes = notches(cut, has_gaps)
     if job.verdicts[index] is not :sound { notes.insert(0, remark(job.verdicts[index])) }
     rows.push([
       "{index + 1}",

@@ -2,6 +2,7 @@
 import ./geometry { Mm, Point, Rect, layers }
 import ./layout { Cut }
 import ./necks
+import ./region { Region }
 
 pub type Way = across | down
 
@@ -204,6 +205,20 @@ fn runs_across(parts: [Rect]) -> List<Rect> {
   }
 
   runs
+}
+
+// Returns a region as rectangles in reading order, which are the same however it was put together.
+pub fn without_seams(region: Region) -> List<Rect> {
+  var rects = List<Rect>()
+  for run in runs_across(region.parts) {
+    above = rects.find_last_where(rect => {
+      (rect.left, rect.right, rect.bottom) == (run.left, run.right, run.top)
+    })
+
+    if above is some(at) { rects[at] = rects[at].hull(run) } else { rects.push(run) }
+  }
+
+  rects
 }
 
 // Returns each y at which a part starts or ends, from the top down.
