@@ -4,7 +4,7 @@ import ./cutting { Saw }
 import ./geometry { Rect }
 import ./pattern { Pattern, Tile, max_joint, max_side, min_side }
 import ./plan { Plan }
-import ./room { Shape, max_distance }
+import ./room { Shape, max_distance, max_wall_gap }
 import ./stock { max_kerf }
 
 // A field that's left empty keeps its `present` value.
@@ -34,6 +34,7 @@ pub fn Form.for_tiles(plan: Plan) -> Form {
     field("Tiles in a box", plan.tiles_per_box, 1, max_per_box),
     position_field("Start, across", plan.pattern.start_x),
     position_field("Start, down", plan.pattern.start_y),
+    field("Gap at walls", plan.wall_gap, 0, max_wall_gap),
   ]
   Form { subject: :tiles, title: "Tiles, in mm", fields }
 }
@@ -65,7 +66,7 @@ pub fn Form.applied_to(self, plan: Plan) -> Plan {
 }
 
 fn with_tiles(plan: Plan, values: [Int]) -> Plan {
-  [a, b, grout, kerf, min_width, spares_percent, tiles_per_box, start_x, start_y] =
+  [a, b, grout, kerf, min_width, spares_percent, tiles_per_box, start_x, start_y, wall_gap] =
     values else panic("these are the fields of Form.for_tiles")
 
   // Boxes give a tile's sides in either order.
@@ -77,6 +78,7 @@ fn with_tiles(plan: Plan, values: [Int]) -> Plan {
     min_width,
     spares_percent,
     tiles_per_box,
+    wall_gap,
   }
 }
 

@@ -116,6 +116,10 @@ test "a file that isn't a valid plan is left alone" {
     valid.replace(`"width": 300`, `"width": 900`),
     valid.replace(`"left": 2450`, `"left": 19900`),
     valid.replace("start_x", "startx"),
+    valid.replace(`"wall_gap": 0`, `"wall_gap": 51`),
+    valid.replace(`"wall_gap": 0`, `"wall_gap": -1`),
+    valid.replace(`"wall_gap": 0`, `"wall_gap": 6.5`),
+    valid.replace(`"wall_gap": 0`, `"wall_gap": null`),
   )
   Fs.files["floor.json"] = copy text.bytes
   Stdin.after(1s, "tq")

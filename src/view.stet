@@ -173,6 +173,7 @@ fn summary(job: Job) {
   fact("Pattern", pattern.style.title)
   fact("Turned", if pattern.is_turned { "90°" } else { "0°" })
   fact("Tile", "{pattern.tile.length} × {pattern.tile.width}")
+  fact("Gap at walls", "{job.plan.wall_gap} mm")
   fact("Start", "{pattern.start_x}, {pattern.start_y}")
   ui.separator()
   slivers_style = if job.score.slivers > 0 { warning } else { Style { color: :green, bold: true } }

@@ -104,6 +104,45 @@ test "of two windows that save at the same time, just one succeeds" with scenari
   })
 }
 
+const saved_before_gaps = [
+  `{"shapes": [{"kind": "room", "left": 0, "top": 0, "width": 918, "depth": 615}],`,
+  ` "pattern": {"style": "straight", "tile": {"length": 300, "width": 300}, "grout": 3,`,
+  `  "is_turned": false, "start_x": 6, "start_y": 6},`,
+  ` "min_width": 60, "saw": {"kerf": 2, "keeps_edges": true},`,
+  ` "spares_percent": 10, "tiles_per_box": 8}`,
+].join("\n")
+
+fn shows(window: HostProcess, text: Str) -> Bool {
+  screen_of(window).words().list().join(" ").contains(text)
+}
+
+test "a plan from before there were gaps has none until one is typed" with scenarios {
+  scenarios.run(main.main, autostart: false, () => {
+    write_file("floor.json", saved_before_gaps)
+    first = open_window()
+    expect shows(first, "Gap at walls 0 mm") and shows(first, "Slivers under 60 14")
+    expect quit(first) == 0 and read_file("floor.json") == saved_before_gaps
+
+    window = open_window()
+    to_gap = "e" + down.repeat(9)
+    press(window, "{to_gap}51\r")
+    expect shows(window, "Gap at walls: type a whole number") and shows(window, "Esc cancel")
+    expect read_file("floor.json") == saved_before_gaps
+    press(window, "\x7f\x7f6\r")
+    expect shows(window, "Gap at walls 6 mm") and shows(window, "Slivers under 60 0")
+    press(window, "u")
+    expect shows(window, "Slivers under 60 14")
+    press(window, "{to_gap}6\r")
+    expect quit(window) == 0
+
+    sheet = scenarios.run_command("--print").stdout
+    expect sheet.contains("564,570 mm² = 540,000 of tile + 6,318 of grout + 18,252 of gap")
+    expect sheet.contains("║  309 from the left wall, 609 from the right wall")
+    expect sheet.contains("═  309 from the top wall, 306 from the bottom wall")
+    expect sheet.ends_with("Buy 4 m of edge foam.\n")
+  })
+}
+
 // `known` is what the window last read or wrote, and `saved` is the plan that it had then.
 data Window { process: HostProcess, plan: Plan, past: List<Plan> = [], saved: Plan, known: Text? }
 
