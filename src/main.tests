@@ -44,7 +44,7 @@ test "it says so if there's no terminal" {
 test "p on the sheet prints it once the screen has closed" {
   run_as_written()
   Stdin.after(1s, "4p")
-  expect main() == 0 and Stdout.out.ends_with("Buy 5 boxes of 8.\n")
+  expect main() == 0 and Stdout.out.ends_with("Buy 5 boxes of 8.\nBuy 11 m of edge foam.\n")
 }
 
 test "a plan is saved, and opened again as it was left" {
@@ -116,10 +116,10 @@ test "a file that isn't a valid plan is left alone" {
     valid.replace(`"width": 300`, `"width": 900`),
     valid.replace(`"left": 2450`, `"left": 19900`),
     valid.replace("start_x", "startx"),
-    valid.replace(`"wall_gap": 0`, `"wall_gap": 51`),
-    valid.replace(`"wall_gap": 0`, `"wall_gap": -1`),
-    valid.replace(`"wall_gap": 0`, `"wall_gap": 6.5`),
-    valid.replace(`"wall_gap": 0`, `"wall_gap": null`),
+    valid.replace(`"wall_gap": 6`, `"wall_gap": 51`),
+    valid.replace(`"wall_gap": 6`, `"wall_gap": -1`),
+    valid.replace(`"wall_gap": 6`, `"wall_gap": 6.5`),
+    valid.replace(`"wall_gap": 6`, `"wall_gap": null`),
   )
   Fs.files["floor.json"] = copy text.bytes
   Stdin.after(1s, "tq")

@@ -2,10 +2,10 @@ import ./measuring { slow_verdict, thin_points }
 import ./pattern { Pattern, Tile }
 import ./plan { Plan }
 import ./room { Shape }
-import ./samples { SmallPattern, SmallShape, shape, small_room, squares }
+import ./samples { SmallPattern, SmallShape, gapless, shape, small_room, squares }
 
 fn drawn(shapes: [Shape], columns: Size, rows: Size) -> List<Text> {
-  job = Job(Plan { ..Plan.sample(), shapes, pattern: squares })
+  job = Job(Plan { ..gapless, shapes, pattern: squares })
   draw(job, Viewport.fitting(job.plan.extent(), columns, rows), [])
     .text()
     .lines()
@@ -63,7 +63,7 @@ test "all of a sliver's thin part is marked, to within a character, at any scale
   rows: samples.Small,
 ) {
   shapes = small_room(extras)
-  job = Job(Plan { ..Plan.sample(), shapes, pattern: small.pattern(), min_width })
+  job = Job(Plan { ..gapless, shapes, pattern: small.pattern(), min_width })
   view = Viewport.fitting(job.plan.extent(), columns + 3, rows + 3)
   marked = marked_as_slivers(draw(job, view, []))
   showing = job.layout.cuts.filter(cut => slow_verdict(cut, shapes, min_width) is :sliver)
@@ -81,14 +81,14 @@ test "any room can be drawn at any size" (
   columns: samples.Small,
   rows: samples.Small,
 ) {
-  job = Job(Plan { ..Plan.sample(), shapes: small_room(extras), pattern: small.pattern() })
+  job = Job(Plan { ..gapless, shapes: small_room(extras), pattern: small.pattern() })
   expect draw(job, Viewport.fitting(job.plan.extent(), columns, rows), []).rows == rows
 }
 
 test "a number at the edge of the page keeps all of its digits" {
   // Cut 102 is a sliver along the left wall, and so is cut 2 along the top one.
   pattern = Pattern { ..squares, tile: Tile { length: 100, width: 100 }, start_x: 20, start_y: 20 }
-  job = Job(Plan { ..Plan.sample(), shapes: [shape(:room, 0, 0, 3040, 3800)], pattern })
+  job = Job(Plan { ..gapless, shapes: [shape(:room, 0, 0, 3040, 3800)], pattern })
   expect draw(job, Viewport.fitting(job.plan.extent(), 78, 50), []).text().contains("102!")
 }
 

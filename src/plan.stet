@@ -31,6 +31,7 @@ pub fn Plan.sample() -> Plan {
     saw: Saw { kerf: 2, keeps_edges: true },
     spares_percent: 10,
     tiles_per_box: 8,
+    wall_gap: 6,
   }
 }
 

@@ -131,3 +131,6 @@ pub fn factory_edges(part: Rect, tile: Rect) -> [Bool; 4] {
 
 // Tiles of 300 by 300 mm, with 3 mm of grout.
 pub const squares = Pattern { style: :straight, tile: Tile { length: 300, width: 300 }, grout: 3 }
+
+// The sample plan, tiled right up to its walls.
+pub const gapless = Plan { ..Plan.sample(), wall_gap: 0 }

@@ -6,14 +6,14 @@ import ./plan { Plan }
 import ./reading { ListedCut, first_tiles, listed_cuts, numbers_after, sawn_pieces }
 import ./room { Shape }
 import ./samples {
-  SlabPlan, Small, SmallPattern, SmallPlan, SmallShape, factory_edges, floor_points, high,
+  SlabPlan, Small, SmallPattern, SmallPlan, SmallShape, factory_edges, floor_points, gapless, high,
   is_drawn_as_floor, low, shape, small_room, squares, tiled_points,
 }
 
 test "a room that's worked out by hand" {
   // Two columns of whole tiles leave 94 mm, and two rows leave 24. A post takes the first corner.
   shapes = [shape(:room, 0, 0, 700, 630), shape(:wall, 0, 0, 80, 70), shape(:tub, 0, 500, 303, 130)]
-  text = sheet(Job(Plan { ..Plan.sample(), shapes, pattern: squares }))
+  text = sheet(Job(Plan { ..gapless, shapes, pattern: squares }))
   expect text.contains("Floor    435,400 mm²")
   expect text.contains("2 showing (█) and 1 hidden (▒)")
   expect text.cut_text("STARTING LINES\n").1 == """
@@ -61,7 +61,7 @@ test "a room that's worked out by hand" {
 }
 
 test "a plan with no floor still has a sheet" {
-  text = sheet(Job(Plan { ..Plan.sample(), shapes: [] }))
+  text = sheet(Job(Plan { ..gapless, shapes: [] }))
   expect text.contains("nothing to cut") and text.ends_with("Buy 0 boxes of 8.\n")
 }
 
@@ -69,7 +69,7 @@ test "the sizes in the cut list, less their notches, add up to the floor" (
   extras: List<SmallShape>,
   small: SmallPattern,
 ) {
-  job = Job(Plan { ..Plan.sample(), shapes: small_room(extras), pattern: small.pattern() })
+  job = Job(Plan { ..gapless, shapes: small_room(extras), pattern: small.pattern() })
   text = sheet(job)
   list = (text.cut_text("CUT LIST").1 else panic("no cut list")).cut_text("OFFCUTS").0
   words = list.words().list()
@@ -147,7 +147,7 @@ test "notches are measured from their piece, and not from its tile or the plan" 
     shape(:wall, 330, 720, 70, 80),
   ]
   pattern = Pattern { ..Plan.sample().pattern, is_turned: true, start_x: 100, start_y: 200 }
-  expect cut_list(Job(Plan { ..Plan.sample(), shapes, pattern })).lines()[3..] == [
+  expect cut_list(Job(Plan { ..gapless, shapes, pattern })).lines()[3..] == [
     "No.       Size   Laid at  Tile  Notes",
     "  1  260 × 530  140, 270     1  SLIVER",
     "                                remove 20 × 10 at 30, 120",
@@ -381,7 +381,7 @@ fn check_repeating(plan: Plan) {
 fn first_tile_rows(style: Style, is_turned: Bool) -> Text {
   tile = Tile { length: 600, width: 200 }
   pattern = Pattern { style, tile, grout: 5, is_turned, start_x: 1000, start_y: 900 }
-  text = sheet(Job(Plan { ..Plan.sample(), shapes: [shape(:room, 0, 0, 2000, 1800)], pattern }))
+  text = sheet(Job(Plan { ..gapless, shapes: [shape(:room, 0, 0, 2000, 1800)], pattern }))
   first_tiles(text)[..3]
     .map(((_, laid)) => "{laid.size_text()} at {laid.left - 1000}, {laid.top - 900}")
     .join("; ")
@@ -412,7 +412,7 @@ fn straight(length: Int, width: Int, start_x: Int, start_y: Int) -> Pattern {
 
 test "a room that's narrower than its tiles starts from a cut piece" {
   shapes = [shape(:room, 0, 0, 900, 1400)]
-  job = Job(Plan { ..Plan.sample(), shapes, pattern: straight(1200, 600, -150, -200) })
+  job = Job(Plan { ..gapless, shapes, pattern: straight(1200, 600, -150, -200) })
   expect starting_lines(job) == """
     STARTING LINES
     They cross at 0, 403. Measure to each along the other.
@@ -432,7 +432,7 @@ test "a room that's narrower than its tiles starts from a cut piece" {
 
 test "a room inside one tile starts from its own corner" {
   shapes = [shape(:room, 0, 0, 400, 400)]
-  plan = Plan { ..Plan.sample(), shapes, pattern: straight(600, 600, -100, -100) }
+  plan = Plan { ..gapless, shapes, pattern: straight(600, 600, -100, -100) }
   expect starting_lines(Job(plan)).lines()[1..5] == [
     "They cross at 0, 0. Measure to each along the other.",
     "║  0 from the left wall, 400 from the right wall",
@@ -444,13 +444,13 @@ test "a room inside one tile starts from its own corner" {
 
 test "there are no starting lines with no floor, or with only grout on it" {
   floors: List<List<Shape>> = [[], [shape(:room, 300, 0, 3, 400)]]
-  job = Job(Plan { ..Plan.sample(), shapes: each(floors), pattern: squares })
+  job = Job(Plan { ..gapless, shapes: each(floors), pattern: squares })
   expect starting_lines(job) == "STARTING LINES\nNone, as no tile is laid.\n"
 }
 
 // Returns the sheet's two rows of distances, for the ║ line and then the ═ line.
 fn distance_rows(shapes: [Shape], pattern: Pattern) -> List<Text> {
-  text = starting_lines(Job(Plan { ..Plan.sample(), shapes, pattern }))
+  text = starting_lines(Job(Plan { ..gapless, shapes, pattern }))
   text.lines()[2..4].map(line => copy line)
 }
 
@@ -509,7 +509,7 @@ test "lines that cross in a doorway are measured from its edges, unless they lea
 fn measured_down(extras: [Shape]) -> Text {
   shapes = [shape(:room, 0, 0, 900, 1400)] + extras
   pattern = straight(300, 300, 100, 100)
-  [x, y] = numbers_after(sheet(Job(Plan { ..Plan.sample(), shapes, pattern })), "They cross at")
+  [x, y] = numbers_after(sheet(Job(Plan { ..gapless, shapes, pattern })), "They cross at")
     else panic("can't read the crossing")
   "{x}, {y} {distance_rows(shapes, pattern)[1]}"
 }

@@ -1,8 +1,8 @@
 import ./pattern { Style, Tile }
-import ./samples { Small, SmallPattern, SmallShape, shape, small_room, squares }
+import ./samples { Small, SmallPattern, SmallShape, gapless, shape, small_room, squares }
 
 fn moves_for(width: Int) -> List<(Merit, Int, Int, Int?)> {
-  job = Job(Plan { ..Plan.sample(), shapes: [shape(:room, 0, 0, width, 300)], pattern: squares })
+  job = Job(Plan { ..gapless, shapes: [shape(:room, 0, 0, width, 300)], pattern: squares })
   suggestions(job).map(each => (each.merit, each.dx, each.dy, each.job.score.narrowest))
 }
 
@@ -19,13 +19,13 @@ test "with no sliver to mend, a wider narrowest cut is still offered" {
 test "even a slab is slid by no more than 300 mm" {
   // Sharing the last 20 mm evenly would take a slide of 590.
   pattern = Pattern { ..squares, tile: Tile { length: 1200, width: 300 } }
-  job = Job(Plan { ..Plan.sample(), shapes: [shape(:room, 0, 0, 1223, 300)], pattern })
+  job = Job(Plan { ..gapless, shapes: [shape(:room, 0, 0, 1223, 300)], pattern })
   expect suggestions(job).map(found => (found.dx, found.dy)) == [(-40, 0), (-300, 0)]
 }
 
 test "nothing is suggested for a floor with no cuts, or for no floor" {
   expect moves_for(906).is_empty()
-  expect suggestions(Job(Plan { ..Plan.sample(), shapes: [] })).is_empty()
+  expect suggestions(Job(Plan { ..gapless, shapes: [] })).is_empty()
 }
 
 test "the sample bathroom can be rid of slivers in every pattern" {
@@ -51,7 +51,7 @@ test "a short slide that mends a sliver is suggested" {
     start_y: 191,
   }
 
-  job = Job(Plan { ..Plan.sample(), shapes, pattern, min_width: 33 })
+  job = Job(Plan { ..gapless, shapes, pattern, min_width: 33 })
   expect job.score.slivers == 4
   expect suggestions(job).first()?.job.score.slivers == 3
 }
@@ -62,7 +62,7 @@ test "a suggestion only slides the pattern, by as much as it says" (
   min_width: Small,
 ) {
   shapes = small_room(extras.first_items(2))
-  plan = Plan { ..Plan.sample(), shapes, pattern: small.pattern(), min_width }
+  plan = Plan { ..gapless, shapes, pattern: small.pattern(), min_width }
   for found in suggestions(Job(plan)) {
     expect found.job.plan.pattern == plan.pattern.slid(found.dx, found.dy)
     expect Plan { ..found.job.plan, pattern: plan.pattern } == plan

@@ -1,6 +1,6 @@
 // A Session runs the view with no terminal.
 import ./plan { Plan }
-import ./samples { shape, squares }
+import ./samples { gapless, shape, squares }
 import ./slivers
 
 const up = "\x1b[A"
@@ -31,6 +31,12 @@ test "the sample bathroom starts with slivers" {
   expect shows("", "Slivers under 60 12") and shows("", "Boxes of 8 5") and shows("", "q quit")
 }
 
+test "a new plan has a gap, which brings back slivers that a tight floor was rid of" {
+  expect shows("", "Gap at walls 6 mm")
+  tight = after("s\r", gapless).0.job
+  expect tight.score.slivers == 0 and Job(Plan { ..tight.plan, wall_gap: 6 }).score.slivers == 9
+}
+
 test "the arrows slide the pattern by the chosen step, and the cuts follow" {
   expect shows("{right}{right}{up}", "Start 20, -10")
   expect shows("+{left}++{down}--{down}-{right}", "Start -99, 101")
@@ -57,7 +63,7 @@ test "a suggestion is previewed, and only changes the plan when it's taken" {
   expect shows("s", "Slivers under 60 0") and shows("s", "instead of 12")
   expect plan_after("s") == Plan.sample() and shows("s\x1b", "Slivers under 60 12")
   expect after("s\r").0.job.score == slivers.Score { slivers: 0, hidden_slivers: 0, narrowest: 60 }
-  expect after("s{down}\r").0.job.score.narrowest == 165
+  expect after("s{down}\r").0.job.score.narrowest == 159
   expect shows("s{down}\rs", "No better offset") and plan_after("s\ru") == Plan.sample()
 }
 
@@ -122,7 +128,7 @@ test "a form that's refused stays open, and its keys don't reach the plan" {
 }
 
 test "the offcuts screen shows which cuts share a tile" {
-  expect shows("3", "Tiles saved 5") and shows("3{up}", "Tile 7 gives")
+  expect shows("3", "Tiles saved 5") and shows("3{up}", "Tile 17 gives")
   expect after("3").0.stock()?.pieces.size == 2
   expect shows("3", "only factory edges") and shows("3f", "any edges")
   expect after("3f").0.job.stocks.size < after("3").0.job.stocks.size
@@ -136,7 +142,7 @@ test "the sheet scrolls, and follows an undo" {
 }
 
 test "all of a large floor's areas are on the screen" {
-  plan = Plan { ..Plan.sample(), shapes: [shape(:room, 0, 0, 12_000, 12_000)], wall_gap: 50 }
+  plan = Plan { ..gapless, shapes: [shape(:room, 0, 0, 12_000, 12_000)], wall_gap: 50 }
   expect shows("4", "144,000,000 mm² =", plan) and shows("4", "of grout", plan)
   expect shows("4", "+ 2,390,000 of gap", plan)
 }
@@ -148,7 +154,7 @@ test "the selected room doesn't hide the tub that's in it" {
 test "the advice to zoom in doesn't cover a sliver" {
   // The plan just fills the picture's height, so the alcove's sliver is in the very first row.
   shapes = [shape(:room, 0, 0, 9090, 7748), shape(:alcove, 303, -4, 300, 4)]
-  var app = App(Plan { ..Plan.sample(), shapes, pattern: squares })
+  var app = App(Plan { ..gapless, shapes, pattern: squares })
   var session = ui.Session.new((80, 24))
   screen = render(edit session, edit app)
   expect app.job.score.slivers == 1 and screen.contains("Zoom in to see the joints.")
