@@ -62,6 +62,33 @@ test "no two notches of a piece could be listed as one" (slabs: SlabPlan, wall_g
   }
 }
 
+test "a strip splits the tiles that it crosses, whenever it was drawn" {
+  (room, strip) = (shape(:room, 0, 0, 918, 615), shape(:strip, 450, -100, 10, 900))
+  text = sheet_for(each([room, strip], [strip, room]))
+  expect whole_tiles_in(text) == 4
+  expect cuts_in(text) == [
+    Rect(309, 6, 141, 300),
+    Rect(460, 6, 149, 300),
+    Rect(309, 309, 141, 300),
+    Rect(460, 309, 149, 300),
+  ]
+  expect text.contains("564,570 mm² = 534,000 of tile + 6,288 of grout + 24,282 of gap")
+  expect text.contains("║  612 from the left wall, 306 from the right wall")
+  expect text.contains("Buy 4 m of edge foam.")
+}
+
+test "a strip that's right on a joint only takes its grout" {
+  text = sheet_for([shape(:room, 0, 0, 918, 615), shape(:strip, 306, -100, 3, 900)])
+  expect whole_tiles_in(text) == 6 and text.contains("nothing to cut")
+  expect text.contains("+ 4,509 of grout + 20,061 of gap")
+}
+
+test "a strip with no gap at the walls is counted, and needs no foam" {
+  text = sheet_for([shape(:room, 0, 0, 918, 615), shape(:strip, 450, -100, 10, 900)], wall_gap: 0)
+  expect text.contains(" + 6,150 of gap\n") and text.contains("saw cut 2\n")
+  expect text.ends_with(" of 8.\n")
+}
+
 test "the lines don't cross at a tile's corner that's in the gap" {
   text = sheet_for([shape(:room, 0, 0, 400, 400)], side: 600, start: 0)
   expect cuts_in(text) == [Rect(6, 6, 388, 388)]

@@ -56,6 +56,14 @@ test "a plan is saved, and opened again as it was left" {
     and load("floor.json")?.pattern is some(Pattern { style: :thirds, is_turned: true, .. })
 }
 
+test "a new plan is saved with its gap and its strips" {
+  run_as_written()
+  Stdin.after(1s, "2mq")
+  expect main() == 0
+  plan = load("floor.json") else panic("nothing was saved")
+  expect plan.wall_gap == 6 and plan.shapes.last()?.kind == :strip
+}
+
 test "a change is saved without waiting for the program to end" {
   run_as_written()
   Stdin.after(1s, "t")

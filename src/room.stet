@@ -1,4 +1,5 @@
-// A room is drawn as rectangles, each of which adds floor, takes it away or hides it.
+// A room is drawn as rectangles, each of which adds floor, takes it away, hides it or leaves it
+// bare.
 import ./geometry { Point, Rect }
 import ./region { Region }
 
@@ -6,15 +7,17 @@ pub table Effect | title: Str {
   adds_floor     | "adds floor"
   removes_floor  | "isn't tiled"
   hides_floor    | "hides tiles"
+  leaves_gap     | "leaves a gap"
 }
 
-pub table Kind | effect: Effect {
-  room         | :adds_floor
-  alcove       | :adds_floor
-  doorway      | :adds_floor
-  wall         | :removes_floor
-  tub          | :hides_floor
-  fixture      | :hides_floor
+pub table Kind | key: Char | effect: Effect {
+  room         | 'r'       | :adds_floor
+  alcove       | 'a'       | :adds_floor
+  doorway      | 'd'       | :adds_floor
+  wall         | 'w'       | :removes_floor
+  tub          | 't'       | :hides_floor
+  fixture      | 'f'       | :hides_floor
+  strip        | 'm'       | :leaves_gap
 }
 
 // Nothing is drawn further than this from the plan's origin. It's far beyond any bathroom, and
@@ -47,7 +50,7 @@ pub fn Shape.rect(self) -> Rect { Rect(@left, @top, @width, @depth) }
 // The last shape that adds or removes floor at a point decides, so a doorway can go through a wall.
 spec fn is_floor(shapes: [Shape], point: Point) -> Bool {
   last = shapes.last() else return false
-  if last.kind.effect is not :hides_floor and last.rect().has(point) {
+  if last.kind.effect is :adds_floor | :removes_floor and last.rect().has(point) {
     last.kind.effect is :adds_floor
   } else {
     is_floor(shapes[..shapes.size - 1], point)
@@ -73,7 +76,7 @@ pub fn floor_of(shapes: [Shape]) -> Region {
     match shape.kind.effect {
       :adds_floor => floor = floor.plus(shape.rect())
       :removes_floor => floor = floor.without(shape.rect())
-      :hides_floor => {}
+      :hides_floor | :leaves_gap => {}
     }
   }
 
@@ -97,10 +100,27 @@ fn fixtures_of(shapes: [Shape]) -> Region {
   fixtures
 }
 
-spec fn is_gap(shapes: [Shape], wall_gap: Int, point: Point) -> Bool {
-  is_floor(shapes, point) and any other: Point {
-    point.is_near(other, wall_gap) and not is_floor(shapes, other)
+spec fn is_under_strip(shapes: [Shape], point: Point) -> Bool {
+  any shape in shapes { shape.kind is :strip and shape.rect().has(point) }
+}
+
+fn without_strips(take floor: Region, shapes: [Shape]) -> Region {
+  claim every point: Point {
+    result.has(point) == ((old floor).has(point) and not is_under_strip(shapes, point))
   }
+
+  for shape in shapes {
+    if shape.kind.effect is :leaves_gap { floor = floor.without(shape.rect()) }
+  }
+
+  floor
+}
+
+spec fn is_gap(shapes: [Shape], wall_gap: Int, point: Point) -> Bool {
+  is_floor(shapes, point)
+    and (is_under_strip(shapes, point) or any other: Point {
+      point.is_near(other, wall_gap) and not is_floor(shapes, other)
+    })
 }
 
 // What a pattern needs to know about a room, worked out once for all of its offsets.
@@ -149,7 +169,7 @@ pub fn Site.new(shapes: [Shape], wall_gap: WallGap = 0) -> Site {
   }
 
   doorways = floor.minus(walled_floor)
-  tiled = floor.shrunk(wall_gap)
+  tiled = without_strips(floor.shrunk(wall_gap), shapes)
   rim = floor.rim()
   tiled_rim = if tiled == floor { copy rim } else { tiled.rim() }
   Site { floor, walled_floor, doorways, rim, tiled, tiled_rim, fixtures: fixtures_of(shapes) }
@@ -167,6 +187,8 @@ pub fn new_shape(kind: Kind, shapes: [Shape]) -> Shape {
     :wall => Rect(room.middle().x, room.top, 100, 600)
     :tub => Rect(room.left, room.top, 750, 1700)
     :fixture => Rect(room.right - 600, room.top, 600, 450)
+    // It may be too deep to start at the origin, so it's kept on the plan where it is.
+    :strip => Rect(min(room.middle().x, max_distance - 10), room.top, 10, room.height())
   }
 
   // Beside a room at the very edge of the plan, there's no space.

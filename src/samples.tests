@@ -107,15 +107,17 @@ pub fn floor_points(shapes: [Shape]) -> List<Point> {
 }
 
 // Returns those that aren't gap. They have only floor as far as the gap reaches across, and so do
-// all that are within its reach above and below them.
+// all that are within its reach above and below them. And no strip is over them.
 pub fn tiled_points(plan: Plan) -> Set<Point> {
   steps = List.filled_by(2 * plan.wall_gap + 1, at => at - plan.wall_gap)
   var points = Set.of(floor_points(plan.shapes))
   for side in [Side.right, Side.bottom] {
-    points = Set.of(points.keys()
-      .filter(point => { steps.all(step => points.has(point.toward(side, step))) }))
+    kept = points.keys().filter(point => steps.all(step => points.has(point.toward(side, step))))
+    points = Set.of(kept)
   }
 
+  strips = plan.shapes.filter(drawn => drawn.kind is :strip)
+  points.retain(point => not strips.any(strip => strip.rect().has(point)))
   points
 }
 

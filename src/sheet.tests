@@ -81,7 +81,7 @@ test "the sizes in the cut list, less their notches, add up to the floor" (
     area += if words[at - 2] == "remove" { -across * down } else { across * down }
   }
 
-  expect area + job.layout.grout_area == job.site.floor.area()
+  expect area + job.layout.grout_area + job.site.gap_area() == job.site.floor.area()
 }
 
 fn tile_at(pattern: Pattern, point: Point) -> Rect { pattern.tile_in(pattern.slot_at(point)) }

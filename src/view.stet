@@ -226,7 +226,7 @@ fn room_screen(edit app: App) {
   if ui.is_pressed(:char('b')) { app.select_shape(-1) }
   if ui.is_pressed(:char('x')) or ui.is_pressed(:delete) { app.remove_shape() }
   for kind in Kind.all {
-    if ui.is_pressed(:char(Char(kind.name[0]))) { app.add_shape(kind) }
+    if ui.is_pressed(:char(kind.key)) { app.add_shape(kind) }
   }
 
   (now, other) = if app.is_resizing { ("resize", "move") } else { ("move", "resize") }
@@ -251,7 +251,7 @@ fn shape_list(app: App) {
   fact("Slivers", "{app.job.score.slivers}")
   ui.separator()
   for kind in Kind.all {
-    help([(kind.name[..1], "{kind.name.pad_end(8)}{kind.effect.title}")])
+    help([("{kind.key}", "{kind.name.pad_end(8)}{kind.effect.title}")])
   }
 }
 

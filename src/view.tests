@@ -84,6 +84,19 @@ test "a new doorway adds floor, a wall takes it away, and a fixture only hides i
   expect after("2f").0.job.site.floor.area() == area
 }
 
+test "m adds a strip, which is moved, resized, removed and undone like any shape" {
+  expect shows("2", "m strip leaves a gap") and plan_after("2s") == Plan.sample()
+  expect after("2m").0.shape() == shape(:strip, 1225, 0, 10, 1850)
+  expect after("2m{left} {right}{up}").0.shape() == shape(:strip, 1215, 0, 20, 1840)
+  expect after("2me3\r").0.shape() == shape(:strip, 1225, 0, 3, 1850)
+  expect plan_after("2mx") == Plan.sample() and plan_after("2mu") == Plan.sample()
+}
+
+test "a new strip stays on the plan, in a room at its very edge" {
+  plan = Plan { ..gapless, shapes: [shape(:room, 19_990, -20_000, 10, 40_000)] }
+  expect after("2m", plan).0.shape() == shape(:strip, 19_990, -20_000, 10, 40_000)
+}
+
 test "moving the tub over a sliver discounts it" {
   expect shows("2b+{down}{down}1", "Hidden slivers 1")
 }
