@@ -17,11 +17,13 @@ pub const fixture_style = Style { color: :numbered(110), background: :numbered(2
 pub const sliver_style = Style { color: :numbered(196), bold: true }
 pub const hidden_style = Style { color: :numbered(174) }
 pub const line_style = Style { color: :cyan, bold: true }
+pub const gap_style = Style { color: :numbered(220) }
 const wall_style = Style { bold: true }
 const sliver_number_style = Style { color: :numbered(231), background: :numbered(160), bold: true }
 const highlight_style = Style { color: :numbered(157), background: :numbered(28) }
 
 const sliver_mark: Char = '█'
+const gap_mark: Char = '╳'
 
 // The lines that leave the middle of a character: 0 for none, 1 for a joint and 2 for a wall.
 data Arms { up: Int = 0, right: Int = 0, down: Int = 0, left: Int = 0 }
@@ -92,14 +94,25 @@ fn slot_on_floor(job: Job, point: Point) -> Slot? {
   if job.site.floor.has(point) { job.plan.pattern.slot_at(point) } else { none }
 }
 
+// A character's corner that's in a gap only counts for its tile if some of that is laid within the
+// character. So a thin gap hides no joint, and there's no joint beside a tile that isn't laid.
+fn slot_at_corner(job: Job, corner: Point, character: Rect) -> Slot? {
+  if job.site.tiled.has(corner) { return job.plan.pattern.slot_at(corner) }
+  slot = try slot_on_floor(job, corner)
+  near = try job.plan.pattern.tile_in(slot).intersection(character)
+  if job.site.tiled.area_in(near) > 0 { slot } else { none }
+}
+
 fn joint_between(a: Slot?, b: Slot?) -> Int { Int(a is not none and b is not none and a != b) }
 
 // A character has a joint between any two of its corners that are on different tiles.
 fn joints_at(job: Job, view: Viewport, column: Int, row: Int) -> Arms {
-  top_left = slot_on_floor(job, view.corner_of(column, row))
-  top_right = slot_on_floor(job, view.corner_of(column + 1, row))
-  bottom_left = slot_on_floor(job, view.corner_of(column, row + 1))
-  bottom_right = slot_on_floor(job, view.corner_of(column + 1, row + 1))
+  corner = view.corner_of(column, row)
+  character = Rect(corner.x, corner.y, view.scale, view.row_height())
+  top_left = slot_at_corner(job, corner, character)
+  top_right = slot_at_corner(job, view.corner_of(column + 1, row), character)
+  bottom_left = slot_at_corner(job, view.corner_of(column, row + 1), character)
+  bottom_right = slot_at_corner(job, view.corner_of(column + 1, row + 1), character)
   Arms {
     up: joint_between(top_left, top_right),
     right: joint_between(top_right, bottom_right),
@@ -115,7 +128,9 @@ fn Picture.draw_tiles(edit self, job: Job) {
       arms = if shows_joints(job, @view) { joints_at(job, @view, column, row) } else { Arms {} }
       edit spot = @spots[row * @view.columns + column]
       spot.arms = arms
-      if job.site.fixtures.has(middle) {
+      if job.site.floor.has(middle) and not job.site.tiled.has(middle) {
+        spot = Spot { fill: gap_mark, style: gap_style }
+      } else if job.site.fixtures.has(middle) {
         (spot.fill, spot.style) = ('·', fixture_style)
       } else if slot_on_floor(job, middle) is some(slot) {
         tile = job.plan.pattern.tile_in(slot)

@@ -153,3 +153,39 @@ test "lines that start from a piece are drawn through its corner, at any scale" 
   expect at / view.columns == view.row_of(y)
   expect view.column_of(x - job.plan.pattern.grout) <= at % view.columns <= view.column_of(x)
 }
+
+// Returns each character by its column and row.
+fn glyphs_of(frame: Frame) -> Map<Point, Char> {
+  var glyphs = Map<Point, Char>()
+  for y, line in frame.text().lines() {
+    for x, glyph in line.char_list() { glyphs[Point { x, y }] = glyph }
+  }
+
+  glyphs
+}
+
+test "a character that's all gap is drawn as gap, and one with no gap in it isn't" (
+  small: samples.SmallPlan,
+  columns: samples.Small,
+  rows: samples.Small,
+) {
+  job = Job(small.plan())
+  view = Viewport.fitting(job.plan.extent(), columns + 3, rows + 3)
+
+  // Walls, lines and numbers are left out, since they may pass over a gap.
+  var picture = Picture { view, spots: List.filled(view.columns * view.rows, Spot {}) }
+  picture.draw_tiles(job)
+  glyphs = glyphs_of(picture.frame())
+  tiled = samples.tiled_points(job.plan)
+  var gaps = Map<Point, Int>()
+  for point in samples.floor_points(job.plan.shapes) {
+    if not tiled.has(point) { gaps.increment(character_at(view, point)) }
+  }
+
+  expect gaps.all((at, area) => area < 2 * view.scale * view.scale or glyphs.get(at) == '╳')
+  expect glyphs.all((at, glyph) => glyph != '╳' or gaps.has(at))
+}
+
+fn character_at(view: Viewport, point: Point) -> Point {
+  Point { x: (point.x - view.left) / view.scale, y: (point.y - view.top) / (2 * view.scale) }
+}

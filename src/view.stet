@@ -196,6 +196,7 @@ fn legend() {
   legend_row("██", picture.sliver_style, "sliver", "▒▒", picture.hidden_style, "hidden sliver")
   legend_row("12", picture.cut_style, "cut   ", "··", picture.fixture_style, "under fixture")
   legend_row("  ", picture.whole_style, "whole ", "═╬", picture.line_style, "start lines")
+  legend_row("╳╳", picture.gap_style, "gap or strip", "", dim, "")
 }
 
 fn legend_row(a: Str, a_style: Style, a_name: Str, b: Str, b_style: Style, b_name: Str) {

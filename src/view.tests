@@ -37,6 +37,15 @@ test "a new plan has a gap, which brings back slivers that a tight floor was rid
   expect tight.score.slivers == 0 and Job(Plan { ..tight.plan, wall_gap: 6 }).score.slivers == 9
 }
 
+test "the whole legend fits, even below a warning" {
+  var app = App(Plan.sample()), session = ui.Session.new((80, 24))
+  app.save_problem = "Not saved"
+  screen = render(edit session, edit app)
+  expect ["Pattern", "Boxes of 8", "██ sliver", "╳╳ gap or strip", "q quit"].all(
+    text => screen.contains(text)
+  )
+}
+
 test "the arrows slide the pattern by the chosen step, and the cuts follow" {
   expect shows("{right}{right}{up}", "Start 20, -10")
   expect shows("+{left}++{down}--{down}-{right}", "Start -99, 101")
