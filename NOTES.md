@@ -39,11 +39,14 @@ None.
 - A hidden sliver is still cut and listed, but doesn't count against an offset.
 - Suggestions are within half a tile's length each way, and within 300 mm. They keep the pattern and its turn, and may take more tiles. No slide within that reach that's only across, or only down, is better.
 - A tile that a wall or a gap splits gives separate cuts. A notched piece takes up its whole rectangle on the saw, so what's removed from a notch isn't reused.
+- If any floor is gap, notches are listed in reading order, and one that's a rectangle is listed whole.
+- The printed Floor line is always one line. On the Sheet screen, its gap goes on the next row if the line is over 78 characters.
 - A piece keeps its grain along the tile, unless the tile is square. Unless the tiler turns it off, it also has a factory edge wherever a whole tile in its place would.
 - Spares are a percentage of the tiles that are used after reusing offcuts, rounded up to a whole tile.
 - Cuts are numbered in reading order, and renumbered at each change. The picture moves a number in from its side rather than show part of it. It leaves out one that has no room, but the cut list says where every piece goes.
 - No name, and no number but a sliver's, is written over the mark of a sliver that shows. It moves up or down a row, or is left out. On the Room and Offcuts screens, the highlight of a thin selection does replace the mark.
-- The picture's outline is the real walls. A strip on the floor shows at every scale, and a gap that's wide enough to see doesn't look like tile.
+- The picture's outline is the real walls. A character whose middle is in a gap is drawn as ╳, even under a tub, and so is a strip on the floor, at every scale.
+- Where a wall, a starting line or a sliver has a thin strip's character, the strip is drawn just beside that. A line that crosses it or a number may interrupt it, and if that leaves none of it, it gets the nearest free character. No name is written over it. On the Room and Offcuts screens, the highlight of a selection may replace a ╳.
 - Nothing is written until the plan changes. A file that isn't a valid plan is refused and left alone. If the plan can't be saved at the end, it's printed.
 - A save leaves the file alone if it no longer holds what this window last read or wrote, or has appeared since the window found none. Bytes are compared, so the same plan with other spacing is a change. A file that was deleted is written again at the next save.
 - A window that can't save keeps trying, and its warning goes once it has saved, or its changes are undone. A window with nothing to save quits quietly, whatever the file holds.

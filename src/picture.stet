@@ -2,7 +2,7 @@
 // picture can also be printed.
 import extra/tui { Frame, Style }
 import ./cutting
-import ./geometry { Point, Rect }
+import ./geometry { Point, Rect, Side }
 import ./job { Job }
 import ./pattern { Slot }
 import ./region { Region }
@@ -35,13 +35,20 @@ const line_glyphs: List<Char> = (
 
 fn Arms.glyph(self) -> Char { line_glyphs[@up * 27 + @right * 9 + @down * 3 + @left] }
 
-// A character shows its mark if it has one, or else its arms, or else its fill.
+// A character shows its mark if it has one, or else its arms, or else its fill. If a starting line
+// or a sliver is drawn there, `subject` is where that really is on the floor.
 data Spot {
   fill: Char = ' ',
   arms: Arms = Arms {},
   mark: Char? = none,
+  subject: Point? = none,
   is_label: Bool = false,
   style: Style = Style {},
+}
+
+// A strip mustn't cover a wall, a starting line or a sliver.
+fn Spot.is_taken(self) -> Bool {
+  @subject is not none or [@arms.up, @arms.right, @arms.down, @arms.left].has(2)
 }
 
 type Picture { view: Viewport, spots: List<Spot> }
@@ -53,6 +60,7 @@ pub fn draw(job: Job, view: Viewport, highlighted: [Rect]) -> Frame {
   picture.draw_starting_lines(job)
   picture.draw_slivers(job)
   if shows_joints(job, view) { picture.number_cuts(job) }
+  picture.draw_strips(job)
   picture.name_shapes(job)
   for rect in highlighted { picture.highlight(view.inside(rect)) }
   picture.frame()
@@ -88,6 +96,27 @@ fn Picture.paint(edit self, characters: Rect, change: fn(edit Spot)) {
       change(edit @spots[row * @view.columns + column])
     }
   }
+}
+
+// A place is a character's column and row. This returns those that are in view.
+fn Picture.places_in(self, characters: Rect) -> List<Point> {
+  var places = List<Point>()
+  for y in max(characters.top, 0)..min(characters.bottom, @view.rows) {
+    for x in max(characters.left, 0)..min(characters.right, @view.columns) {
+      places.push(Point { x, y })
+    }
+  }
+
+  places
+}
+
+fn Picture.spot_at(self, place: Point) -> Spot? {
+  if not (0 <= place.x < @view.columns and 0 <= place.y < @view.rows) { return none }
+  @spots[place.y * @view.columns + place.x]
+}
+
+fn Picture.is_free(self, place: Point) -> Bool {
+  @spot_at(place) is some(spot) and not spot.is_taken() and not spot.is_label
 }
 
 fn slot_on_floor(job: Job, point: Point) -> Slot? {
@@ -186,6 +215,7 @@ fn Picture.draw_starting_lines(edit self, job: Job) {
   @paint(across, spot => (spot.mark, spot.style.color) = ('═', line_style.color))
   @paint(down, spot => (spot.mark, spot.style.color) = ('║', line_style.color))
   @paint(Rect(column, row, 1, 1), spot => spot.mark = '╬')
+  for line in [across, down] { @paint(line, spot => spot.subject = lines.crossing) }
 }
 
 // The slivers that show are drawn last, so that a hidden one can't cover them.
@@ -198,7 +228,9 @@ fn Picture.draw_slivers(edit self, job: Job) {
       if job.verdicts[index] != verdict { continue }
       for strip in widths.strips_of(cut) {
         if strip.width >= job.plan.min_width { continue }
-        @paint(@view.inside(strip.rect), spot => (spot.mark, spot.style) = (mark, style))
+        @paint(@view.inside(strip.rect), spot => {
+          (spot.mark, spot.style, spot.subject) = (mark, style, strip.rect.middle())
+        })
       }
     }
   }
@@ -213,6 +245,65 @@ fn Picture.number_cuts(edit self, job: Job) {
       @label(largest, "{index + 1}", none)
     }
   }
+}
+
+fn Picture.draw_strips(edit self, job: Job) {
+  floor = job.site.floor
+  for shape in job.plan.shapes {
+    if shape.kind is not :strip { continue }
+    for part in widths.without_seams(floor.within(shape.rect())) {
+      for place in @places_for_strip(floor, part) {
+        @spots[place.y * @view.columns + place.x] = Spot { mark: gap_mark, style: gap_style }
+      }
+    }
+  }
+}
+
+// A number may interrupt a strip. If no room is left for any of it, it gets the nearest character
+// that's free.
+fn Picture.places_for_strip(self, floor: Region, strip: Rect) -> List<Point> {
+  own = @places_in(@view.inside(strip))
+  places =
+    own.filter_map(place => @step_aside(floor, strip, place)).filter(place => @is_free(place))
+  if own.is_empty() or not places.is_empty() { return places }
+
+  middle = own[own.size / 2]
+  free = @places_in(Rect(0, 0, @view.columns, @view.rows)).filter(place => @is_free(place))
+  nearest = free.min_by(place => {
+    steps = (place.x - middle.x).abs() + (place.y - middle.y).abs()
+    (steps, not floor.has(@view.middle_of(place.x, place.y)))
+  }) else return []
+
+  [nearest]
+}
+
+// Where a thin strip's character is taken, it moves sideways over the floor, and if it can, to the
+// side that it's really on.
+fn Picture.step_aside(self, floor: Region, strip: Rect, place: Point) -> Point? {
+  spot = try @spot_at(place)
+  if not spot.is_taken() { return place }
+
+  inside = @view.inside(strip)
+  middle = strip.middle()
+  subject = spot.subject else middle
+  var sides = List<Side>()
+  if inside.width() == 1 {
+    sides.extend(if middle.x < subject.x { [:left, :right] } else { [:right, :left] })
+  }
+
+  if inside.height() == 1 {
+    sides.extend(if middle.y < subject.y { [:top, :bottom] } else { [:bottom, :top] })
+  }
+
+  for side in sides {
+    for steps in 1..=2 {
+      next = place.toward(side, steps)
+      if not floor.has(@view.middle_of(next.x, next.y)) { break }
+      if @spot_at(next) is some(other) and not other.is_taken() { return next }
+    }
+  }
+
+  none
 }
 
 fn Picture.name_shapes(edit self, job: Job) {
@@ -231,7 +322,8 @@ fn Picture.name_shapes(edit self, job: Job) {
 }
 
 // Writes ASCII text in the middle of a rectangle, or else on the row above or below. It's left out
-// if it would run into other labels there. Only a sliver's number may cover a sliver's mark.
+// if it would run into other labels there. Only a sliver's number may cover a sliver's mark, and
+// nothing may cover a strip that's been drawn.
 fn Picture.label(edit self, rect: Rect, text: Str, style: Style?) {
   inside = @view.inside(rect)
   middle = inside.middle()
@@ -251,10 +343,12 @@ fn Picture.label(edit self, rect: Rect, text: Str, style: Style?) {
       is_free = false
     })
 
+    @paint(place, spot => if spot.mark == gap_mark { is_free = false })
     if not is_free { continue }
     for at, letter in text.bytes {
       @paint(Rect(place.left + at, place.top, 1, 1), spot => {
         spot = Spot {
+          ..spot,
           mark: Char(letter),
           is_label: true,
           style: style else label_style(spot.style),

@@ -189,3 +189,76 @@ test "a character that's all gap is drawn as gap, and one with no gap in it isn'
 fn character_at(view: Viewport, point: Point) -> Point {
   Point { x: (point.x - view.left) / view.scale, y: (point.y - view.top) / (2 * view.scale) }
 }
+
+data ThinStrip { at: samples.Small, from: samples.Small, length: samples.Small, is_across: Bool }
+
+fn ThinStrip.shape(self) -> Shape {
+  down = Rect(@at, @from - 10, 1, @length + 1)
+  rect = if @is_across { down.transposed() } else { down }
+  shape(:strip, rect.left, rect.top, rect.width(), rect.height())
+}
+
+test "a strip on the floor shows at any scale, and covers no wall, line, sliver or number" (
+  small: samples.SmallPlan,
+  thin: ThinStrip,
+  columns: samples.Small,
+  rows: samples.Small,
+) {
+  var plan = small.plan()
+  plan.shapes.push(thin.shape())
+  job = Job(plan)
+  view = Viewport.fitting(plan.extent(), columns + 3, rows + 3)
+  var picture = all_that_a_strip_avoids(job, view)
+  var others = glyphs_of(picture.frame())
+  others.retain((_, glyph) => glyph != ' ')
+  picture.draw_strips(job)
+  glyphs = glyphs_of(picture.frame())
+  expect others.all((at, glyph) => glyphs.get(at) == glyph)
+
+  marks = glyphs.keys().filter(at => glyphs.get(at) == '╳')
+  finished = glyphs_of(draw(job, view, []))
+  expect marks.all(at => finished.get(at) == '╳')
+
+  floor = samples.floor_points(plan.shapes)
+  in_view = Rect(0, 0, view.columns, view.rows)
+  for strip in plan.shapes.filter(drawn => drawn.kind is :strip) {
+    under = floor.filter(point => strip.rect().has(point)).map(point => character_at(view, point))
+    if under.is_empty() { continue }
+
+    // It's only drawn further off if some of it is hemmed in on every side.
+    is_near = under.any(at => marks.any(mark => Rect(at.x, at.y, 1, 1).grown(3).has(mark)))
+    is_hemmed_in = under.any(at => {
+      Side.all.all(side => others.has(at.toward(side, 1)) or not in_view.has(at.toward(side, 1)))
+    })
+
+    expect is_near or (is_hemmed_in and not marks.is_empty())
+  }
+}
+
+fn all_that_a_strip_avoids(job: Job, view: Viewport) -> Picture {
+  var picture = Picture { view, spots: List.filled(view.columns * view.rows, Spot {}) }
+  for edge in job.site.rim { picture.draw_wall(job.site.floor, edge) }
+  picture.draw_starting_lines(job)
+  picture.draw_slivers(job)
+  if shows_joints(job, view) { picture.number_cuts(job) }
+  picture
+}
+
+// Returns a row from the upper half of a room that just holds six tiles and a gap of 6.
+fn row_with_strip(left: Int, width: Int) -> Text {
+  shapes = [shape(:room, 0, 0, 918, 615), shape(:strip, left, -100, width, 900)]
+  pattern = Pattern { ..squares, start_x: 6, start_y: 6 }
+  job = Job(Plan { ..Plan.sample(), shapes, pattern })
+  draw(job, Viewport.fitting(job.plan.extent(), 26, 16), []).text().lines()[4]
+}
+
+// A strip takes a joint's place, and keeps to its own side of a starting line, a sliver or a wall.
+test row_with_strip {
+  450, 10 => " ┃       │  ╳   ║       ┃"
+  609, 3  => " ┃       ║      ╳       ┃"
+  306, 3  => " ┃      ╳║      │       ┃"
+  620, 3  => " ┃       ║      │█╳     ┃"
+  598, 3  => " ┃       │     ╳█       ┃"
+  0, 3    => " ┃╳      ║      │       ┃"
+  915, 3  => " ┃       ║      │      ╳┃"
+}
