@@ -1,8 +1,9 @@
 // Finds the cuts that are too thin, and which of those would show.
+import ./bands { Way }
 import ./geometry { Point, layers }
 import ./layout { Cut }
 import ./region { Region }
-import ./widths { Strip, Way }
+import ./widths { Strip }
 
 pub type Verdict = sound | hidden_sliver | sliver
 

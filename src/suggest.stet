@@ -1,10 +1,10 @@
 // Looks for better starting points near the present one.
+import ./bands { Way }
 import ./job { Job }
 import ./layout
 import ./pattern { Pattern }
 import ./plan { Plan }
 import ./slivers { Score }
-import ./widths { Way }
 
 // "Nearby" is up to half a tile each way, but no further than this.
 const max_reach = 300
