@@ -251,7 +251,7 @@ fn Picture.draw_strips(edit self, job: Job) {
   floor = job.site.floor
   for shape in job.plan.shapes {
     if shape.kind is not :strip { continue }
-    for part in widths.without_seams(floor.within(shape.rect())) {
+    for part in floor.within(shape.rect()).without_seams().parts {
       for place in @places_for_strip(floor, part) {
         @spots[place.y * @view.columns + place.x] = Spot { mark: gap_mark, style: gap_style }
       }

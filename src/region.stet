@@ -1,4 +1,5 @@
 // Any shape with square corners, such as a floor or a notched piece of tile.
+import ./bands
 import ./geometry { Point, Rect, Side, layers }
 
 pub type Region { pub readonly parts: List<Rect> = [] }
@@ -183,9 +184,28 @@ pub fn Region.shrunk(self, margin: Size) -> Region {
 
   if margin == 0 { return self }
   var rest = copy self
-  for strip in @rim() { rest = rest.without(strip.grown(margin)) }
+  for strip in @without_seams().rim() { rest = rest.without(strip.grown(margin)) }
 
   rest
+}
+
+// Divides the region again, into few parts, in reading order. They're the same however it was put
+// together.
+pub fn Region.without_seams(self) -> Region {
+  claim every point: Point { result.has(point) == @has(point) }
+
+  runs = bands.runs_across(@parts)
+  var parts = List<Rect>()
+  for done, run in runs {
+    invariant every point: Point { layers(parts, point) == layers(runs[..done], point) }
+
+    above = parts.find_last_where(
+      part => part.bottom == run.top and part.left == run.left and part.right == run.right
+    )
+    if above is some(at) { parts[at] = parts[at].hull(run) } else { parts.push(run) }
+  }
+
+  Region { parts }
 }
 
 // Splits the region into the pieces that hold together.

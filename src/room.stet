@@ -169,9 +169,14 @@ pub fn Site.new(shapes: [Shape], wall_gap: WallGap = 0) -> Site {
   }
 
   doorways = floor.minus(walled_floor)
-  tiled = without_strips(floor.shrunk(wall_gap), shapes)
   rim = floor.rim()
-  tiled_rim = if tiled == floor { copy rim } else { tiled.rim() }
+  var tiled = without_strips(floor.shrunk(wall_gap), shapes), tiled_rim = copy rim
+  if tiled != floor {
+    // Taking the gaps off leaves many small parts, which would make the pieces slow to measure.
+    tiled = tiled.without_seams()
+    tiled_rim = tiled.rim()
+  }
+
   Site { floor, walled_floor, doorways, rim, tiled, tiled_rim, fixtures: fixtures_of(shapes) }
 }
 

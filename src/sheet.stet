@@ -9,7 +9,6 @@ import ./room { Site }
 import ./slivers { Score, Verdict }
 import ./starting
 import ./viewport { Viewport }
-import ./widths
 
 const page_columns = 78
 const max_plan_rows = 50
@@ -125,10 +124,10 @@ table remark(verdict: Verdict) -> Str {
 
 // Each notch is measured from the top left corner of the piece's overall size.
 fn notches(cut: Cut, has_gaps: Bool) -> List<Text> {
-  // A gap is taken off an edge at a time, which leaves a notch in many parts. With no gap, they're
-  // left as they are, so that an older plan's sheet doesn't change.
+  // With no gap, a notch may be left in several parts, so that an older plan's sheet doesn't
+  // change.
   missing = cut.shape.missing_from(cut.bounds)
-  rects = if has_gaps { widths.without_seams(missing) } else { missing.parts }
+  rects = if has_gaps { missing.without_seams().parts } else { missing.parts }
   rects.map(notch => {
     corner = notch.moved(-cut.bounds.left, -cut.bounds.top).corner()
     "remove {notch.size_text()} at {point_text(corner)}"

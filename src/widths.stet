@@ -3,7 +3,6 @@ import ./bands { Way }
 import ./geometry { Mm, Point, Rect, layers }
 import ./layout { Cut }
 import ./necks
-import ./region { Region }
 
 // A part of a piece that the saw has left narrower than its tile, such as one leg of an L.
 // `way` is the way that its width is measured, or none for the slant of a neck.
@@ -98,18 +97,4 @@ fn add_strips(edit strips: List<Strip>, cut: Cut, runs: [Rect], way: Way) {
   } by {
     bands.spans_agree(run, other.rect, cut.shape.parts, way, point)
   }
-}
-
-// Returns a region as rectangles in reading order, which are the same however it was put together.
-pub fn without_seams(region: Region) -> List<Rect> {
-  var rects = List<Rect>()
-  for run in bands.runs_across(region.parts) {
-    above = rects.find_last_where(rect => {
-      (rect.left, rect.right, rect.bottom) == (run.left, run.right, run.top)
-    })
-
-    if above is some(at) { rects[at] = rects[at].hull(run) } else { rects.push(run) }
-  }
-
-  rects
 }

@@ -1,5 +1,6 @@
 #!/usr/bin/env python3
 """Runs the built program, $PROGRAM, on the largest floor with the smallest and longest tiles."""
+import itertools
 import json
 import os
 import re
@@ -8,7 +9,7 @@ import subprocess
 SIDE = 40_000
 
 
-def sheet_for(style, length, width, extras=()):
+def sheet_for(style, length, width, extras=(), **choices):
     room = {"kind": "room", "left": -20_000, "top": -20_000, "width": SIDE, "depth": SIDE}
     plan = {
         "shapes": [room, *extras],
@@ -23,6 +24,7 @@ def sheet_for(style, length, width, extras=()):
         "saw": {"kerf": 2, "keeps_edges": True},
         "spares_percent": 10,
         "tiles_per_box": 8,
+        **choices,
     }
     with open("plan.json", "w") as file:
         json.dump(plan, file)
@@ -34,16 +36,17 @@ def number(sheet, label):
     return int(re.search(rf"^{label} +([\d,]+)", sheet, re.MULTILINE)[1].replace(",", ""))
 
 
-for style in ["straight", "staggered", "thirds", "herringbone"]:
+for style, gap in itertools.product(["straight", "staggered", "thirds", "herringbone"], [0, 50]):
     for length, width in [(20, 20), (3600, 20), (3600, 3600)]:
-        sheet = sheet_for(style, length, width)
+        sheet = sheet_for(style, length, width, wall_gap=gap)
+        tiled = (SIDE - 2 * gap) ** 2
         whole = number(sheet, "Whole tiles")
         cut_list = sheet.split("CUT LIST")[1].split("OFFCUTS")[0]
         cut_area = sum(int(a) * int(b) for a, b in re.findall(r"(\d+) × (\d+)", cut_list))
-        assert whole * length * width + cut_area == SIDE * SIDE, (style, length, width)
+        assert whole * length * width + cut_area == tiled, (style, length, width)
 
         tiles = whole + number(sheet, "Tiles to cut")
-        assert tiles * length * width >= SIDE * SIDE, (style, length, width)
+        assert tiles * length * width >= tiled, (style, length, width)
         assert number(sheet, "Buy") == -(-tiles * 110 // 800), (style, length, width)
 
 # Any two of these posts in one slab might have a neck between them.
@@ -53,6 +56,17 @@ posts = [
     for y in range(13)
 ]
 assert sheet_for("straight", 3600, 3600, posts).count("remove ") >= len(posts)
+sheet = sheet_for("straight", 3600, 3600, posts, wall_gap=6)
+assert sheet.count("remove 112 × 112") == len(posts) and "Buy 228 m of edge foam." in sheet
+
+# Strips divide the floor into bays of 4 m.
+strips = [
+    {"kind": "strip", "left": left, "top": top, "width": width, "depth": depth}
+    for at in range(-16_000, 20_000, 4000)
+    for left, top, width, depth in [(at, -20_000, 10, SIDE), (-20_000, at, SIDE, 10)]
+]
+sheet = sheet_for("herringbone", 300, 150, strips, wall_gap=6)
+assert f"+ {SIDE**2 - (SIDE - 2 * 6 - 9 * 10) ** 2:,} of gap" in sheet
 
 # The tape runs down a corridor that has no tile's corner in it, through 200 wide-open doorways.
 corridor = [
