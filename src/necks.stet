@@ -50,7 +50,7 @@ pub fn necks_of(piece: Region) -> List<Rect> {
   }
 
   bounds = piece.bounds() else panic("it has parts")
-  notches = piece.missing_from(bounds).parts
+  notches = piece.missing_from(bounds).without_seams().parts
   prove every rect: Rect {
     every from_left: Bool {
       if is_pinched(rect, piece, from_left) { lies_between_two(rect, notches) }

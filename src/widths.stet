@@ -1,6 +1,6 @@
 // Measures a piece, from one side of it to the other, everywhere across and down, and at each neck.
 import ./bands { Way }
-import ./geometry { Mm, Point, Rect, layers }
+import ./geometry { Point, Rect, layers }
 import ./layout { Cut }
 import ./necks
 
