@@ -87,6 +87,7 @@ pub fn runs_across(parts: [Rect]) -> List<Rect> {
   proved require never_overlap(parts)
 
   claim are_runs_of(result, parts, :across)
+  claim every point: Point { layers(result, point) == layers(parts, point) }
 
   if parts.size == 1 { return copy parts }
 
@@ -98,9 +99,8 @@ pub fn runs_across(parts: [Rect]) -> List<Rect> {
   for at in 1..levels.size {
     invariant every run in runs { spans(run, from_left, :across) }
     invariant every point: Point {
-      if levels.size > 0 and point.y < levels[at - 1] and layers(from_left, point) > 0 {
-        layers(runs, point) > 0
-      }
+      is_done = levels.size > 0 and point.y < levels[at - 1]
+      layers(runs, point) == if is_done { layers(from_left, point) } else { 0 }
     }
 
     runs.append(runs_in_band(from_left, levels[at - 1], levels[at]))
@@ -134,7 +134,7 @@ fn runs_in_band(from_left: [Rect], top: Mm, bottom: Mm) -> List<Rect> {
 
   claim every run in result { spans(run, from_left, :across) }
   claim every point: Point {
-    if top <= point.y < bottom { layers(result, point) == layers(from_left, point) }
+    layers(result, point) == if top <= point.y < bottom { layers(from_left, point) } else { 0 }
   }
 
   var runs = List<Rect>()

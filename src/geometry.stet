@@ -62,7 +62,14 @@ pub fn Rect.moved(self, dx: Int, dy: Int) -> Rect {
 }
 
 // Moves each side outward.
-pub fn Rect.grown(self, by: Int) -> Rect {
+pub fn Rect.grown(self, by: Size) -> Rect {
+  claim every point: Point {
+    result.has(point) == any other: Point { point.is_near(other, by) and @has(other) }
+  } by {
+    nearest = Point { x: point.x.clamp(@left, @right - 1), y: point.y.clamp(@top, @bottom - 1) }
+    prove @has(nearest) and result.has(point) == point.is_near(nearest, by)
+  }
+
   Rect { left: @left - by, top: @top - by, right: @right + by, bottom: @bottom + by }
 }
 

@@ -1,6 +1,7 @@
 // All that follows from a plan: the layout, its slivers, the sawing and the boxes.
 import ./boxes { Order }
 import ./cutting
+import ./geometry { Point }
 import ./layout { Layout }
 import ./plan { Plan }
 import ./room { Site }
@@ -25,8 +26,29 @@ pub type Job {
   claim layout.are_cuts_for(@layout.cuts, @site.tiled, @plan.pattern)
   claim @lines == starting.starting_lines(@site, @plan.pattern, @layout.cuts)
 
+  // No tile or grout comes nearer to a wall than the gap, or lies under a strip.
+  claim every point: Point {
+    every wall: Point {
+      if @site.tiled.has(point) and not @site.floor.has(wall) {
+        max((wall.x - point.x).abs(), (wall.y - point.y).abs()) > @plan.wall_gap
+      }
+    }
+  }
+  claim every shape in @plan.shapes {
+    every point: Point {
+      if shape.kind is :strip and shape.rect().has(point) { not @site.tiled.has(point) }
+    }
+  }
+  claim every cut in @layout.cuts {
+    every point: Point {
+      if cut.shape.has(point) { @site.tiled.has(point) }
+    }
+  }
+
   // If any piece is laid, there are lines to start from.
   claim if not @layout.cuts.is_empty() { @lines is not none }
+  // They never cross in a gap.
+  claim if @lines is some(lines) { @site.tiled.has(lines.crossing) }
 
   // Each cut has a verdict, by the plan's fixtures and sliver width, and the score adds those up.
   claim @verdicts.size == @layout.cuts.size

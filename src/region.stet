@@ -183,8 +183,29 @@ pub fn Region.shrunk(self, margin: Size) -> Region {
   }
 
   if margin == 0 { return self }
+  bounds = @bounds() else return self
+  outside = @missing_from(bounds.grown(margin)).without_seams()
+  @clear_of(outside, margin)
+}
+
+fn Region.clear_of(self, others: Region, margin: Size) -> Region {
+  claim every point: Point {
+    result.has(point)
+      == (@has(point)
+        and not any other: Point { point.is_near(other, margin) and others.has(other) })
+  }
+
   var rest = copy self
-  for strip in @without_seams().rim() { rest = rest.without(strip.grown(margin)) }
+  for at, part in others.parts {
+    invariant every point: Point {
+      rest.has(point)
+        == (@has(point) and not any other: Point {
+          point.is_near(other, margin) and layers(others.parts[..at], other) > 0
+        })
+    }
+
+    rest = rest.without(part.grown(margin))
+  }
 
   rest
 }

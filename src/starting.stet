@@ -17,6 +17,7 @@ pub fn starting_lines(site: Site, pattern: Pattern, cuts: [Cut]) -> StartingLine
   proved require layout.are_cuts_for(cuts, site.tiled, pattern)
 
   claim if not cuts.is_empty() { result is not none }
+  claim if result is some(lines) { site.tiled.has(lines.crossing) }
   claim if result is some(lines) {
     if lines.cut is some(index) {
       index < cuts.size
@@ -71,6 +72,8 @@ fn from_middle(bounds: Rect, point: Point) -> Int {
 // Chooses a whole tile if there is one, and then the one that's nearest to the middle. Returns none
 // if no tile has its top left corner on the tiled floor.
 fn first_slot(tiled: Region, bounds: Rect, pattern: Pattern) -> Slot? {
+  claim if result is some(slot) { tiled.has(pattern.tile_in(slot).corner()) }
+
   var best: Slot? = none, best_rank = (true, Int.max_value())
   pattern.each_slot(bounds, slot => {
     tile = pattern.tile_in(slot)
