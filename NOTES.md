@@ -39,7 +39,7 @@ None.
 - A hidden sliver is still cut and listed, but doesn't count against an offset.
 - Suggestions are within half a tile's length each way, and within 300 mm. They keep the pattern and its turn, and may take more tiles. No slide within that reach that's only across, or only down, is better.
 - A tile that a wall or a gap splits gives separate cuts. A notched piece takes up its whole rectangle on the saw, so what's removed from a notch isn't reused.
-- If any floor is gap, notches are listed in reading order, and one that's a rectangle is listed whole.
+- If any floor is gap, notches are listed in reading order, and one that's a rectangle is listed whole. With no gap, it may be listed in several parts.
 - The printed Floor line is always one line. On the Sheet screen, its gap goes on the next row if the line is over 78 characters.
 - A piece keeps its grain along the tile, unless the tile is square. Unless the tiler turns it off, it also has a factory edge wherever a whole tile in its place would.
 - Spares are a percentage of the tiles that are used after reusing offcuts, rounded up to a whole tile.

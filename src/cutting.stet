@@ -5,7 +5,7 @@ import ./pattern { Tile }
 import ./stock { Kerf, Placement, QuarterTurns, Stock }
 
 // With `keeps_edges`, a piece has a factory edge wherever a whole tile in its place would, so that
-// sawn edges only face walls.
+// sawn edges only face walls and gaps.
 pub data Saw { kerf: Kerf, keeps_edges: Bool }
 
 // Returns where a part of a cut lies in its own tile, once that's turned clockwise and has its top
