@@ -214,8 +214,9 @@ fn Picture.draw_starting_lines(edit self, job: Job) {
   down = Rect { ..@view.inside(lines.down), left: column, right: column + 1 }
   @paint(across, spot => (spot.mark, spot.style.color) = ('═', line_style.color))
   @paint(down, spot => (spot.mark, spot.style.color) = ('║', line_style.color))
-  @paint(Rect(column, row, 1, 1), spot => spot.mark = '╬')
-  for line in [across, down] { @paint(line, spot => spot.subject = lines.crossing) }
+  crossing = Rect(column, row, 1, 1)
+  @paint(crossing, spot => spot.mark = '╬')
+  for drawn in [across, down, crossing] { @paint(drawn, spot => spot.subject = lines.crossing) }
 }
 
 // The slivers that show are drawn last, so that a hidden one can't cover them.

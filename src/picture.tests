@@ -262,3 +262,18 @@ test row_with_strip {
   0, 3    => " ┃╳      ║      │       ┃"
   915, 3  => " ┃       ║      │      ╳┃"
 }
+
+test "a strip doesn't cover a crossing that's drawn apart from its short lines" {
+  shapes = [
+    shape(:room, 0, 0, 70, 55),
+    shape(:alcove, -20, -20, 19, 1),
+    shape(:strip, 0, -10, 1, 11),
+  ]
+  tile = Tile { length: 32, width: 23 }
+  pattern = Pattern { style: :staggered, tile, grout: 2, is_turned: true, start_y: 7 }
+  job = Job(Plan { ..gapless, shapes, pattern, min_width: 0 })
+  var picture = all_that_a_strip_avoids(job, Viewport.fitting(job.plan.extent(), 12, 7))
+  picture.draw_strips(job)
+  text = picture.frame().text()
+  expect text.contains("╬") and text.contains("╳")
+}
