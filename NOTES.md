@@ -1,7 +1,7 @@
 # Notes
 
 ## Open questions
-None.
+- Should a very short line's marks be kept apart? If the crossing is at most 100 from both of a line's ends, both marks are the crossing, as the ticket says, so they give no direction to snap in. The sheet lists both rows, and doesn't warn of it.
 
 ## Rules that must always hold
 1. Every millimeter of my floor is exactly one of tile, grout and gap, and nothing lies outside the floor. There's no gap but those I asked for.
@@ -13,6 +13,8 @@ None.
 7. Whenever any tile or piece is laid, I get starting lines.
 8. A save never wipes out changes that were saved elsewhere before it began.
 9. No tile or grout comes nearer to a wall than my gap, or lies under a strip.
+10. Whenever I get starting lines, each has two marks, and they're on that line and on the floor.
+11. The marks change nothing about where the lines cross, what I cut or what I buy.
 
 ## Other rules
 - Shapes apply in the order they were drawn, so a doorway opens an earlier wall, and a later wall closes it. Tubs and fixtures hide whatever they overlap.
@@ -34,6 +36,9 @@ None.
 - Each of the sheet's four distances runs from the crossing along a starting line, over any gap. It stops where the floor ends, or sooner, where the line steps from other floor into a doorway, which is the near face of that doorway's wall, however little of the wall is left. The picture still draws the lines through doorways.
 - The tape goes on into the doorway if nothing marks that face. To tell, follow the face sideways, both ways, while there's floor on both sides of it. Nothing marks it if, at both ends, the floor ends on both sides at once. So a doorway that's wider than its room stops the tape, and that face is called a wall.
 - A distance is given from "the doorway's top edge", or its left, right or bottom one, just if the tape's last millimeter is in a doorway. Any other is given from a wall. A distance of 0 goes by the square millimeter to the right of and below the crossing.
+- CHALK MARKS follows STARTING LINES whenever there are lines. Its four rows are for the top and bottom ends of ║, and then the left and right ends of ═.
+- A line's end is where the distance from the crossing stops on that side, and has the same name. The mark is on the line, 100 in from that end, or is the crossing if that's nearer to the end. Gaps, strips, tubs and fixtures don't move it.
+- A mark's row first gives the line's distance from the left, for ║, or from the top, for ═, and then the mark's distance from its end. The first is taped at the mark, by the same rules as from the crossing. So beside an alcove or a partition a line's two rows may differ, and in a doorway a row may start from the doorway's edge.
 - A wall or a gap that ends inside a joint gets grout, and no cut.
 - A piece is a sliver if it's narrower than the chosen width anywhere, measured across or down, as in the thin leg of an L, or at a slant between two notches' tips, as in the neck of a Z. A neck's width is rounded down, and it's hidden if the whole rectangle from tip to tip is. A tile's own full width never counts, and nor does a wide piece that only peeps out from under a fixture.
 - A hidden sliver is still cut and listed, but doesn't count against an offset.
