@@ -78,6 +78,16 @@ pub fn SlabPlan.plan(self) -> Plan {
   plan
 }
 
+// A small room is too small for a chalk mark to leave the crossing, so this draws it ten times as
+// large. The tiles stay as they are.
+pub fn enlarged(plan: Plan) -> Plan {
+  shapes = plan.shapes.map(drawn => {
+    shape(drawn.kind, 10 * drawn.left, 10 * drawn.top, 10 * drawn.width, 10 * drawn.depth)
+  })
+
+  Plan { ..plan, shapes }
+}
+
 pub fn shape(kind: Kind, left: Int, top: Int, width: Int, depth: Int) -> Shape {
   Shape { kind, left, top, width, depth }
 }

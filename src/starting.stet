@@ -230,3 +230,26 @@ fn floor_beside(floor: Region, square: Point, side: Side, ahead: Int) -> (Int, I
   ways: (Side, Side) = if side is :left | :right { (:top, :bottom) } else { (:left, :right) }
   (floor.steps_out(from, ways.0), floor.steps_out(from, ways.1))
 }
+
+const mark_inset = 100
+
+// One of the two points that a line is snapped between. `from_side` is from the left for the line
+// that runs down, and from the top for the one that runs across.
+pub data ChalkMark { point: Point, from_side: Distance, from_end: Distance }
+
+// The side that a line with this end is measured from.
+pub fn side_for(end: Side) -> Side {
+  if end is :top | :bottom { :left } else { :top }
+}
+
+// Returns the mark near one end of a starting line.
+pub fn chalk_mark(site: Site, crossing: Point, end: Side) -> ChalkMark {
+  require site.floor.has(crossing)
+
+  to_end = measure(site, crossing, end)
+  from_end = Distance { ..to_end, length: min(to_end.length, mark_inset) }
+  point = crossing.toward(end, to_end.length - from_end.length)
+
+  // The wall that's beside the crossing may not reach this far, so the tape starts at the mark.
+  ChalkMark { point, from_side: measure(site, point, side_for(end)), from_end }
+}

@@ -1,6 +1,6 @@
 import ./layout { Layout }
 import ./room { Site }
-import ./samples { SlabPlan, shape, squares }
+import ./samples { SlabPlan, enlarged, is_drawn_as_floor, shape, squares }
 
 fn lines_for(site: Site, pattern: Pattern) -> StartingLines? {
   starting_lines(site, pattern, Layout(site, pattern).cuts)
@@ -49,6 +49,23 @@ test "of two pieces that are as near to the middle, the lower number is chosen" 
   expect lines_for(site, squares) is some(StartingLines { cut: some(0), .. })
 }
 
+test "a mark is 100 in from its end, unless the crossing is nearer" {
+  site = Site([shape(:room, 0, 0, 1000, 1000)])
+  (near, inset) = each((1, 1), (99, 99), (100, 100), (101, 100), (999, 100))
+  crossing = Point { x: near, y: 1000 - near }
+  expect chalk_mark(site, crossing, :left).point == Point { ..crossing, x: inset }
+  expect chalk_mark(site, crossing, :bottom).point == Point { ..crossing, y: 1000 - inset }
+}
+
+test "a mark is measured from the wall that's beside it" {
+  site = Site([shape(:room, 0, 0, 2000, 1300), shape(:wall, 0, 0, 500, 400)])
+  expect chalk_mark(site, Point { x: 909, y: 606 }, :top) == ChalkMark {
+    point: Point { x: 909, y: 100 },
+    from_side: Distance { length: 409, landmark: :wall },
+    from_end: Distance { length: 100, landmark: :wall },
+  }
+}
+
 // Counts the millimeters of floor in one direction, including the one that it starts on.
 fn tape(floor: Region, from: Point, dx: Int, dy: Int) -> Int {
   var length = 0
@@ -77,4 +94,18 @@ fn check_lines(site: Site, pattern: Pattern) {
   expect tape(site.floor, lines.crossing, 1, 0) == lines.across.right - lines.crossing.x
   expect tape(site.floor, lines.crossing, 0, -1) == lines.crossing.y - lines.down.top + 1
   expect tape(site.floor, lines.crossing, 0, 1) == lines.down.bottom - lines.crossing.y
+}
+
+test "each mark is on the line that's drawn, and on the floor" (slabs: SlabPlan) {
+  for small in [slabs.small.plan(), slabs.plan()] {
+    for plan in [small, enlarged(small)] {
+      site = Site(plan.shapes, plan.wall_gap)
+      lines = lines_for(site, plan.pattern) else continue
+      for end in Side.all {
+        point = chalk_mark(site, lines.crossing, end).point
+        line = if end is :top | :bottom { lines.down } else { lines.across }
+        expect line.has(point) and is_drawn_as_floor(plan.shapes, point.x, point.y)
+      }
+    }
+  }
 }
