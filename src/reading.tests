@@ -69,9 +69,15 @@ pub fn sawn_pieces(sheet: Str) -> List<SawnPiece> {
 
 // Returns each tile in the table under the starting lines, by name, where it lands on the floor.
 pub fn first_tiles(sheet: Str) -> List<(Text, Rect)> {
-  table_rows(section(sheet, "STARTING LINES", "CUT LIST")).map(row => {
+  if sheet.contains("\nSTARTING LINES\nNone,") { return [] }
+  table_rows(section(sheet, "STARTING LINES", "CHALK MARKS")).map(row => {
     [left, top] = numbers_after(sheet, "They cross at") else panic("can't read the crossing")
     [across, down, x, y] = numbers_in(row) else panic("can't read {row}")
     (copy row.cut_text("  ").0, Rect(left + x, top + y, across, down))
   })
+}
+
+// Returns the rows under CHALK MARKS and its line of advice.
+pub fn mark_rows(sheet: Str) -> List<Text> {
+  section(sheet, "CHALK MARKS", "CUT LIST")[1..].map(row => copy row)
 }

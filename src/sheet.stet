@@ -5,9 +5,8 @@ import ./job { Job }
 import ./layout { Cut }
 import ./pattern { Slot, Style, courses_per_repeat }
 import ./picture
-import ./room { Site }
 import ./slivers { Score, Verdict }
-import ./starting
+import ./starting { Distance }
 import ./viewport { Viewport }
 
 const page_columns = 78
@@ -17,7 +16,7 @@ pub fn sheet(job: Job) -> Text {
   [
     overview(job),
     floor_plan(job),
-    starting_lines(job),
+    starting_lines(job) + chalk_marks(job),
     cut_list(job),
     shared_tiles(job),
     to_buy(job) + edge_foam(job),
@@ -70,8 +69,7 @@ fn floor_plan(job: Job) -> Text {
   picture.draw(job, view, []).text().trim_end() + "\n"
 }
 
-fn distance_text(site: Site, crossing: Point, side: Side) -> Text {
-  distance = starting.measure(site, crossing, side)
+fn distance_text(distance: Distance, side: Side) -> Text {
   match distance.landmark {
     :wall => "{distance.length} from the {side.name} wall"
     :doorway_edge => "{distance.length} from the doorway's {side.name} edge"
@@ -100,10 +98,10 @@ fn starting_lines(job: Job) -> Text {
   }
 
   first = if lines.cut is some(index) { "Cut {index + 1}" } else { "The first tile" }
-  left = distance_text(job.site, lines.crossing, :left)
-  right = distance_text(job.site, lines.crossing, :right)
-  top = distance_text(job.site, lines.crossing, :top)
-  bottom = distance_text(job.site, lines.crossing, :bottom)
+  left = distance_text(starting.measure(job.site, lines.crossing, :left), :left)
+  right = distance_text(starting.measure(job.site, lines.crossing, :right), :right)
+  top = distance_text(starting.measure(job.site, lines.crossing, :top), :top)
+  bottom = distance_text(starting.measure(job.site, lines.crossing, :bottom), :bottom)
   """
     STARTING LINES
     They cross at {point_text(lines.crossing)}. Measure to each along the other.
@@ -114,6 +112,19 @@ fn starting_lines(job: Job) -> Text {
 
     {unicode.format_table(rows, [])}
     """
+}
+
+// It starts with its own blank line, since a floor with no lines has no such section.
+fn chalk_marks(job: Job) -> Text {
+  lines = job.lines else return ""
+  var text = "\nCHALK MARKS\nSnap each line between its two marks.\n"
+  for (line, end) in [("║", Side.top), ("║", Side.bottom), ("═", Side.left), ("═", Side.right)] {
+    mark = starting.chalk_mark(job.site, lines.crossing, end)
+    from_side = distance_text(mark.from_side, starting.side_for(end))
+    text.add("{line}  {from_side}, {distance_text(mark.from_end, end)}\n")
+  }
+
+  text
 }
 
 table remark(verdict: Verdict) -> Str {

@@ -28,6 +28,13 @@ test "a room that's worked out by hand" {
     next in its course  300 × 300  303, 0
     in the next course  300 × 300  0, 303
 
+    CHALK MARKS
+    Snap each line between its two marks.
+    ║  303 from the left wall, 100 from the top wall
+    ║  303 from the left wall, 100 from the bottom wall
+    ═  303 from the top wall, 100 from the left wall
+    ═  303 from the top wall, 100 from the right wall
+
     CUT LIST
     A notch is measured from the top left of its piece, as that's laid.
 

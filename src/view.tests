@@ -163,6 +163,21 @@ test "the sheet scrolls, and follows an undo" {
   expect after("4p").0.prints_sheet and not after("4q").0.prints_sheet
 }
 
+test "the sample's chalk marks are on the Sheet screen" {
+  screen = after("4\x1b[6~\x1b[6~").1.replace("┃", "")  // That's the scroll bar.
+  expect screen.lines().map(line => line.trim_end()).join("\n").contains("""
+
+    CHALK MARKS
+    Snap each line between its two marks.
+    ║  1809 from the left wall, 100 from the top wall
+    ║  1809 from the left wall, 100 from the bottom wall
+    ═  909 from the top wall, 100 from the left wall
+    ═  909 from the top wall, 100 from the right wall
+
+    CUT LIST
+    """)
+}
+
 test "all of a large floor's areas are on the screen" {
   plan = Plan { ..gapless, shapes: [shape(:room, 0, 0, 12_000, 12_000)], wall_gap: 50 }
   expect shows("4", "144,000,000 mm² =", plan) and shows("4", "of grout", plan)

@@ -1,0 +1,116 @@
+// Chalk marks, from a plan to its printed sheet.
+import ./job { Job }
+import ./pattern { Pattern, Tile }
+import ./plan { Plan }
+import ./reading { mark_rows, numbers_after }
+import ./room { Shape, WallGap }
+import ./samples { shape, squares }
+import ./sheet
+
+fn sheet_for(
+  shapes: [Shape],
+  wall_gap: WallGap = 6,
+  side: Int = 300,
+  start: (Int, Int) = (6, 6),
+) -> Text {
+  tile = Tile { length: side, width: side }
+  pattern = Pattern { ..squares, tile, start_x: start.0, start_y: start.1 }
+  sheet.sheet(Job(Plan { ..Plan.sample(), shapes, pattern, wall_gap }))
+}
+
+test "the marks come between the starting lines and the cut list" {
+  expect sheet_for([shape(:room, 0, 0, 918, 615)]).contains("""
+    in the next course  300 × 300  0, 303
+
+    CHALK MARKS
+    Snap each line between its two marks.
+    ║  309 from the left wall, 100 from the top wall
+    ║  309 from the left wall, 100 from the bottom wall
+    ═  309 from the top wall, 100 from the left wall
+    ═  309 from the top wall, 100 from the right wall
+
+    CUT LIST
+    """)
+}
+
+test "a crossing that's near an end is that end's mark" {
+  expect mark_rows(sheet_for([shape(:room, 0, 0, 675, 312)])) == [
+    "║  309 from the left wall, 6 from the top wall",
+    "║  309 from the left wall, 100 from the bottom wall",
+    "═  6 from the top wall, 100 from the left wall",
+    "═  6 from the top wall, 100 from the right wall",
+  ]
+}
+
+test "99 from an end is near, and 100 is just far enough" {
+  text = sheet_for([shape(:room, 0, 0, 400, 400)], wall_gap: 0, side: 600, start: (100, 99))
+  expect mark_rows(text) == [
+    "║  100 from the left wall, 99 from the top wall",
+    "║  100 from the left wall, 100 from the bottom wall",
+    "═  99 from the top wall, 100 from the left wall",
+    "═  99 from the top wall, 100 from the right wall",
+  ]
+}
+
+test "lines that start from a cut have marks" {
+  expect mark_rows(sheet_for([shape(:room, 0, 0, 400, 400)], side: 600, start: (0, 0))) == [
+    "║  6 from the left wall, 6 from the top wall",
+    "║  6 from the left wall, 100 from the bottom wall",
+    "═  6 from the top wall, 6 from the left wall",
+    "═  6 from the top wall, 100 from the right wall",
+  ]
+}
+
+test "a strip doesn't move a mark" {
+  text = sheet_for([shape(:room, 0, 0, 918, 615), shape(:strip, 450, -100, 10, 900)])
+  expect mark_rows(text) == [
+    "║  612 from the left wall, 100 from the top wall",
+    "║  612 from the left wall, 100 from the bottom wall",
+    "═  309 from the top wall, 100 from the left wall",
+    "═  309 from the top wall, 100 from the right wall",
+  ]
+}
+
+test "a line may end at a doorway's edge" {
+  text = sheet_for([shape(:room, 0, 0, 918, 2000), shape(:doorway, 0, 2000, 918, 80)])
+  expect mark_rows(text) == [
+    "║  309 from the left wall, 100 from the top wall",
+    "║  309 from the left wall, 100 from the doorway's bottom edge",
+    "═  915 from the top wall, 100 from the left wall",
+    "═  915 from the top wall, 100 from the right wall",
+  ]
+}
+
+test "a floor with no starting lines has no marks" {
+  expect sheet_for([shape(:room, 0, 0, 100, 900)], wall_gap: 50)
+    .contains("\n\nSTARTING LINES\nNone, as no tile is laid.\n\nCUT LIST\n")
+}
+
+test "a mark that's in a doorway is measured from its edges" {
+  text = sheet_for([shape(:room, 0, 0, 918, 2000), shape(:doorway, 0, 2000, 918, 120)])
+  expect mark_rows(text)[1]
+    == "║  309 from the doorway's left edge, 100 from the doorway's bottom edge"
+}
+
+test "where the walls step in or out, each mark is measured from the wall beside it" {
+  text = sheet_for([
+    shape(:room, 0, 0, 2000, 1300),
+    shape(:wall, 0, 0, 500, 400),
+    shape(:alcove, -300, 1000, 300, 300),
+    shape(:alcove, 1700, -250, 300, 250),
+  ])
+  expect numbers_after(text, "They cross at") == [915, 612]
+  expect mark_rows(text) == [
+    "║  415 from the left wall, 100 from the top wall",
+    "║  1215 from the left wall, 100 from the bottom wall",
+    "═  212 from the top wall, 100 from the left wall",
+    "═  862 from the top wall, 100 from the right wall",
+  ]
+}
+
+test "both of a very short line's marks are the crossing" {
+  expect mark_rows(sheet_for([shape(:room, 0, 0, 918, 90)]))[..2] == [
+    "║  309 from the left wall, 6 from the top wall",
+    "║  309 from the left wall, 84 from the bottom wall",
+  ]
+}
