@@ -3,11 +3,11 @@ import ./geometry { Rect }
 import ./measuring { slow_verdict }
 import ./pattern { Pattern, Style, Tile }
 import ./plan { Plan }
-import ./reading { ListedCut, first_tiles, listed_cuts, numbers_after, sawn_pieces }
+import ./reading { ListedCut, first_tiles, listed_cuts, mark_rows, numbers_after, sawn_pieces }
 import ./room { Shape }
 import ./samples {
-  SlabPlan, Small, SmallPattern, SmallPlan, SmallShape, factory_edges, floor_points, gapless, high,
-  is_drawn_as_floor, low, shape, small_room, squares, tiled_points,
+  SlabPlan, Small, SmallPattern, SmallPlan, SmallShape, enlarged, factory_edges, floor_points,
+  gapless, high, is_drawn_as_floor, low, shape, small_room, squares, tiled_points,
 }
 
 test "a room that's worked out by hand" {
@@ -611,7 +611,7 @@ fn tape(shapes: [Shape], crossing: Point, side: Str, dx: Int, dy: Int) -> Text {
   }
 }
 
-test "a tape from each wall or edge that the sheet names ends at the crossing" (
+test "a tape from each wall or edge that the sheet names ends at the crossing, or at its mark" (
   slabs: SlabPlan,
   doorways: List<SmallDoorway>,
   are_doorways_last: Bool,
@@ -626,6 +626,8 @@ test "a tape from each wall or edge that the sheet names ends at the crossing" (
       }
 
       check_distances(Plan { ..plan, shapes })
+      check_marks(Plan { ..plan, shapes })
+      check_marks(enlarged(Plan { ..plan, pattern: slabs.plan().pattern, shapes }))
     }
   }
 }
@@ -637,5 +639,32 @@ fn check_distances(plan: Plan) {
   expect starting_lines(job).lines()[2..4].map(line => copy line) == [
     "║  {tape(shapes, crossing, "left", -1, 0)}, {tape(shapes, crossing, "right", 1, 0)}",
     "═  {tape(shapes, crossing, "top", 0, -1)}, {tape(shapes, crossing, "bottom", 0, 1)}",
+  ]
+}
+
+// Walks from the crossing toward an end until that's no more than 100 away, and tapes from there.
+fn taped_mark(shapes: [Shape], crossing: Point, end: Str, dx: Int, dy: Int) -> Text {
+  length = tape(shapes, crossing, end, dx, dy).cut(' ').0.to_int() else panic("it has no length")
+  var mark = crossing
+  for _ in 100..length { mark = Point { x: mark.x + dx, y: mark.y + dy } }
+  beside = if dx == 0 {
+    tape(shapes, mark, "left", -1, 0)
+  } else {
+    tape(shapes, mark, "top", 0, -1)
+  }
+
+  "{beside}, {tape(shapes, mark, end, dx, dy)}"
+}
+
+fn check_marks(plan: Plan) {
+  job = Job(plan)
+  text = sheet(job)
+  expect text.contains("CHALK MARKS") == (job.lines is not none)
+  crossing = job.lines?.crossing else return
+  expect mark_rows(text) == [
+    "║  {taped_mark(plan.shapes, crossing, "top", 0, -1)}",
+    "║  {taped_mark(plan.shapes, crossing, "bottom", 0, 1)}",
+    "═  {taped_mark(plan.shapes, crossing, "left", -1, 0)}",
+    "═  {taped_mark(plan.shapes, crossing, "right", 1, 0)}",
   ]
 }

@@ -81,3 +81,4 @@ corridor = [
 sheet = sheet_for("straight", 3600, 20, corridor)
 assert "20005 from the top wall, 19995 from the doorway's bottom edge" in sheet
 assert "Cut 1002 touches both" in sheet
+assert "║  0 from the doorway's left edge, 100 from the doorway's bottom edge" in sheet
