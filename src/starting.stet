@@ -242,13 +242,74 @@ pub fn side_for(end: Side) -> Side {
   if end is :top | :bottom { :left } else { :top }
 }
 
+// Whether what's named is really there, at that distance, over floor and past no wall's face.
+spec fn is_taped(site: Site, from: Point, side: Side, distance: Distance) -> Bool {
+  last = last_step(side, distance.length)
+  distance.length >= 0
+    and is_landmark(site, distance.landmark, from.toward(side, last), side)
+    and every step in 0..last {
+      site.floor.has(from.toward(side, step))
+        and not is_landmark(site, :wall, from.toward(side, step), side)
+    }
+}
+
+proof fn step_of_tape(site: Site, from: Point, side: Side, whole: Distance, step: Int) {
+  require is_taped(site, from, side, whole) and 0 <= step < last_step(side, whole.length)
+
+  claim site.floor.has(from.toward(side, step))
+  claim not is_landmark(site, :wall, from.toward(side, step), side)
+}
+
+// A tape that starts part of the way along another starts on the floor, and ends where that does.
+proof fn rest_of_tape(site: Site, from: Point, side: Side, whole: Distance, walked: Int) {
+  require site.floor.has(from) and is_taped(site, from, side, whole)
+  require walked == 0 or 0 < walked < last_step(side, whole.length)
+
+  spec start = from.toward(side, walked)
+  claim site.floor.has(start)
+  claim is_taped(site, start, side, Distance { ..whole, length: whole.length - walked })
+
+  prove every step in 0..last_step(side, whole.length) - walked {
+    site.floor.has(start.toward(side, step))
+      and not is_landmark(site, :wall, start.toward(side, step), side)
+  } by {
+    step_of_tape(site, from, side, whole, walked + step)
+  }
+}
+
 // Returns the mark near one end of a starting line.
 pub fn chalk_mark(site: Site, crossing: Point, end: Side) -> ChalkMark {
   require site.floor.has(crossing)
 
+  // It's on the line, and on the floor.
+  claim if end is :top | :bottom {
+    result.point.x == crossing.x
+  } else {
+    result.point.y == crossing.y
+  }
+
+  claim site.floor.has(result.point)
+
+  // It's 100 in from where the crossing's distance stops, unless the crossing is nearer than that.
+  spec length = measure(site, crossing, end).length
+  claim result.point == crossing.toward(end, max(length - 100, 0))
+  claim result.from_end.length == min(length, 100)
+
+  // A tape from the mark finds what's named, both ways.
+  claim is_taped(site, result.point, end, result.from_end)
+  claim is_taped(
+    site,
+    result.point,
+    if end is :top | :bottom { :left } else { :top },
+    result.from_side,
+  )
+
   to_end = measure(site, crossing, end)
   from_end = Distance { ..to_end, length: min(to_end.length, mark_inset) }
-  point = crossing.toward(end, to_end.length - from_end.length)
+  walked = to_end.length - from_end.length
+  point = crossing.toward(end, walked)
+
+  proof rest_of_tape(site, crossing, end, to_end, walked)
 
   // The wall that's beside the crossing may not reach this far, so the tape starts at the mark.
   ChalkMark { point, from_side: measure(site, point, side_for(end)), from_end }
