@@ -1,5 +1,5 @@
 # Floor tile layout shifter
-Slide and turn a tile pattern under a room's outline to get rid of slivers, see which offcuts can be used elsewhere, and print the starting lines, a numbered cut list and the boxes to buy. It's a full-screen terminal program, which needs 80 by 24 characters and shows more in a larger window.
+Slide and turn a tile pattern under a room's outline to get rid of slivers, see which offcuts can be used elsewhere, and print the starting lines and their chalk marks, a numbered cut list and the boxes to buy. It's a full-screen terminal program, which needs 80 by 24 characters and shows more in a larger window.
 
     stet build                     # writes tmp/main
     tmp/main bath.json             # opens the plan, or a sample bathroom if there's no such file
@@ -8,6 +8,8 @@ Slide and turn a tile pattern under a room's outline to get rid of slivers, see 
 The plan is saved as it changes, in floor.json if you name no file. To try it, press `s` and Enter to get rid of the sample's 12 slivers, and then `4` and `p` to print its sheet.
 
 A floor needs room to move, so a new plan leaves a gap of 6 mm at every wall, and the sheet says how much edge foam to buy for it. A plan that was saved before there were gaps opens with none. For a break across the floor, add a strip. The picture shows both as ╳, though the gap at walls only when it's wide enough to see. The cuts are listed as they're really laid, and the starting lines are still measured from the real walls.
+
+The sheet lists two marks to snap each starting line between, 100 mm in from its ends, or at the crossing if that's nearer to an end. Measure both of a row's distances at the mark itself. Where a wall steps in or out, a line's two marks are at different distances from it.
 
 If the file is changed elsewhere, as by a second window, it's left alone, and the screen says "Not saved: the file was changed elsewhere". You can go on working, and quitting then prints your plan and exits with 1. Windows on one machine take turns, so of two that save at the same instant, one gets that warning. But what an editor, another program or another machine writes in the instant between a save's last look at the file and its replacing it can be lost.
 
@@ -31,6 +33,7 @@ These hold for every plan, with its own room, gaps, tile, saw, fixtures and sliv
 - **Suggestions.** Each only slides the present pattern, by as much as it says. Taking it leaves fewer slivers showing, or as many and a wider narrowest cut, or no cut showing at all. That they're nearby, and that no nearby slide only across or only down beats them, is only tested.
 - **Starting lines.** There are lines whenever any piece is cut. They cross at the top left corner of one of the pattern's tiles, or at the left end of a cut's top row, and the first tile is then the one that the cut is part of. Choosing the nearest corner is only tested, and so is that a floor with only whole tiles gets lines.
 - **Distances.** From the crossing, each distance runs over floor to the first wall's face on that side. A face that has a doorway in it counts just if some wall really stands in line with it, with only floor on the way there. A distance is from a doorway's edge just if the floor ends in a doorway before any such face.
+- **Chalk marks.** The mark for each end of a line is in line with the crossing, and on the floor. It's 100 in from where that side's distance stops, or is the crossing if that's nearer than 100. Both of its distances hold from the mark itself, by the rules for distances. Listing all four whenever there are lines is only tested.
 - **Saving.** The only way that a file is written is by Stet's replace-if-unchanged, and only after the file was found missing, or holding the bytes that this window has on record as its own. Keeping that record, and the warning, are only tested.
 
 ## What's checked as it runs
@@ -39,7 +42,7 @@ These hold for every plan, with its own room, gaps, tile, saw, fixtures and sliv
 - Every piece fits in a whole tile, and the starting lines cross on the floor.
 
 ## What's only tested
-- **The sheet** is read back from its printed words, for small generated rooms in every pattern and turn, with and without gaps. Its pieces are notched and laid as listed, and each square millimeter of the floor is looked at. Its tiles are sawn as the Tile column and OFFCUTS say, its first tiles are laid and repeated over the whole floor, its crossing is compared with every other corner, its distances are taped and its areas, boxes and foam are counted. A few sheets are also worked out by hand.
+- **The sheet** is read back from its printed words, for small generated rooms in every pattern and turn, with and without gaps. Its pieces are notched and laid as listed, and each square millimeter of the floor is looked at. Its tiles are sawn as the Tile column and OFFCUTS say, its first tiles are laid and repeated over the whole floor, its crossing is compared with every other corner, its distances and chalk marks are taped, and its areas, boxes and foam are counted. The marks are also taped in rooms ten times as large. A few sheets are also worked out by hand.
 - **The picture** has a mark within one character of every thin millimeter of a sliver that shows, in such rooms at many scales. Each number in it is whole, and is on its own cut. Lines that start from a piece are drawn through its corner. A strip always shows, and covers no wall, line, sliver or number. A character that's all gap is drawn as gap.
 - **Saving** is tried with two windows on one simulated disk, in generated orders and at the same instant, while the file is deleted and rewritten. It's also tried with a disk that fails at each step of a save.
 - **The rest of the screen,** the keys and the forms have examples and generated tests. Two scripts run the built program, through a whole job and on the largest floors.
