@@ -23,23 +23,25 @@ If the file is changed elsewhere, as by a second window, it's left alone, and th
 `+` and `-` choose steps of 1, 10 or 100 mm. `z` zooms, and `h` `j` `k` `l` then look around. `u` undoes, and `q` quits.
 
 ## What's proved
-These hold for every plan, with its own room, gaps, tile, saw, fixtures and sliver width. They're about what the program works out. Putting that on the screen and the sheet is only tested, and so is that it never panics.
+These hold for every plan, and are about what the program works out from it. Reading the plan from your keys or a file is only tested. So is putting the answers on the screen, in the pictures and on the sheet, and so is that the program never crashes.
 
 - **Cover.** The floor is exactly what's drawn. Each pattern's tiles, with their grout, leave nothing bare, and have at least the grout's width between any two. Where a tile can't be laid whole, one piece covers each millimeter of floor under it that isn't gap, and no piece lies anywhere else. That each piece holds together is only tested, and so is that a pattern looks as it's named.
-- **Gaps.** The floor that's left to tile is exactly the floor that's further than the gap from every edge, and under no strip. No cut piece lies in a gap, and the starting lines don't cross in one. Counting the whole tiles and the grout on that floor is checked as it runs, and the length of foam is only tested.
-- **Sawing.** A cut's overall size is the smallest rectangle that holds its piece. Every cut is sawn exactly once, at that size, from a tile of the chosen size. The pieces from one tile lie inside it, with the saw's width between any two. Each keeps its grain, and its factory edges unless that's turned off, and no tile is sawn for nothing. Parting the pieces by cuts that go right through is only tested.
-- **Boxes.** Given the count of whole tiles, they hold those, the sawn ones and the spares on top, and one box fewer wouldn't.
-- **Slivers.** A piece is a sliver just if it measures less than the chosen width, and less than its tile, somewhere across, down or at a slant between two notches. It's discounted just if tubs and fixtures hide all such places. The counts of slivers and the narrowest cut that shows follow the same rule. Marking them in the picture is only tested.
-- **Suggestions.** Each only slides the present pattern, by as much as it says. Taking it leaves fewer slivers showing, or as many and a wider narrowest cut, or no cut showing at all. That they're nearby, and that no nearby slide only across or only down beats them, is only tested.
-- **Starting lines.** There are lines whenever any piece is cut. They cross at the top left corner of one of the pattern's tiles, or at the left end of a cut's top row, and the first tile is then the one that the cut is part of. Choosing the nearest corner is only tested, and so is that a floor with only whole tiles gets lines.
-- **Distances.** From the crossing, each distance runs over floor to the first wall's face on that side. A face that has a doorway in it counts just if some wall really stands in line with it, with only floor on the way there. A distance is from a doorway's edge just if the floor ends in a doorway before any such face.
-- **Chalk marks.** The mark for each end of a line is in line with the crossing, and on the floor. It's 100 in from where that side's distance stops, or is the crossing if that's nearer than 100. Both of its distances hold from the mark itself, by the rules for distances. Listing all four whenever there are lines is only tested.
-- **Saving.** The only way that a file is written is by Stet's replace-if-unchanged, and only after the file was found missing, or holding the bytes that this window has on record as its own. Keeping that record, and the warning, are only tested.
+- **Gaps.** The floor that's left to tile is exactly the floor that's further than the gap from every edge, and under no strip. No cut piece lies in a gap, and the starting lines don't cross in one. The length of foam is only tested.
+- **Sawing.** A cut's overall size is the smallest rectangle that holds its piece. Every cut is sawn exactly once, at that size, from a tile of the chosen size, and every sawn tile gives at least one piece. The pieces from one tile lie inside it, with the saw's width between any two. Each keeps its grain, and its factory edges unless that's turned off. That offcuts get reused is only tested, and so is that the pieces can be parted by sawing right through.
+- **Boxes.** They hold the whole tiles, the sawn ones and the spares on top, and one box fewer wouldn't. The count of whole tiles isn't proved, but is checked in every layout.
+- **Slivers.** A piece is a sliver exactly when some part of it is narrower than both the chosen width and its uncut tile. It's measured across, down, and at a slant between two notches. A sliver is discounted exactly when tubs and fixtures hide all such parts. The counts of slivers and the narrowest cut that shows follow the same rule.
+- **Suggestions.** Each only slides the present pattern, by as much as it says. That it's better is checked each time, as described below. Finding suggestions is only tested: that they're nearby, and that the best of them is as good as any nearby slide that's only across or only down.
+- **Starting lines.** There are lines whenever any piece is cut. They cross on the floor, at the top left corner of one of the pattern's tiles, or at the left end of a cut piece's topmost edge. The sheet's first tile is that tile, or the one that the piece is part of. Choosing the corner is only tested, and so is that a floor with only whole tiles gets lines.
+- **Distances.** Each runs from the crossing, over floor, to the first wall on that side. At a doorway it stops in line with the wall, as long as some wall really stands in that line, with only floor on the way there. Otherwise it goes on, and if the floor ends in the doorway, it's given from the doorway's edge.
+- **Chalk marks.** The mark for each end of a line is on that line and on the floor. It's 100 mm in from where that side's distance stops, or is the crossing if that's nearer than 100. Both of its distances are right when measured from the mark itself, in the same way as from the crossing. Listing all four marks is only tested. Nothing keeps a line's two marks apart: on a very short line they can be the same point.
+- **Saving.** A save writes only after finding the file missing, or holding what this window remembers as its own, and it looks again just before replacing it. The rest is only tested: that the window remembers rightly, that your latest plan gets into the file, and that you're warned if it doesn't. REVIEWS.md has a case where it doesn't, with no warning, after a disk error and an undo.
 
 ## What's checked as it runs
+If one of these checks fails, the program stops rather than give a wrong answer.
+
 - In every layout, the areas of the whole tiles, the pieces and the grout add up to that of the floor less its gaps. That checks the count of whole tiles.
-- Each suggestion is laid out in full, and has to score as it did in the search. The proof that it's better relies on that check.
-- Every piece fits in a whole tile, and the starting lines cross on the floor.
+- Each suggestion is laid out in full, and has to score as it did in the search. Given that, it's proved to leave fewer slivers showing, or as many and a wider narrowest cut, or no cut showing at all.
+- Every piece fits in a whole tile.
 
 ## What's only tested
 - **The sheet** is read back from its printed words, for small generated rooms in every pattern and turn, with and without gaps. Its pieces are notched and laid as listed, and each square millimeter of the floor is looked at. Its tiles are sawn as the Tile column and OFFCUTS say, its first tiles are laid and repeated over the whole floor, its crossing is compared with every other corner, its distances and chalk marks are taped, and its areas, boxes and foam are counted. The marks are also taped in rooms ten times as large. A few sheets are also worked out by hand.
