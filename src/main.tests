@@ -3,6 +3,7 @@ import sockets { FakeSignals }
 import system { FakeDisk, FakeEnv, FakeLog, FakeStdin, FakeStdout }
 import tasks
 import unix { FakeTerminal }
+import extra/tui
 import ./pattern { Pattern }
 
 with Env = FakeEnv.new(),
@@ -113,6 +114,46 @@ test "a save that fails at any point is tried again, and isn't taken for another
   expect main() == 0 and not Stdout.out.contains("elsewhere")
   if changes == 20 { expect not Fs.failing_changes.is_empty() }  // So no change was left out.
   expect load("floor.json")?.pattern.style == :thirds
+}
+
+// A save's last step, after the file has been replaced, is to sync its folder.
+const changes_before_last_sync = 5
+
+// Removes the room from a saved copy of the sample, undoes that and quits. Returns the exit code,
+// and whether the warning was showing before the undo, and before quitting.
+fn remove_and_undo(failing_syncs: Size) -> (u8, (Bool, Bool)) {
+  run_as_written()
+  io.save("floor.json", to_json(Plan.sample()))
+  Fs.failing_changes = List.filled(failing_syncs, changes_before_last_sync)
+  Stdin.after(1s, "2x")
+  Stdin.after(1400ms, "u")
+  Stdin.after(4s, "q")
+  tasks.all(
+    () => main(),
+    () => {
+      _ = tasks.sleep(1350ms)
+      expect load("floor.json")?.shapes.size == 3
+      was_warned = is_warned()
+      _ = tasks.sleep(2s)
+      (was_warned, is_warned())
+    },
+  )
+}
+
+fn is_warned() -> Bool {
+  var pane = tui.Pane.new(80, 24, 0)
+  _ = pane.push(Stdout.out)
+  pane.frame(0).text().contains("Not saved")
+}
+
+test "an undo that can't be saved keeps the warning, and the plan is printed" {
+  expect remove_and_undo(100) == (1, (true, true))
+  expect Stdout.out.contains(to_json(Plan.sample()))
+}
+
+test "an undo is saved over a change that reached the file, though its save failed" {
+  expect remove_and_undo(1) == (0, (true, false))
+  expect load("floor.json") == Plan.sample() and not Stdout.out.contains(`"shapes"`)
 }
 
 test "a file that isn't a valid plan is left alone" {
