@@ -143,8 +143,18 @@ test "a plan from before there were gaps has none until one is typed" with scena
   })
 }
 
+fn holds(file: Text?, plan: Plan) -> Bool { file is some(text) and json.decode<Plan>(text) == plan }
+
 // `known` is what the window last read or wrote, and `saved` is the plan that it had then.
-data Window { process: HostProcess, plan: Plan, past: List<Plan> = [], saved: Plan, known: Text? }
+data Window {
+  process: HostProcess,
+  plan: Plan,
+  past: List<Plan> = [],
+  saved: Plan,
+  known: Text?,
+  has_changed_file: Bool = false,
+  is_warned: Bool = false,
+}
 
 fn Window.new() -> Window {
   known = read_file("floor.json")
@@ -152,7 +162,14 @@ fn Window.new() -> Window {
   Window { process: open_window(), plan, saved: plan, known }
 }
 
-fn Window.is_behind(self) -> Bool { @plan != @saved }
+fn Window.try_to_save(edit self, edit file: Text?) {
+  is_behind = @plan != @saved or (@has_changed_file and not holds(file, @plan))
+  @is_warned = is_behind and file is not none and file != @known
+  if is_behind and not @is_warned {
+    file = to_json(@plan)
+    (@saved, @known, @has_changed_file) = (@plan, file, true)
+  }
+}
 
 // What ought to be in the file and in each of two windows.
 data Model { file: Text?, windows: List<Window> }
@@ -162,10 +179,7 @@ fn Model.after_saves(self, first: Size) -> Model {
   var model = copy self
   for turn in first..first + 4 {
     edit window = model.windows[turn % 2]
-    if window.is_behind() and (model.file is none or model.file == window.known) {
-      model.file = to_json(window.plan)
-      (window.saved, window.known) = (window.plan, model.file)
-    }
+    if window.plan != window.saved or window.is_warned { window.try_to_save(edit model.file) }
   }
 
   model
@@ -173,7 +187,7 @@ fn Model.after_saves(self, first: Size) -> Model {
 
 fn Model.is_what_happened(self) -> Bool {
   read_file("floor.json") == @file and @windows.all(window => {
-    screen_of(window.process).contains(changed_elsewhere) == window.is_behind()
+    screen_of(window.process).contains(changed_elsewhere) == window.is_warned
   })
 }
 
@@ -198,9 +212,10 @@ fn Model.take_step(edit self, step: Step) {
       if window.past.pop() is some(plan) { window.plan = plan }
     }
     :quit_and_open(at) => {
-      window = @windows[at]
-      expect quit(window.process) == Int(window.is_behind())
-      expect has_printed(window.process, window.plan) == window.is_behind()
+      edit window = @windows[at]
+      window.try_to_save(edit @file)
+      expect quit(window.process) == Int(window.is_warned)
+      expect has_printed(window.process, window.plan) == window.is_warned
       @windows[at] = Window()
     }
     :delete => if @file.take() is not none { remove_file("floor.json") }
@@ -224,10 +239,24 @@ test "a window saves just if the file is gone, or holds what it last read or wro
   steps: List<Step>,
 ) with scenarios {
   set_time_limit(120s)
+  check_steps(is_saved, steps.first_items(10))
+}
+
+test "a window that has saved looks at the file again before it quits quietly" with scenarios {
+  detours: List<List<Step>> = [[], [:slide_down(0), :undo(0)], [:undo(0)]]
+  elsewhere = each(Step.delete, :rewrite_the_same, :replace(true))
+  check_steps(true, [Step.slide_right(0), elsewhere] + each(detours) + [:quit_and_open(0)])
+}
+
+test "a window whose plan was respaced elsewhere still quits quietly" with scenarios {
+  check_steps(true, [:slide_right(0), :undo(0), :replace(true), :quit_and_open(0)])
+}
+
+fn check_steps(is_saved: Bool, steps: [Step]) {
   scenarios.run(main.main, autostart: false, () => {
     if is_saved { write_file("floor.json", to_json(Plan.sample())) }
     var model = Model { file: read_file("floor.json"), windows: [Window(), Window()] }
-    for step in steps.first_items(10) {
+    for step in steps {
       model.take_step(step)
       scenarios.wait(1s)
 
@@ -237,4 +266,70 @@ test "a window saves just if the file is gone, or holds what it last read or wro
       expect model.is_what_happened()
     }
   })
+}
+
+// A save makes six changes to the disk, and this many of them work.
+type Working = Int where 0 <= it <= 5
+
+type Mishap = slide | undo | fail_once(Working) | keep_failing(Working) | mend | delete | replace
+
+test "whatever befalls the file, a plan ends up in it or is printed, unless nothing was changed" (
+  is_saved: Bool,
+  mishaps: List<Mishap>,
+) with scenarios {
+  set_time_limit(120s)
+  check_ending(is_saved, mishaps.first_items(10))
+}
+
+test "a change is undone after its save has failed at any step, and whatever follows"
+    with scenarios {
+  working = each(0..=5)
+  failure = each(Mishap.fail_once(working), Mishap.keep_failing(working))
+  check_ending(each(false, true), [failure, :slide, each(Mishap.mend, :delete, :replace), :undo])
+}
+
+// This goes by what's seen of the file, and knows nothing of what a window remembers.
+fn check_ending(is_saved: Bool, mishaps: [Mishap]) {
+  scenarios.run(main.main, autostart: false, () => {
+    if is_saved { write_file("floor.json", to_json(Plan.sample())) }
+    window = open_window()
+    theirs = to_json(slid(Plan.sample(), 0, 10))
+    var slides = 0, has_changed_file = false, is_theirs = false, may_fail = false
+    for mishap in mishaps {
+      match mishap {
+        :slide => window.type_text(right)
+        :undo => window.type_text("u")
+        :fail_once(working) => fail_changes([working])
+        :keep_failing(working) => fail_changes(List.filled(100, working))
+        :mend => fail_changes([])
+        :delete => if read_file("floor.json") is not none { remove_file("floor.json") }
+        :replace => write_file("floor.json", theirs)
+      }
+
+      slides = max(slides + Int(mishap is :slide) - Int(mishap is :undo), 0)
+      if mishap is :fail_once(_) | :keep_failing(_) | :mend { may_fail = mishap is not :mend }
+      if mishap is :delete | :replace { is_theirs = mishap is :replace }
+
+      // That's time for one try at saving, so an undo can come before the next.
+      before = read_file("floor.json")
+      scenarios.wait(300ms)
+      if read_file("floor.json") != before { has_changed_file = true }
+    }
+
+    plan = slid(Plan.sample(), 10 * slides, 0)
+    exit_code = quit(window)
+    file = read_file("floor.json")
+    expect exit_code == Int(has_printed(window, plan))
+    if is_theirs { expect file == theirs }
+    if slides == 0 and not has_changed_file {
+      expect exit_code == 0
+    } else {
+      expect exit_code == 1 or holds(file, plan)
+      if not is_theirs and not may_fail { expect exit_code == 0 }
+    }
+  })
+}
+
+fn fail_changes(working: [Int]) {
+  scenarios.main_host().edit_disk(disk => disk.failing_changes = copy working)
 }
