@@ -15,6 +15,7 @@
 9. No tile or grout comes nearer to a wall than my gap, or lies under a strip.
 10. Whenever I get starting lines, each has two marks, and they're on that line and on the floor.
 11. The marks change nothing about where the lines cross, what I cut or what I buy.
+12. When the program ends, my plan is in its file or is printed, unless I changed nothing.
 
 ## Other rules
 - Shapes apply in the order they were drawn, so a doorway opens an earlier wall, and a later wall closes it. Tubs and fixtures hide whatever they overlap.
@@ -54,4 +55,6 @@
 - Where a wall, a starting line or a sliver has a thin strip's character, the strip is drawn just beside that. A line that crosses it or a number may interrupt it, and if that leaves none of it, it gets the nearest free character. No name is written over it. On the Room and Offcuts screens, the highlight of a selection may replace a ╳.
 - Nothing is written until the plan changes. A file that isn't a valid plan is refused and left alone. If the plan can't be saved at the end, it's printed.
 - A save leaves the file alone if it no longer holds what this window last read or wrote, or has appeared since the window found none. Bytes are compared, so the same plan with other spacing is a change. A file that was deleted is written again at the next save.
-- A window that can't save keeps trying, and its warning goes once it has saved, or its changes are undone. A window with nothing to save quits quietly, whatever the file holds.
+- A window that can't save keeps trying, and its warning goes once it has saved. If it has never changed the file, undoing its changes also ends the warning, and it then quits quietly, whatever the file holds.
+- A save that fails has changed the file, unless that's then seen to be as it was. The plan is unsaved until a later save succeeds, even if it's undone.
+- A window that has changed the file looks at it again when it quits. If the file was deleted, it's written again. If another plan was saved there, that's left alone, and the window prints its own and exits with 1.

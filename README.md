@@ -11,7 +11,7 @@ A floor needs room to move, so a new plan leaves a gap of 6 mm at every wall, an
 
 The sheet lists two marks to snap each starting line between, 100 mm in from its ends, or at the crossing if that's nearer to an end. Measure both of a row's distances at the mark itself. Where a wall steps in or out, a line's two marks are at different distances from it.
 
-If the file is changed elsewhere, as by a second window, it's left alone, and the screen says "Not saved: the file was changed elsewhere". You can go on working, and quitting then prints your plan and exits with 1. Windows on one machine take turns, so of two that save at the same instant, one gets that warning. But what an editor, another program or another machine writes in the instant between a save's last look at the file and its replacing it can be lost.
+If the file is changed elsewhere, as by a second window, it's left alone, and the screen says "Not saved: the file was changed elsewhere". You can go on working, and quitting then prints your plan and exits with 1. So does quitting a window whose saved plan has since been replaced by another. Windows on one machine take turns, so of two that save at the same instant, one gets that warning. But what an editor, another program or another machine writes in the instant between a save's last look at the file and its replacing it can be lost.
 
 | Screen | Keys |
 |-|-|
@@ -34,7 +34,7 @@ These hold for every plan, and are about what the program works out from it. Rea
 - **Starting lines.** There are lines whenever any piece is cut. They cross on the floor, at the top left corner of one of the pattern's tiles, or at the left end of a cut piece's topmost edge. The sheet's first tile is that tile, or the one that the piece is part of. Choosing the corner is only tested, and so is that a floor with only whole tiles gets lines.
 - **Distances.** Each runs from the crossing, over floor, to the first wall on that side. At a doorway it stops in line with the wall, as long as some wall really stands in that line, with only floor on the way there. Otherwise it goes on, and if the floor ends in the doorway, it's given from the doorway's edge.
 - **Chalk marks.** The mark for each end of a line is on that line and on the floor. It's 100 mm in from where that side's distance stops, or is the crossing if that's nearer than 100. Both of its distances are right when measured from the mark itself, in the same way as from the crossing. Listing all four marks is only tested. Nothing keeps a line's two marks apart: on a very short line they can be the same point.
-- **Saving.** A save writes only after finding the file missing, or holding what this window remembers as its own, and it looks again just before replacing it. The rest is only tested: that the window remembers rightly, that your latest plan gets into the file, and that you're warned if it doesn't. REVIEWS.md has a case where it doesn't, with no warning, after a disk error and an undo.
+- **Saving.** A save writes only after finding the file missing, or holding what this window remembers as its own, and it looks again just before replacing it. The rest is only tested: that the window remembers rightly, that your latest plan gets into the file, and that you're warned if it doesn't.
 
 ## What's checked as it runs
 If one of these checks fails, the program stops rather than give a wrong answer.
@@ -46,7 +46,7 @@ If one of these checks fails, the program stops rather than give a wrong answer.
 ## What's only tested
 - **The sheet** is read back from its printed words, for small generated rooms in every pattern and turn, with and without gaps. Its pieces are notched and laid as listed, and each square millimeter of the floor is looked at. Its tiles are sawn as the Tile column and OFFCUTS say, its first tiles are laid and repeated over the whole floor, its crossing is compared with every other corner, its distances and chalk marks are taped, and its areas, boxes and foam are counted. The marks are also taped in rooms ten times as large. A few sheets are also worked out by hand.
 - **The picture** has a mark within one character of every thin millimeter of a sliver that shows, in such rooms at many scales. Each number in it is whole, and is on its own cut. Lines that start from a piece are drawn through its corner. A strip always shows, and covers no wall, line, sliver or number. A character that's all gap is drawn as gap.
-- **Saving** is tried with two windows on one simulated disk, in generated orders and at the same instant, while the file is deleted and rewritten. It's also tried with a disk that fails at each step of a save.
+- **Saving** is tried with two windows on one simulated disk, in generated orders and at the same instant, while the file is deleted and rewritten. It's also tried with a disk that fails at each step of a save, mixed with undos, and each run has to end with the plan in its file or printed.
 - **The rest of the screen,** the keys and the forms have examples and generated tests. Two scripts run the built program, through a whole job and on the largest floors.
 
 Reusing offcuts and suggesting offsets are quick searches, which may miss the very best answer.

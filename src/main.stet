@@ -31,10 +31,17 @@ const save_interval = 250ms
 
 type Failure { message: LogLine }
 
-// `saved` is the plan as it was opened or last saved, and `contents` is what the file held then, if
-// there was one. `attempted` is from a save that has failed since. It may be in the file all the
-// same, as when only the last sync failed, and mustn't be taken for another window's work.
-type State { app: App, saved: Plan, contents: List<u8>?, attempted: List<u8>? = none }
+type State {
+  app: App,
+  // The plan as it was opened or last saved, or none if a save that failed has replaced it since.
+  saved: Plan?,
+  // What the file held then, if there was one.
+  contents: List<u8>?,
+  // What that failed save wrote. It may be in the file all the same, as when only the last sync
+  // failed, and mustn't be taken for another window's work.
+  attempted: List<u8>? = none,
+  has_changed_file: Bool = false,
+}
 
 // Returns none if there's no such file.
 fn read(path: Path) -> List<u8>? {
@@ -51,29 +58,45 @@ fn from_json(bytes: [u8]) -> Plan {
   }
 }
 
+fn is_json_for(bytes: [u8], plan: Plan) -> Bool {
+  (from_json(bytes) == plan) catch _ { false }
+}
+
 pub fn to_json(plan: Plan) -> Text { json.pretty(json.encode(plan)) + "\n" }
 
-// Fails with `changed`, and leaves the file alone, if it holds anything but this window's own.
+// It's false if the file can't be read, since it may then hold anything.
+fn is_unchanged(path: Path, since: file_changes.Snapshot) -> Bool {
+  (file_changes.snapshot(path).bytes == since.bytes) catch _ { false }
+}
+
+// If this succeeds, the file holds the plan, or else this window has changed neither of them. It
+// fails with `changed`, and leaves the file alone, if that holds anything but this window's own.
 fn save_changes(path: Path, edit state: State) {
   claim never uses files except [file_changes.snapshot, file_changes.Snapshot.replace_if_unchanged]
   claim before file_changes.Snapshot.replace_if_unchanged(found, _, _, _) {
     found.bytes is none or found.bytes == old state.contents or found.bytes == old state.attempted
   }
 
-  if state.app.job.plan == state.saved { return }
+  plan = state.app.job.plan
+  if plan == state.saved and not state.has_changed_file { return }
   found = file_changes.snapshot(path)
+  if plan == state.saved and found.bytes is some(held) and is_json_for(held, plan) { return }
   if found.bytes is not none and found.bytes != state.contents {
     if found.bytes != state.attempted { fail io.error(path, :changed) }
     state.contents = found.bytes
   }
 
-  bytes = to_json(state.app.job.plan).into_bytes()
+  bytes = to_json(plan).into_bytes()
   found.replace_if_unchanged(path, bytes) catch e {
-    if e.reason is not :changed { state.attempted = bytes }
+    if e.reason is not :changed and not is_unchanged(path, found) {
+      (state.saved, state.attempted, state.has_changed_file) = (none, bytes, true)
+    }
+
     fail e
   }
 
-  (state.saved, state.contents, state.attempted) = (state.app.job.plan, bytes, none)
+  (state.saved, state.contents, state.attempted) = (plan, bytes, none)
+  state.has_changed_file = true
 }
 
 fn why_not_saved(e: io.Error) -> LogLine {
