@@ -13,6 +13,7 @@ import termios
 import time
 
 RIGHT = "\x1b[C"
+DOWN = "\x1b[B"
 CLOSE = "close the terminal"
 
 
@@ -47,6 +48,14 @@ STEPPED = [
     shape("tub", 0, 0, 750, 1700),
     *(shape("wall", 0, 1840 - 10 * i, 1000 - 10 * i, 10) for i in range(100)),
 ]
+
+# The largest floor, with strips. Laying it out in mosaic takes about 9 seconds.
+BAYS = [
+    shape("room", -20_000, -20_000, 40_000, 40_000),
+    *(shape("strip", at, -20_000, 10, 40_000) for at in range(-16_000, 4000, 4000)),
+    *(shape("strip", -20_000, at, 40_000, 10) for at in range(-16_000, 4000, 4000)),
+]
+
 THEIRS = plan_for(STEPPED[:1])
 
 
@@ -100,20 +109,37 @@ class Window:
         os.waitpid(self.pid, 0)
 
 
-for how in [CLOSE, signal.SIGTERM]:
-    window = Window(plan_for(STEPPED))
+def check(how, shapes, keys, side=1200, is_changed_elsewhere=False, wait=1):
+    """Slides the pattern, types keys that keep the program busy, and stops it. The plan then has
+    tiles of this side. Returns how many seconds the program took to end."""
+    window = Window(plan_for(shapes))
+    if is_changed_elsewhere:
+        window.write(THEIRS)
     window.press(RIGHT)
+    window.wait_for("Not saved" if is_changed_elsewhere else "10, 0")
     time.sleep(0.15)
-    window.press("s")
-    time.sleep(3)
+    window.press(keys)
+    time.sleep(wait)
+    stopped_at = time.monotonic()
     window.stop(how)
-    assert window.saved() == plan_for(STEPPED, start_x=10), f"the slide is lost: {how}"
 
-window = Window(plan_for(STEPPED))
-window.write(THEIRS)
-window.press(RIGHT)
-window.wait_for("Not saved")
-window.press("s")
-time.sleep(3)
-window.stop(signal.SIGTERM)
-assert window.printed() == plan_for(STEPPED, start_x=10) and window.saved() == THEIRS
+    mine = plan_for(shapes, side, start_x=10)
+    right = (THEIRS, mine) if is_changed_elsewhere else (mine, None)
+    assert (window.saved(), window.printed()) == right, f"the plan is lost: {keys!r}, {how!r}"
+    return time.monotonic() - stopped_at
+
+
+check(CLOSE, STEPPED, "s", wait=3)
+check(signal.SIGTERM, STEPPED, "s", wait=3)
+check(signal.SIGTERM, STEPPED, "s", is_changed_elsewhere=True, wait=3)
+
+# The search is given up, since whatever sent a signal may not wait for long.
+for how in [signal.SIGTERM, signal.SIGHUP, signal.SIGINT, signal.SIGQUIT]:
+    assert check(how, STEPPED, "s") < 5
+    assert check(how, STEPPED, "s", is_changed_elsewhere=True) < 5
+
+# These keys were meant for the suggestions, and mustn't slide the pattern.
+assert check(CLOSE, STEPPED, f"s{DOWN}\r") < 5
+
+check(CLOSE, BAYS, "e20\t20\r", side=20)
+check(signal.SIGTERM, BAYS, "e20\t20\r", side=20, is_changed_elsewhere=True)
