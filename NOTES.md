@@ -58,3 +58,4 @@
 - A window that can't save keeps trying, and its warning goes once it has saved. If it has never changed the file, undoing its changes also ends the warning, and it then quits quietly, whatever the file holds.
 - A save that fails has changed the file, unless that's then seen to be as it was. The plan is unsaved until a later save succeeds, even if it's undone.
 - A window that has changed the file looks at it again when it quits. If the file was deleted, it's written again. If another plan was saved there, that's left alone, and the window prints its own and exits with 1.
+- A signal or a closed terminal gives up a search for suggestions, and drops any keys that are still waiting. A layout that's under way is finished, however long that takes, so that its change is saved or printed too.

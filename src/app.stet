@@ -1,4 +1,5 @@
 // The state of the interface, and what the tiler can do to it. It knows nothing about the screen.
+import cores
 import ./form { Form }
 import ./geometry { Rect }
 import ./job { Job }
@@ -108,8 +109,9 @@ pub fn App.next_style(edit self) {
   @set_pattern(Pattern { ..@job.plan.pattern, style })
 }
 
+// The search can be long, so it runs on another thread, and is given up if the program is stopped.
 pub fn App.suggest(edit self) {
-  @suggestions = suggest.suggestions(@job)
+  @suggestions = cores.compute(() => suggest.suggestions(@job)) else return
   @previewed = 0
   if @suggestions.is_empty() { @notice = "No better offset was found nearby." }
 }

@@ -25,8 +25,9 @@ Options is cli.Cli { file as "FILE" }
 // No file is written except by `save_changes`, which looks at what it holds first.
 claim never uses files except [io.read, save_changes]
 
-// How long the program has to finish after a signal such as SIGTERM.
-const time_to_stop = 5s
+// How long the program has to finish after a signal such as SIGTERM. A large floor may still be
+// being laid out, and any limit could end the program before it has saved or printed the plan.
+const time_to_stop = forever
 const save_interval = 250ms
 
 type Failure { message: LogLine }

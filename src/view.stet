@@ -1,4 +1,5 @@
 // What the screen shows, and what each key does.
+import tasks
 import extra/term_ui as ui
 import extra/tui { Key, Run, Style }
 import ./app { App, Screen }
@@ -17,10 +18,12 @@ const warning = Style { color: :red, bold: true }
 const arrows: List<(Key, Int, Int)> = [(:left, -1, 0), (:right, 1, 0), (:up, 0, -1), (:down, 0, 1)]
 
 pub fn show(edit app: App) {
-  // A notice lasts until the next key.
   ui.intercept_keys(_ => {
-    app.notice.clear()
-    false
+    app.notice.clear()  // It lasts until the next key.
+
+    // Once the program is stopped, keys that were typed ahead are dropped. They may have been meant
+    // for the suggestions of a search that was given up.
+    tasks.is_canceled()
   })
 
   screen_tabs(edit app)
