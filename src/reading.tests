@@ -1,4 +1,5 @@
 // Reads a printed sheet back, as the tiler would. It knows nothing of the job but those words.
+import ./bands { Way }
 import ./geometry { Point, Rect }
 
 // Returns the lines from just after one heading to just before the next.
@@ -50,8 +51,8 @@ pub fn listed_cuts(sheet: Str) -> List<ListedCut> {
   cuts
 }
 
-// `area` is on the tile, as that lies on the saw.
-pub data SawnPiece { tile: Int, cut: Int, area: Rect, degrees: Int }
+// `area` is on the tile, as that lies on the saw. `first` is the way to saw first, if it's given.
+pub data SawnPiece { tile: Int, cut: Int, area: Rect, first: Way?, degrees: Int }
 
 pub fn sawn_pieces(sheet: Str) -> List<SawnPiece> {
   var pieces = List<SawnPiece>()
@@ -61,7 +62,8 @@ pub fn sawn_pieces(sheet: Str) -> List<SawnPiece> {
     if not row.ends_with("° from how it's laid") { numbers.push(0) }
     if numbers.size == 6 { numbers.insert(0, pieces[pieces.size - 1].tile) }
     [tile, cut, across, down, x, y, degrees] = numbers else panic("can't read {row}")
-    pieces.push(SawnPiece { tile, cut, area: Rect(x, y, across, down), degrees })
+    first = row.words().filter_map(word => Way.from_name(word)).first()
+    pieces.push(SawnPiece { tile, cut, area: Rect(x, y, across, down), first, degrees })
   }
 
   pieces

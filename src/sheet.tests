@@ -253,6 +253,25 @@ test "the sample bathroom can be sawn as the sheet says, in every pattern" {
   })
 }
 
+test "the sample's OFFCUTS say which way to saw first" {
+  pattern = Pattern { ..Plan.sample().pattern, start_x: -28, start_y: -35 }
+  text = sheet(Job(Plan { ..Plan.sample(), pattern }))
+  ways = Map.of(sawn_pieces(text), piece => (piece.cut, piece.first))
+  expect ways[6] == :down  // Sawing across would spoil cut 15.
+  expect [20, 19, 21].all(cut => ways[cut] == :across)
+  expect [8, 10, 15, 17].all(cut => ways[cut] == :down)
+  expect text.contains("Buy 5 boxes of 8.")
+}
+
+test "a piece is sawn across first if sawing down would spoil a later one" {
+  shapes = [shape(:room, 0, 0, 700, 250)]
+  text = sheet(Job(Plan { ..gapless, shapes, pattern: straight(600, 300, -200, -200) }))
+  pieces = sawn_pieces(text).filter(piece => piece.tile == 1)
+  expect pieces.map(piece => (piece.cut, piece.area.left, piece.area.top))
+    == [(3, 200, 0), (4, 303, 153), (2, 0, 200)]
+  expect pieces[0].first == :across
+}
+
 test "the boxes to buy hold the sheet's tiles and the spares, and one fewer wouldn't" (
   small: SmallPlan,
 ) {
