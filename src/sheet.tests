@@ -1,9 +1,12 @@
+import ./bands { Way }
 import ./cutting { Saw }
 import ./geometry { Rect }
 import ./measuring { slow_verdict }
 import ./pattern { Pattern, Style, Tile }
 import ./plan { Plan }
-import ./reading { ListedCut, first_tiles, listed_cuts, mark_rows, numbers_after, sawn_pieces }
+import ./reading {
+  ListedCut, SawnPiece, first_tiles, listed_cuts, mark_rows, numbers_after, sawn_pieces,
+}
 import ./room { Shape }
 import ./samples {
   SlabPlan, Small, SmallPattern, SmallPlan, SmallShape, enlarged, factory_edges, floor_points,
@@ -186,12 +189,42 @@ expect not can_be_parted(
   0,
 )
 
+// Saws one tile's pieces in their order, and each in its way, keeping every part that comes off.
+fn saw_as_listed(tile: Rect, pieces: [SawnPiece], kerf: Size) {
+  var parts: List<Rect> = [tile]
+  for piece in pieces {
+    area = piece.area
+    holder =
+      parts.find_where(part => part.contains(area)) else panic("cut {piece.cut} has been spoiled")
+    part = parts.remove(holder)
+    strip = if piece.first is some(:down) {
+      Rect { ..area, top: part.top, bottom: part.bottom }
+    } else {
+      Rect { ..area, left: part.left, right: part.right }
+    }
+
+    parts.append(part.minus(strip.grown(kerf)) + strip.minus(area.grown(kerf)))
+
+    // If it only needs sawing one way, out of its part or out of the tile, that's the way given.
+    for whole in [part, tile] {
+      needs_across = area.height() < whole.height()
+      needs_down = area.width() < whole.width()
+      if needs_across != needs_down {
+        expect piece.first == if needs_across { Way.across } else { Way.down }
+      }
+    }
+  }
+
+  expect pieces.all(piece => piece.first is not none)
+}
+
 // Follows the cut list's Tile column and the OFFCUTS table, with the tiles that TO BUY allows for.
 fn check_sawing(plan: Plan) {
   text = sheet(Job(plan))
   cuts = listed_cuts(text)
   sawn = sawn_pieces(text)
   tiles = numbers_after(text, "Tiles to cut")[0]
+  on_saw = Rect(0, 0, plan.pattern.tile.length, plan.pattern.tile.width)
   expect cuts.all(cut => 1 <= cut.tile <= tiles)
   if cuts.size == tiles {
     expect text.contains("None is reused.")
@@ -205,9 +238,9 @@ fn check_sawing(plan: Plan) {
     expect not listed.is_empty()
     expect pieces.map(piece => piece.cut).sorted() == if listed.size > 1 { listed } else { [] }
     expect can_be_parted(pieces.map(piece => piece.area), plan.saw.kerf)
+    saw_as_listed(on_saw, pieces, plan.saw.kerf)
   }
 
-  on_saw = Rect(0, 0, plan.pattern.tile.length, plan.pattern.tile.width)
   for piece in sawn {
     expect cuts[piece.cut - 1].tile == piece.tile and on_saw.contains(piece.area)
     expect piece.degrees is 0 | 90 | 180 | 270
