@@ -16,6 +16,7 @@
 10. Whenever I get starting lines, each has two marks, and they're on that line and on the floor.
 11. The marks change nothing about where the lines cross, what I cut or what I buy.
 12. When the program ends, my plan is in its file or is printed, unless I changed nothing.
+13. If I saw each tile in the order and the ways that the sheet gives, every piece comes out whole.
 
 ## Other rules
 - Shapes apply in the order they were drawn, so a doorway opens an earlier wall, and a later wall closes it. Tubs and fixtures hide whatever they overlap.
@@ -45,6 +46,7 @@
 - A hidden sliver is still cut and listed, but doesn't count against an offset.
 - Suggestions are within half a tile's length each way, and within 300 mm. They keep the pattern and its turn, and may take more tiles. No slide within that reach that's only across, or only down, is better.
 - A tile that a wall or a gap splits gives separate cuts. A notched piece takes up its whole rectangle on the saw, so what's removed from a notch isn't reused.
+- A piece that needs sawing only one way is given that way under "Saw first". If it needs both, it's given the way that leaves the largest offcut, or "across" on a tie. One that earlier cuts have already freed says "down" if it's as deep as the tile, and otherwise "across".
 - If any floor is gap, notches are listed in reading order, and one that's a rectangle is listed whole. With no gap, it may be listed in several parts.
 - The printed Floor line is always one line. On the Sheet screen, its gap goes on the next row if the line is over 78 characters.
 - A piece keeps its grain along the tile, unless the tile is square. Unless the tiler turns it off, it also has a factory edge wherever a whole tile in its place would.

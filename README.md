@@ -11,6 +11,8 @@ A floor needs room to move, so a new plan leaves a gap of 6 mm at every wall, an
 
 The sheet lists two marks to snap each starting line between, 100 mm in from its ends, or at the crossing if that's nearer to an end. Measure both of a row's distances at the mark itself. Where a wall steps in or out, a line's two marks are at different distances from it.
 
+OFFCUTS says which way to saw each piece first, as its tile lies on the saw. For "across", saw from left to right, above and below the piece as needed, right through the part of the tile that holds it. Then trim its other sides. "down" is the same from top to bottom.
+
 If the file is changed elsewhere, as by a second window, it's left alone, and the screen says "Not saved: the file was changed elsewhere". You can go on working, and quitting then prints your plan and exits with 1. So does quitting a window whose saved plan has since been replaced by another. Windows on one machine take turns, so of two that save at the same instant, one gets that warning. But what an editor, another program or another machine writes in the instant between a save's last look at the file and its replacing it can be lost.
 
 | Screen | Keys |
@@ -27,7 +29,7 @@ These hold for every plan, and are about what the program works out from it. Rea
 
 - **Cover.** The floor is exactly what's drawn. Each pattern's tiles, with their grout, leave nothing bare, and have at least the grout's width between any two. Where a tile can't be laid whole, one piece covers each millimeter of floor under it that isn't gap, and no piece lies anywhere else. That each piece holds together is only tested, and so is that a pattern looks as it's named.
 - **Gaps.** The floor that's left to tile is exactly the floor that's further than the gap from every edge, and under no strip. No cut piece lies in a gap, and the starting lines don't cross in one. The length of foam is only tested.
-- **Sawing.** A cut's overall size is the smallest rectangle that holds its piece. Every cut is sawn exactly once, at that size, from a tile of the chosen size, and every sawn tile gives at least one piece. The pieces from one tile lie inside it, with the saw's width between any two. Each keeps its grain, and its factory edges unless that's turned off. That offcuts get reused is only tested, and so is that the pieces can be parted by sawing right through.
+- **Sawing.** A cut's overall size is the smallest rectangle that holds its piece. Every cut is sawn exactly once, at that size, from a tile of the chosen size, and every sawn tile gives at least one piece. The pieces from one tile lie inside it, with the saw's width between any two. Each keeps its grain, and its factory edges unless that's turned off. Sawing a piece right through the part that holds it, the way that's given, and then trimming it, spoils no later piece. That those parts are just what the earlier cuts leave is only tested, and so are that offcuts get reused, and that a piece which needs only one way is given that way.
 - **Boxes.** They hold the whole tiles, the sawn ones and the spares on top, and one box fewer wouldn't. The count of whole tiles isn't proved, but is checked in every layout.
 - **Slivers.** A piece is a sliver exactly when some part of it is narrower than both the chosen width and its uncut tile. It's measured across, down, and at a slant between two notches. A sliver is discounted exactly when tubs and fixtures hide all such parts. The counts of slivers and the narrowest cut that shows follow the same rule.
 - **Suggestions.** Each only slides the present pattern, by as much as it says. That it's better is checked each time, as described below. Finding suggestions is only tested: that they're nearby, and that the best of them is as good as any nearby slide that's only across or only down.
@@ -44,7 +46,7 @@ If one of these checks fails, the program stops rather than give a wrong answer.
 - Every piece fits in a whole tile.
 
 ## What's only tested
-- **The sheet** is read back from its printed words, for small generated rooms in every pattern and turn, with and without gaps. Its pieces are notched and laid as listed, and each square millimeter of the floor is looked at. Its tiles are sawn as the Tile column and OFFCUTS say, its first tiles are laid and repeated over the whole floor, its crossing is compared with every other corner, its distances and chalk marks are taped, and its areas, boxes and foam are counted. The marks are also taped in rooms ten times as large. A few sheets are also worked out by hand.
+- **The sheet** is read back from its printed words, for small generated rooms in every pattern and turn, with and without gaps. Its pieces are notched and laid as listed, and each square millimeter of the floor is looked at. Its tiles are sawn as the Tile column and OFFCUTS say, in their order and their ways, its first tiles are laid and repeated over the whole floor, its crossing is compared with every other corner, its distances and chalk marks are taped, and its areas, boxes and foam are counted. The marks are also taped in rooms ten times as large. A few sheets are also worked out by hand.
 - **The picture** has a mark within one character of every thin millimeter of a sliver that shows, in such rooms at many scales. Each number in it is whole, and is on its own cut. Lines that start from a piece are drawn through its corner. A strip always shows, and covers no wall, line, sliver or number. A character that's all gap is drawn as gap.
 - **Saving** is tried with two windows on one simulated disk, in generated orders and at the same instant, while the file is deleted and rewritten. It's also tried with a disk that fails at each step of a save, mixed with undos, and each run has to end with the plan in its file or printed.
 - **The rest of the screen,** the keys and the forms have examples and generated tests. Three scripts run the built program: through a whole job, on the largest floors, and with signals and a closed terminal during a long search or layout.

@@ -113,7 +113,9 @@ fn best_source(stocks: [Stock], index: Size, cut: Cut, keeps_edges: Bool) -> Sou
     for tile, stock in stocks {
       for offcut, rect in stock.offcuts {
         if rect.area() < best_area and fit(wanted, rect, stock.outline, keeps_edges) is some(area) {
-          best = Source { tile, offcut, piece: Placement { cut: index, turns, area } }
+          first = stock.first_way(rect, area)
+          piece = Placement { cut: index, turns, area, part: rect, first }
+          best = Source { tile, offcut, piece }
           best_area = rect.area()
         }
       }

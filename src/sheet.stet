@@ -180,7 +180,7 @@ fn cut_list(job: Job) -> Text {
 fn shared_tiles(job: Job) -> Text {
   if job.tiles_saved() == 0 { return "OFFCUTS\nNone is reused.\n" }
 
-  var rows: List<List<Text>> = [["Tile", "Cut", "Size", "Sawn at", "Turned clockwise"]]
+  var rows: List<List<Text>> = [["Tile", "Cut", "Size", "Sawn at", "Saw first", "Turned clockwise"]]
   for tile, stock in job.stocks {
     if stock.pieces.size == 1 { continue }
     for at, piece in stock.pieces {
@@ -189,6 +189,7 @@ fn shared_tiles(job: Job) -> Text {
         "{piece.cut + 1}",
         piece.area.size_text(),
         point_text(piece.area.corner()),
+        piece.first.name,
         if piece.turns == 0 { "" } else { "{90 * piece.turns}° from how it's laid" },
       ])
     }
@@ -198,6 +199,7 @@ fn shared_tiles(job: Job) -> Text {
     OFFCUTS
     These tiles give several pieces, which saves {job.tiles_saved().with_noun("tile", "tiles")}.
     Lay each with its length across, and saw its pieces in this order.
+    For each piece, first saw right through the way shown, and then trim it.
 
     {unicode.format_table(rows, [:right, :right, :right, :right])}
     """

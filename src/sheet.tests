@@ -52,12 +52,13 @@ test "a room that's worked out by hand" {
     OFFCUTS
     These tiles give several pieces, which saves 2 tiles.
     Lay each with its length across, and saw its pieces in this order.
+    For each piece, first saw right through the way shown, and then trim it.
 
-    Tile  Cut      Size  Sawn at  Turned clockwise
-       1    2  94 × 300     0, 0
-            3  94 × 300   206, 0  180° from how it's laid
-       2    4  300 × 24     0, 0
-            5  300 × 24   0, 276  180° from how it's laid
+    Tile  Cut      Size  Sawn at  Saw first  Turned clockwise
+       1    2  94 × 300     0, 0  down
+            3  94 × 300   206, 0  down       180° from how it's laid
+       2    4  300 × 24     0, 0  across
+            5  300 × 24   0, 276  across     180° from how it's laid
 
     TO BUY
     Whole tiles   3

@@ -1,4 +1,5 @@
 // One tile on the saw. It lies with its length across, and its top left corner at (0, 0).
+import ./bands { Way }
 import ./geometry { Rect, are_apart }
 import ./pattern { Tile }
 
@@ -10,7 +11,20 @@ pub type Kerf = Int where 0 <= it <= max_kerf
 pub type QuarterTurns = Int where 0 <= it <= 3
 
 // Where the cut with this index comes from, after it's turned clockwise from how it's laid.
-pub data Placement { cut: Size, turns: QuarterTurns, area: Rect }
+// `part` is the part of the tile that holds it when its turn comes. That's sawn right through the
+// `first` way, and then the piece's other sides are trimmed.
+pub data Placement { cut: Size, turns: QuarterTurns, area: Rect, part: Rect, first: Way }
+
+// Sawing the piece leaves `other` whole. It's clear of the strip that the first cuts take off, or
+// else it's in that strip, and clear of the trimming.
+spec fn spares(piece: Placement, other: Rect, kerf: Int) -> Bool {
+  strip = match piece.first {
+    :across => Rect { ..piece.area, left: piece.part.left, right: piece.part.right }
+    :down => Rect { ..piece.area, top: piece.part.top, bottom: piece.part.bottom }
+  }
+
+  are_apart(other, strip, kerf) or (strip.contains(other) and are_apart(other, piece.area, kerf))
+}
 
 pub type Stock {
   pub readonly outline: Rect,
@@ -24,6 +38,14 @@ pub type Stock {
   claim every piece in @pieces { @outline.contains(piece.area) }
   claim every i, a in @pieces {
     every j, b in @pieces { i == j or are_apart(a.area, b.area, @kerf) }
+  }
+
+  // Sawing them in order, each in its way, spoils no later piece and no offcut.
+  claim every i, piece in @pieces {
+    every j, later in @pieces { j <= i or spares(piece, later.area, @kerf) }
+  }
+  claim every piece in @pieces {
+    every offcut in @offcuts { spares(piece, offcut, @kerf) }
   }
 
   // The offcuts are really left over, after the saw has taken its share.
@@ -40,14 +62,28 @@ pub fn Stock.new(tile: Tile, kerf: Kerf) -> Stock {
   Stock { outline, kerf, pieces: [], offcuts: [outline] }
 }
 
+// A saw cuts all the way through, so the first cut goes either across or down. If the piece needs
+// both, this takes the way that leaves the largest offcut.
+pub fn Stock.first_way(self, part: Rect, piece: Rect) -> Way {
+  require part.contains(piece)
+
+  if piece.height() == @outline.height() { return :down }
+  if piece.width() == part.width() { return :across }
+  if piece.height() == part.height() { return :down }
+  across = largest_area(leftovers(part, piece, :across, @kerf))
+  down = largest_area(leftovers(part, piece, :down, @kerf))
+  if across >= down { :across } else { :down }
+}
+
 // Saws a piece out of one of the offcuts, and keeps what's left of that.
 pub fn Stock.saw(edit self, offcut: Size, piece: Placement) {
-  require offcut < @offcuts.size and @offcuts[offcut].contains(piece.area)
+  require offcut < @offcuts.size and @offcuts[offcut] == piece.part
+  require piece.part.contains(piece.area)
 
   claim @pieces == old @pieces + [piece] and @outline == old @outline and @kerf == old @kerf
 
   source = @offcuts.remove(offcut)
-  @offcuts.append(leftovers(source, piece.area, @kerf))
+  @offcuts.append(leftovers(source, piece.area, piece.first, @kerf))
   @pieces.push(piece)
 }
 
@@ -59,20 +95,13 @@ spec fn is_left_over(rests: [Rect], source: Rect, piece: Rect, kerf: Int) -> Boo
     }
 }
 
-// A saw cuts all the way through, so the first cut goes either across or down. This takes the way
-// that leaves the largest offcut.
-fn leftovers(source: Rect, piece: Rect, kerf: Kerf) -> List<Rect> {
+fn leftovers(source: Rect, piece: Rect, first: Way, kerf: Kerf) -> List<Rect> {
   require source.contains(piece)
 
   claim is_left_over(result, source, piece, kerf)
 
-  across = saw_across_first(source, piece, kerf)
-  down = saw_across_first(source.transposed(), piece.transposed(), kerf)
-  if largest_area(across) >= largest_area(down) {
-    across
-  } else {
-    down.map(rest => rest.transposed())
-  }
+  if first is :across { return saw_across_first(source, piece, kerf) }
+  saw_across_first(source.transposed(), piece.transposed(), kerf).map(rest => rest.transposed())
 }
 
 fn largest_area(rects: [Rect]) -> Int { rects.map(rect => rect.area()).max() else 0 }
@@ -98,12 +127,14 @@ fn saw_across_first(source: Rect, piece: Rect, kerf: Kerf) -> List<Rect> {
 
 test "the saw takes its width from the offcuts, and spares the largest" {
   var stock = Stock(Tile { length: 600, width: 300 }, 3)
-  stock.saw(0, Placement { cut: 0, turns: 0, area: Rect(0, 0, 100, 100) })
+  (part, area) = (stock.outline, Rect(0, 0, 100, 100))
+  stock.saw(0, Placement { cut: 0, turns: 0, area, part, first: stock.first_way(part, area) })
   expect stock.offcuts == [Rect(103, 0, 497, 300), Rect(0, 103, 100, 197)]
 }
 
 test "shaving less than the saw's width leaves nothing" {
   var stock = Stock(Tile { length: 600, width: 300 }, 3)
-  stock.saw(0, Placement { cut: 0, turns: 0, area: Rect(0, 0, 598, 300) })
+  (part, area) = (stock.outline, Rect(0, 0, 598, 300))
+  stock.saw(0, Placement { cut: 0, turns: 0, area, part, first: stock.first_way(part, area) })
   expect stock.offcuts.is_empty()
 }

@@ -178,6 +178,13 @@ test "the sample's chalk marks are on the Sheet screen" {
     """)
 }
 
+test "the way to saw first is on the Sheet screen" {
+  keys = "s\r4\x1b[F" + up.repeat(4)
+  expect shows(keys, "For each piece, first saw right through the way shown, and then trim it.")
+  expect shows(keys, "Tile Cut Size Sawn at Saw first Turned clockwise")
+  expect shows(keys, "15 60 × 300 540, 0 down 180° from how it's laid")
+}
+
 test "all of a large floor's areas are on the screen" {
   plan = Plan { ..gapless, shapes: [shape(:room, 0, 0, 12_000, 12_000)], wall_gap: 50 }
   expect shows("4", "144,000,000 mm² =", plan) and shows("4", "of grout", plan)
