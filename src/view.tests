@@ -157,6 +157,25 @@ test "the offcuts screen shows which cuts share a tile" {
   expect shows("2xxxx3{down}", "nothing to cut")
 }
 
+// Returns the rows inside the outline of the sample's sawn tile with this number.
+fn rows_on_saw(tile: Size) -> List<Text> {
+  lines = after("s\r3" + down.repeat(tile - 1)).1.lines()
+  sides = lines.map(line => line.char_list().last_items(25).map(glyph => "{glyph}").join(""))
+  sides.filter(side => side.starts_with("┃") and side.ends_with("┃") and side.count("┃") == 2)
+}
+
+test "a notched piece is drawn as one piece" {
+  expect rows_on_saw(6) == [
+    "┃░░░░░░░░░░░░░░░░░░░░░░░┃",
+    "┃░░                     ┃",
+    "┃░░        12           ┃",
+    "┃░░                     ┃",
+    "┃░░                     ┃",
+  ]
+  expect rows_on_saw(1)[1] == "┃          20░░░░░░░░░░░┃"
+  expect rows_on_saw(2)[1] == "┃░░░░░░░░░░21░░         ┃"
+}
+
 test "the sheet scrolls, and follows an undo" {
   expect shows("p4", "Pattern staggered 1/2") and shows("p4u", "Pattern straight")
   expect shows("4\x1b[F", "Buy 5 boxes of 8.")
