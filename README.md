@@ -47,7 +47,7 @@ If one of these checks fails, the program stops rather than give a wrong answer.
 
 ## What's only tested
 - **The sheet** is read back from its printed words, for small generated rooms in every pattern and turn, with and without gaps. Its pieces are notched and laid as listed, and each square millimeter of the floor is looked at. Its tiles are sawn as the Tile column and OFFCUTS say, in their order and their ways, its first tiles are laid and repeated over the whole floor, its crossing is compared with every other corner, its distances and chalk marks are taped, and its areas, boxes and foam are counted. The marks are also taped in rooms ten times as large. A few sheets are also worked out by hand.
-- **The picture** has a mark within one character of every thin millimeter of a sliver that shows, in such rooms at many scales. Each number in it is whole, and is on its own cut. Lines that start from a piece are drawn through its corner. A strip always shows, and covers no wall, line, sliver or number. A character that's all gap is drawn as gap.
+- **The picture** has a mark within one character of every thin millimeter of a sliver that shows, in such rooms at many scales. Each number in it is whole, and is on its own cut. Lines that start from a piece are drawn through its corner. A strip always shows, and covers no wall, line, sliver or number. A character that's all gap is drawn as gap. On a sawn tile, a character that's wholly on a piece is never drawn as waste, and each piece holds together.
 - **Saving** is tried with two windows on one simulated disk, in generated orders and at the same instant, while the file is deleted and rewritten. It's also tried with a disk that fails at each step of a save, mixed with undos, and each run has to end with the plan in its file or printed.
 - **The rest of the screen,** the keys and the forms have examples and generated tests. Three scripts run the built program: through a whole job, on the largest floors, and with signals and a closed terminal during a long search or layout.
 

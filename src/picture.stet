@@ -382,8 +382,9 @@ pub fn draw_stock(job: Job, stock: Stock, columns: Size, rows: Size) -> Frame {
   picture.paint(view.inside(stock.outline), spot => spot = Spot { style: whole_style })
   for offcut in stock.offcuts { picture.paint(view.inside(offcut), spot => spot.fill = '·') }
   for piece in stock.pieces {
-    for part in cutting.parts_on_saw(job.layout.cuts[piece.cut], piece) {
-      picture.paint(view.inside(part), spot => spot = Spot { fill: '░', style: highlight_style })
+    parts = cutting.parts_on_saw(job.layout.cuts[piece.cut], piece)
+    for area in joined_up(view, parts) + picture.filled_by(parts, piece.area) {
+      picture.paint(area, spot => spot = Spot { fill: '░', style: highlight_style })
     }
   }
 
@@ -394,4 +395,33 @@ pub fn draw_stock(job: Job, stock: Stock, columns: Size, rows: Size) -> Frame {
   }
 
   picture.frame()
+}
+
+// Returns the characters inside each part, and those that join two parts across their seam.
+fn joined_up(view: Viewport, parts: [Rect]) -> List<Rect> {
+  var areas = parts.map(part => view.inside(part))
+  for a in parts {
+    for b in parts {
+      if a == b { continue }
+      if a.moved(0, 1).intersection(b) is some(seam) {
+        (top, bottom) = (view.inside(a).bottom - 1, view.inside(b).top + 1)
+        areas.push(Rect { ..view.inside(seam), top, bottom })
+      } else if a.moved(1, 0).intersection(b) is some(seam) {
+        (left, right) = (view.inside(a).right - 1, view.inside(b).left + 1)
+        areas.push(Rect { ..view.inside(seam), left, right })
+      }
+    }
+  }
+
+  areas
+}
+
+// Returns each character that lies wholly on the parts, which are all within `bounds`.
+fn Picture.filled_by(self, parts: [Rect], bounds: Rect) -> List<Rect> {
+  @places_in(@view.inside(bounds).grown(1)).filter_map(place => {
+    corner = @view.corner_of(place.x, place.y)
+    character = Rect(corner.x, corner.y, @view.scale, @view.row_height())
+    covered = parts.sum(part => part.intersection(character)?.area() else 0)
+    if covered == character.area() { Rect(place.x, place.y, 1, 1) } else { none }
+  })
 }

@@ -331,3 +331,8 @@ test "a sawn piece is drawn in one piece, however thin its parts are" (
     expect glyphs.all((_, glyph) => glyph != '░')
   }
 }
+
+test "a sawn tile can be drawn with no room at all" {
+  job = Job(Plan.sample())
+  expect draw_stock(job, job.stocks[0], 0, 0).text().is_empty()
+}
