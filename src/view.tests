@@ -76,6 +76,18 @@ test "a suggestion is previewed, and only changes the plan when it's taken" {
   expect shows("s{down}\rs", "No better offset") and plan_after("s\ru") == Plan.sample()
 }
 
+// Returns the words to the right of the picture, as they're read from row to row.
+fn side_text(screen: Str) -> Text {
+  sides = screen.lines().map(
+    line => line.pad_end(80).char_list().last_items(side_width).map(glyph => "{glyph}").join("")
+  )
+  sides.join(" ").words().list().join(" ")
+}
+
+test "both counts of slivers are shown whole, with the suggestion" {
+  expect side_text(after("e25\t25\rs").1).contains("Slivers: 121 instead of 268 smallest move")
+}
+
 test "undo drops suggestions that were made for another plan" {
   expect plan_after("psu\r") == Plan.sample()
 }
