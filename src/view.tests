@@ -1,4 +1,5 @@
 // A Session runs the view with no terminal.
+import ./pattern { Pattern, Tile }
 import ./plan { Plan }
 import ./samples { gapless, shape, squares }
 import ./slivers
@@ -86,6 +87,19 @@ fn side_text(screen: Str) -> Text {
 
 test "both counts of slivers are shown whole, with the suggestion" {
   expect side_text(after("e25\t25\rs").1).contains("Slivers: 121 instead of 268 smallest move")
+}
+
+test "nothing beside the suggestions is cut off, however many slivers there are" {
+  length = each(60, 600, 6000, 40_000)
+  shapes = [shape(:room, -20_000, 0, length, each(33, 47))]
+  pattern = Pattern { ..squares, tile: Tile { length: 20, width: 20 } }
+  var app = App(Plan { ..gapless, shapes, pattern }), session = ui.Session.new((80, 24))
+  app.save_problem = each("", "Not saved: the file was changed elsewhere")
+  session.send_keys("s")
+  side = side_text(render(edit session, edit app))
+  expect not side.contains("…")
+  expect side.contains("{app.suggestions[0].job.score.slivers} instead of {app.job.score.slivers} ")
+  expect app.suggestions.all(suggestion => side.contains(suggestion.merit.title))
 }
 
 test "undo drops suggestions that were made for another plan" {
