@@ -152,7 +152,7 @@ fn suggestions_screen(edit app: App) {
     () => {
       summary(previewed)
       ui.separator()
-      ui.label("Slivers: {previewed.score.slivers} instead of {app.job.score.slivers}")
+      ui.text("Slivers: {previewed.score.slivers} instead of {app.job.score.slivers}")
       for index, suggestion in app.suggestions {
         style = Style { reverse: index == app.previewed }
         move = "{distance_text(suggestion.dx, '←', '→')} {distance_text(suggestion.dy, '↑', '↓')}"
