@@ -1,7 +1,7 @@
 # Notes
 
 ## Open questions
-- Should a very short line's marks be kept apart? If the crossing is at most 100 from both of a line's ends, both marks are the crossing, as the ticket says, so they give no direction to snap in. The sheet lists both rows, and doesn't warn of it.
+None.
 
 ## Rules that must always hold
 1. Every millimeter of my floor is exactly one of tile, grout and gap, and nothing lies outside the floor. There's no gap but those I asked for.
@@ -40,6 +40,7 @@
 - A distance is given from "the doorway's top edge", or its left, right or bottom one, just if the tape's last millimeter is in a doorway. Any other is given from a wall. A distance of 0 goes by the square millimeter to the right of and below the crossing.
 - CHALK MARKS follows STARTING LINES whenever there are lines. Its four rows are for the top and bottom ends of ║, and then the left and right ends of ═.
 - A line's end is where the distance from the crossing stops on that side, and has the same name. The mark is on the line, 100 in from that end, or is the crossing if that's nearer to the end. Gaps, strips, tubs and fixtures don't move it.
+- A very short line's two marks may be one point, and the sheet lists both rows with no warning. The tiler draws such a line with a square from the other.
 - A mark's row first gives the line's distance from the left, for ║, or from the top, for ═, and then the mark's distance from its end. The first is taped at the mark, by the same rules as from the crossing. So beside an alcove or a partition a line's two rows may differ, and in a doorway a row may start from the doorway's edge.
 - A wall or a gap that ends inside a joint gets grout, and no cut.
 - A piece is a sliver if it's narrower than the chosen width anywhere, measured across or down, as in the thin leg of an L, or at a slant between two notches' tips, as in the neck of a Z. A neck's width is rounded down, and it's hidden if the whole rectangle from tip to tip is. A tile's own full width never counts, and nor does a wide piece that only peeps out from under a fixture.

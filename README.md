@@ -9,11 +9,13 @@ The plan is saved as it changes, in floor.json if you name no file. To try it, p
 
 A floor needs room to move, so a new plan leaves a gap of 6 mm at every wall, and the sheet says how much edge foam to buy for it. A plan that was saved before there were gaps opens with none. For a break across the floor, add a strip. The picture shows both as ╳, though the gap at walls only when it's wide enough to see. The cuts are listed as they're really laid, and the starting lines are still measured from the real walls.
 
-The sheet lists two marks to snap each starting line between, 100 mm in from its ends, or at the crossing if that's nearer to an end. Measure both of a row's distances at the mark itself. Where a wall steps in or out, a line's two marks are at different distances from it.
+The sheet lists two marks to snap each starting line between, 100 mm in from its ends, or at the crossing if that's nearer to an end. Measure both of a row's distances at the mark itself. Where a wall steps in or out, a line's two marks are at different distances from it. A very short line's two marks may be one point, so draw that line with a square from the other.
 
 OFFCUTS says which way to saw each piece first, as its tile lies on the saw. For "across", saw from left to right, above and below the piece as needed, right through the part of the tile that holds it. Then trim its other sides. "down" is the same from top to bottom.
 
 If the file is changed elsewhere, as by a second window, it's left alone, and the screen says "Not saved: the file was changed elsewhere". You can go on working, and quitting then prints your plan and exits with 1. So does quitting a window whose saved plan has since been replaced by another. Windows on one machine take turns, so of two that save at the same instant, one gets that warning. But what an editor, another program or another machine writes in the instant between a save's last look at the file and its replacing it can be lost.
+
+After "Not saved", quit with `q`. Don't close the terminal, since a closed terminal can't show your printed plan.
 
 | Screen | Keys |
 |-|-|
