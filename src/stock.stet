@@ -63,7 +63,8 @@ pub fn Stock.new(tile: Tile, kerf: Kerf) -> Stock {
 }
 
 // A saw cuts all the way through, so the first cut goes either across or down. If the piece needs
-// both, this takes the way that leaves the largest offcut.
+// both, this takes the way that leaves the largest offcut. One that's as deep as the tile only ever
+// needs sawing down, even if an earlier cut has already freed it.
 pub fn Stock.first_way(self, part: Rect, piece: Rect) -> Way {
   require part.contains(piece)
 
