@@ -30,6 +30,23 @@ test "Ctrl-C isn't a success" {
   expect main() == 130
 }
 
+test "a change just before Ctrl-C is saved" {
+  run_as_written()
+  io.save("floor.json", to_json(Plan.sample()))
+  Stdin.after(1s, "\x1b[C\x03")
+  expect main() == 130 and not Stdout.out.contains(`"shapes"`)
+  expect load("floor.json")?.pattern == Plan.sample().pattern.slid(10, 0)
+}
+
+test "= works as + does, and Delete as x does" {
+  run_as_written()
+  Stdin.after(1s, "=\x1b[C2b\x1b[3~q")
+  expect main() == 0
+  plan = load("floor.json") else panic("nothing was saved")
+  expect plan.pattern == Plan.sample().pattern.slid(100, 0)
+  expect plan.shapes == Plan.sample().shapes.filter(shape => shape.kind is not :tub)
+}
+
 test "the terminal is put back after SIGTERM" {
   run_as_written()  // If the signal were lost, the program would rightly keep running.
   Signals.after(1s, :term)
@@ -163,6 +180,7 @@ test "a file that isn't a valid plan is left alone" {
     "shopping list",
     valid.replace(`"tiles_per_box": 8`, `"tiles_per_box": 0`),
     valid.replace(`"width": 300`, `"width": 900`),
+    valid.replace(`"width": 300`, `"width": 600`).replace(`"length": 600`, `"length": 300`),
     valid.replace(`"left": 2450`, `"left": 19900`),
     valid.replace("start_x", "startx"),
     valid.replace(`"wall_gap": 6`, `"wall_gap": 51`),
@@ -173,7 +191,7 @@ test "a file that isn't a valid plan is left alone" {
   Fs.files["floor.json"] = copy text.bytes
   Stdin.after(1s, "tq")
   expect main() == 1 and Fs.files["floor.json"] == text.bytes
-  expect Log.lines.any(line => line.contains("doesn't hold a plan"))
+  expect Log.lines.any(line => line.contains("that file doesn't hold a plan"))
 }
 
 test "--print needs a plan, and no terminal" {

@@ -166,6 +166,19 @@ test "notches are measured from their piece, and not from its tile or the plan" 
   ]
 }
 
+test "a notch is listed in parts if there's no gap, and whole if there is" {
+  shapes = [
+    shape(:room, 0, 0, 300, 300),
+    shape(:wall, 200, 0, 100, 100),
+    shape(:wall, 200, 100, 100, 100),
+  ]
+  (wall_gap, notches) =
+    each((0, "100 × 100 at 200, 0; 100 × 100 at 200, 100"), (6, "100 × 200 at 188, 0"))
+  text = sheet(Job(Plan { ..gapless, shapes, pattern: straight(600, 600, 0, 0), wall_gap }))
+  expect listed_cuts(text).size == 1
+  expect text.lines().filter_map(line => line.cut_text("remove ").1).join("; ") == notches
+}
+
 // Whether straight cuts, each right through what's on the saw, can part the pieces and touch none.
 fn can_be_parted(pieces: [Rect], kerf: Int) -> Bool {
   if pieces.size <= 1 { return true }
@@ -304,6 +317,19 @@ test "a piece is sawn across first if sawing down would spoil a later one" {
   expect pieces.map(piece => (piece.cut, piece.area.left, piece.area.top))
     == [(3, 200, 0), (4, 303, 153), (2, 0, 200)]
   expect pieces[0].first == :across
+}
+
+test "a piece is sawn across first if either way leaves as large an offcut" {
+  shapes = [shape(:room, 0, 0, 203, 203)]
+  text = sheet(Job(Plan { ..gapless, shapes, pattern: straight(300, 300, -200, -200) }))
+  pieces = sawn_pieces(text)
+  expect pieces.map(piece => (piece.tile, piece.cut, piece.area)) == [
+    (1, 1, Rect(200, 200, 100, 100)),
+    (1, 2, Rect(0, 200, 100, 100)),
+    (1, 3, Rect(200, 0, 100, 100)),
+    (1, 4, Rect(0, 0, 100, 100)),
+  ]
+  expect pieces.map(piece => piece.first) == [:across, :down, :down, :across]
 }
 
 test "the boxes to buy hold the sheet's tiles and the spares, and one fewer wouldn't" (

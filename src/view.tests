@@ -2,6 +2,7 @@
 import ./pattern { Pattern, Tile }
 import ./plan { Plan }
 import ./samples { gapless, shape, squares }
+import ./sheet
 import ./slivers
 
 const up = "\x1b[A"
@@ -166,6 +167,7 @@ test "no run of keys panics, at any size" (choices: List<u8>, columns: Screenful
 
 test "exact sizes are typed into a form" {
   expect shows("e450{down}150\r", "Tile 450 × 150")
+  expect shows("e300{down}600\r", "Tile 600 × 300") and not shows("e300{down}600\r", "Esc cancel")
   expect plan_after("2e3000\t\t-20\r").shapes[0] == shape(:room, -20, 0, 3000, 1850)
   expect plan_after("e450\x1b") == Plan.sample() and after("2xxxxe").0.form is none
 }
@@ -181,6 +183,15 @@ test "the offcuts screen shows which cuts share a tile" {
   expect shows("3", "only factory edges") and shows("3f", "any edges")
   expect after("3f").0.job.stocks.size < after("3").0.job.stocks.size
   expect shows("2xxxx3{down}", "nothing to cut")
+}
+
+test "a tile's first four cuts are listed, and then how many more it gives and what's left" {
+  var plan = Plan { ..gapless, shapes: [shape(:room, 0, 0, 333, 1815)], pattern: squares }
+  plan.saw.keeps_edges = false
+  side = side_text(after("3", plan).1)
+  cuts = [1, 2, 3, 4].map(cut => "░ Cut {cut} 30 × 300").join(" ")
+  expect side.contains("Tile 1 gives 1, 2, 3, 4,") and not side.contains("Tile 2")
+  expect side.contains("{cuts} and 2 more · Left over 108 × 300")
 }
 
 // Returns the rows inside the outline of the sample's sawn tile with this number.
@@ -234,6 +245,21 @@ test "all of a large floor's areas are on the screen" {
   plan = Plan { ..gapless, shapes: [shape(:room, 0, 0, 12_000, 12_000)], wall_gap: 50 }
   expect shows("4", "144,000,000 mm² =", plan) and shows("4", "of grout", plan)
   expect shows("4", "+ 2,390,000 of gap", plan)
+}
+
+test "the Floor line takes a second row only if it's over 78 characters" {
+  (side, length, gap) = each((3170, 78, "+ 75,936 of gap"), (4000, 79, "+ 95,856 of gap"))
+  (app, screen) = after("4", Plan { ..Plan.sample(), shapes: [shape(:room, 0, 0, side, side)] })
+  printed = sheet.sheet(app.job)
+  line = printed.lines()[5]
+  expect line.starts_with("Floor ") and line.ends_with(gap) and line.char_count() == length
+
+  rows = screen.replace("┃", "").lines().map(row => copy row.trim_end())  // That's the scroll bar.
+  if length == 78 {
+    expect rows[6] == line and rows[7].starts_with("Slivers")
+  } else {
+    expect rows[6] == line.trim_suffix(" {gap}") and rows[7] == "         {gap}"
+  }
 }
 
 test "the selected room doesn't hide the tub that's in it" {

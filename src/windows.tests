@@ -60,6 +60,21 @@ test "a second window doesn't wipe out what the first has saved" with scenarios 
   })
 }
 
+test "a plan that can't be saved is printed in place of its sheet, and after Ctrl-C"
+    with scenarios {
+  scenarios.run(main.main, autostart: false, () => {
+    write_file("floor.json", to_json(Plan.sample()))
+    window = open_window()
+    theirs = to_json(slid(Plan.sample(), 0, 10))
+    write_file("floor.json", theirs)
+    press(window, right)
+    expect screen_of(window).contains(changed_elsewhere)
+    window.type_text(each("4p", "\x03"))
+    expect window.wait_for_exit(10s) == 1 and has_printed(window, slid(Plan.sample(), 10, 0))
+    expect not window.terminal_output().contains("TO BUY") and read_file("floor.json") == theirs
+  })
+}
+
 test "a file that has appeared since the window found none is left alone" with scenarios {
   scenarios.run(main.main, autostart: false, () => {
     first = open_window()
