@@ -5,6 +5,7 @@ import ./cutting
 import ./geometry { Point, Rect, Side }
 import ./job { Job }
 import ./pattern { Slot }
+import ./places { Block, Place }
 import ./region { Region }
 import ./slivers
 import ./stock { Stock }
@@ -66,17 +67,13 @@ pub fn draw(job: Job, view: Viewport, highlighted: [Rect]) -> Frame {
   picture.frame()
 }
 
-// Only the rim of a large area is highlighted, so that what's in it can still be seen.
-fn Picture.highlight(edit self, area: Rect) {
-  is_thin = min(area.width(), area.height()) == 1
-  rim: List<Rect> = if area.width() > 4 and area.height() > 2 {
-    area.minus(Rect(area.left + 2, area.top + 1, area.width() - 4, area.height() - 2))
-  } else {
-    [area]
-  }
-
-  for part in rim {
-    @paint(part, spot => {
+// Only the border of a large block is highlighted, so that what's in it can still be seen.
+fn Picture.highlight(edit self, block: Block) {
+  is_thin = min(block.columns(), block.rows()) == 1
+  hollow = block.grown(-2, -1)
+  for place in @places_in(block) {
+    if hollow.has(place) { continue }
+    @paint_at(place, spot => {
       spot.fill = '░'
       spot.style.background = highlight_style.background
       if is_thin and not spot.is_label { spot.mark = '░' }
@@ -89,33 +86,39 @@ pub fn shows_joints(job: Job, view: Viewport) -> Bool {
   job.plan.pattern.tile.width + job.plan.pattern.grout >= view.row_height()
 }
 
-// Changes those of the characters that are in view.
-fn Picture.paint(edit self, characters: Rect, change: fn(edit Spot)) {
-  for row in max(characters.top, 0)..min(characters.bottom, @view.rows) {
-    for column in max(characters.left, 0)..min(characters.right, @view.columns) {
-      change(edit @spots[row * @view.columns + column])
+// Visits those of the characters that are in view, in reading order.
+fn each_place(view: Viewport, block: Block, visit: fn(Place)) {
+  for row in max(block.top, 0)..min(block.bottom, view.rows) {
+    for column in max(block.left, 0)..min(block.right, view.columns) {
+      visit(Place { column, row })
     }
   }
 }
 
-// A place is a character's column and row. This returns those that are in view.
-fn Picture.places_in(self, characters: Rect) -> List<Point> {
-  var places = List<Point>()
-  for y in max(characters.top, 0)..min(characters.bottom, @view.rows) {
-    for x in max(characters.left, 0)..min(characters.right, @view.columns) {
-      places.push(Point { x, y })
-    }
-  }
-
+fn Picture.places_in(self, block: Block) -> List<Place> {
+  var places = List<Place>()
+  each_place(@view, block, place => places.push(place))
   places
 }
 
-fn Picture.spot_at(self, place: Point) -> Spot? {
-  if not (0 <= place.x < @view.columns and 0 <= place.y < @view.rows) { return none }
-  @spots[place.y * @view.columns + place.x]
+// Returns none if it's out of view.
+fn Picture.spot_at(self, place: Place) -> Spot? {
+  if @view.has(place) { @spots[place.row * @view.columns + place.column] } else { none }
 }
 
-fn Picture.is_free(self, place: Point) -> Bool {
+// Changes a character, if it's in view.
+fn Picture.paint_at(edit self, place: Place, change: fn(edit Spot)) {
+  if @view.has(place) {
+    change(edit @spots[place.row * @view.columns + place.column])
+  }
+}
+
+fn Picture.paint(edit self, block: Block, change: fn(edit Spot)) {
+  view = @view
+  each_place(view, block, place => @paint_at(place, change))
+}
+
+fn Picture.is_free(self, place: Place) -> Bool {
   @spot_at(place) is some(spot) and not spot.is_taken() and not spot.is_label
 }
 
@@ -135,13 +138,12 @@ fn slot_at_corner(job: Job, corner: Point, character: Rect) -> Slot? {
 fn joint_between(a: Slot?, b: Slot?) -> Int { Int(a is not none and b is not none and a != b) }
 
 // A character has a joint between any two of its corners that are on different tiles.
-fn joints_at(job: Job, view: Viewport, column: Int, row: Int) -> Arms {
-  corner = view.corner_of(column, row)
-  character = Rect(corner.x, corner.y, view.scale, view.row_height())
-  top_left = slot_at_corner(job, corner, character)
-  top_right = slot_at_corner(job, view.corner_of(column + 1, row), character)
-  bottom_left = slot_at_corner(job, view.corner_of(column, row + 1), character)
-  bottom_right = slot_at_corner(job, view.corner_of(column + 1, row + 1), character)
+fn joints_in(job: Job, character: Rect) -> Arms {
+  Rect { left, top, right, bottom } = character
+  top_left = slot_at_corner(job, Point { x: left, y: top }, character)
+  top_right = slot_at_corner(job, Point { x: right, y: top }, character)
+  bottom_left = slot_at_corner(job, Point { x: left, y: bottom }, character)
+  bottom_right = slot_at_corner(job, Point { x: right, y: bottom }, character)
   Arms {
     up: joint_between(top_left, top_right),
     right: joint_between(top_right, bottom_right),
@@ -150,27 +152,27 @@ fn joints_at(job: Job, view: Viewport, column: Int, row: Int) -> Arms {
   }
 }
 
-fn Picture.draw_tiles(edit self, job: Job) {
-  for row in 0..@view.rows {
-    for column in 0..@view.columns {
-      middle = @view.middle_of(column, row)
-      arms = if shows_joints(job, @view) { joints_at(job, @view, column, row) } else { Arms {} }
-      edit spot = @spots[row * @view.columns + column]
-      spot.arms = arms
-      if job.site.floor.has(middle) and not job.site.tiled.has(middle) {
-        spot = Spot { fill: gap_mark, style: gap_style }
-      } else if job.site.fixtures.has(middle) {
-        (spot.fill, spot.style) = ('·', fixture_style)
-      } else if slot_on_floor(job, middle) is some(slot) {
-        tile = job.plan.pattern.tile_in(slot)
-        spot.style = if job.site.tiled.area_in(tile) == tile.area() {
-          whole_style
-        } else {
-          cut_style
-        }
-      }
-    }
+// Returns a character of the floor as it is before anything is drawn over it.
+fn floor_spot(job: Job, character: Rect, has_joints: Bool) -> Spot {
+  middle = character.middle()
+  if job.site.floor.has(middle) and not job.site.tiled.has(middle) {
+    return Spot { fill: gap_mark, style: gap_style }
   }
+
+  arms = if has_joints { joints_in(job, character) } else { Arms {} }
+  if job.site.fixtures.has(middle) { return Spot { fill: '·', arms, style: fixture_style } }
+  slot = slot_on_floor(job, middle) else return Spot { arms }
+  tile = job.plan.pattern.tile_in(slot)
+  is_whole = job.site.tiled.area_in(tile) == tile.area()
+  Spot { arms, style: if is_whole { whole_style } else { cut_style } }
+}
+
+fn Picture.draw_tiles(edit self, job: Job) {
+  view = @view
+  has_joints = shows_joints(job, view)
+  each_place(view, view.all(), place => {
+    @paint_at(place, spot => spot = floor_spot(job, view.rect_of(place), has_joints))
+  })
 }
 
 // Draws whichever sides of a strip of the rim have floor along them.
@@ -179,8 +181,11 @@ fn Picture.draw_wall(edit self, floor: Region, strip: Rect) {
     for edge in floor.within(Rect(strip.left, y + min(dy, 0), strip.width(), 1)).parts {
       row = @view.row_of(y)
       for column in @view.column_of(edge.left)..@view.column_of(edge.right) {
-        @paint(Rect(column, row, 1, 1), spot => (spot.arms.right, spot.style) = (2, wall_style))
-        @paint(Rect(column + 1, row, 1, 1), spot => (spot.arms.left, spot.style) = (2, wall_style))
+        @paint_at(Place { column, row }, spot => (spot.arms.right, spot.style) = (2, wall_style))
+        @paint_at(
+          Place { column: column + 1, row },
+          spot => (spot.arms.left, spot.style) = (2, wall_style),
+        )
       }
     }
   }
@@ -189,8 +194,11 @@ fn Picture.draw_wall(edit self, floor: Region, strip: Rect) {
     for edge in floor.within(Rect(x + min(dx, 0), strip.top, 1, strip.height())).parts {
       column = @view.column_of(x)
       for row in @view.row_of(edge.top)..@view.row_of(edge.bottom) {
-        @paint(Rect(column, row, 1, 1), spot => (spot.arms.down, spot.style) = (2, wall_style))
-        @paint(Rect(column, row + 1, 1, 1), spot => (spot.arms.up, spot.style) = (2, wall_style))
+        @paint_at(Place { column, row }, spot => (spot.arms.down, spot.style) = (2, wall_style))
+        @paint_at(
+          Place { column, row: row + 1 },
+          spot => (spot.arms.up, spot.style) = (2, wall_style),
+        )
       }
     }
   }
@@ -208,15 +216,16 @@ fn Picture.draw_starting_lines(edit self, job: Job) {
     corner = Point { ..lines.crossing, x }
   }
 
-  column = @view.column_of(corner.x)
-  row = @view.row_of(corner.y)
-  across = Rect { ..@view.inside(lines.across), top: row, bottom: row + 1 }
-  down = Rect { ..@view.inside(lines.down), left: column, right: column + 1 }
-  @paint(across, spot => (spot.mark, spot.style.color) = ('═', line_style.color))
-  @paint(down, spot => (spot.mark, spot.style.color) = ('║', line_style.color))
-  crossing = Rect(column, row, 1, 1)
-  @paint(crossing, spot => spot.mark = '╬')
-  for drawn in [across, down, crossing] { @paint(drawn, spot => spot.subject = lines.crossing) }
+  crossing = @view.place_of(corner)
+  across = Block { ..@view.inside(lines.across), top: crossing.row, bottom: crossing.row + 1 }
+  down = Block { ..@view.inside(lines.down), left: crossing.column, right: crossing.column + 1 }
+  for (line, mark) in [(across, '═'), (down, '║')] {
+    @paint(line, spot => {
+      (spot.mark, spot.style.color, spot.subject) = (mark, line_style.color, lines.crossing)
+    })
+  }
+
+  @paint_at(crossing, spot => (spot.mark, spot.subject) = ('╬', lines.crossing))
 }
 
 // The slivers that show are drawn last, so that a hidden one can't cover them.
@@ -254,7 +263,7 @@ fn Picture.draw_strips(edit self, job: Job) {
     if shape.kind is not :strip { continue }
     for part in floor.within(shape.rect()).without_seams().parts {
       for place in @places_for_strip(floor, part) {
-        @spots[place.y * @view.columns + place.x] = Spot { mark: gap_mark, style: gap_style }
+        @paint_at(place, spot => spot = Spot { mark: gap_mark, style: gap_style })
       }
     }
   }
@@ -262,25 +271,23 @@ fn Picture.draw_strips(edit self, job: Job) {
 
 // A number may interrupt a strip. If no room is left for any of it, it gets the nearest character
 // that's free.
-fn Picture.places_for_strip(self, floor: Region, strip: Rect) -> List<Point> {
+fn Picture.places_for_strip(self, floor: Region, strip: Rect) -> List<Place> {
   own = @places_in(@view.inside(strip))
   places =
     own.filter_map(place => @step_aside(floor, strip, place)).filter(place => @is_free(place))
   if own.is_empty() or not places.is_empty() { return places }
 
   middle = own[own.size / 2]
-  free = @places_in(Rect(0, 0, @view.columns, @view.rows)).filter(place => @is_free(place))
-  nearest = free.min_by(place => {
-    steps = (place.x - middle.x).abs() + (place.y - middle.y).abs()
-    (steps, not floor.has(@view.middle_of(place.x, place.y)))
-  }) else return []
+  free = @places_in(@view.all()).filter(place => @is_free(place))
+  nearest = free.min_by(place => (place.steps_to(middle), not floor.has(@view.middle_of(place))))
+    else return []
 
   [nearest]
 }
 
 // Where a thin strip's character is taken, it moves sideways over the floor, and if it can, to the
 // side that it's really on.
-fn Picture.step_aside(self, floor: Region, strip: Rect, place: Point) -> Point? {
+fn Picture.step_aside(self, floor: Region, strip: Rect, place: Place) -> Place? {
   spot = try @spot_at(place)
   if not spot.is_taken() { return place }
 
@@ -288,18 +295,18 @@ fn Picture.step_aside(self, floor: Region, strip: Rect, place: Point) -> Point? 
   middle = strip.middle()
   subject = spot.subject else middle
   var sides = List<Side>()
-  if inside.width() == 1 {
+  if inside.columns() == 1 {
     sides.extend(if middle.x < subject.x { [:left, :right] } else { [:right, :left] })
   }
 
-  if inside.height() == 1 {
+  if inside.rows() == 1 {
     sides.extend(if middle.y < subject.y { [:top, :bottom] } else { [:bottom, :top] })
   }
 
   for side in sides {
     for steps in 1..=2 {
       next = place.toward(side, steps)
-      if not floor.has(@view.middle_of(next.x, next.y)) { break }
+      if not floor.has(@view.middle_of(next)) { break }
       if @spot_at(next) is some(other) and not other.is_taken() { return next }
     }
   }
@@ -328,26 +335,24 @@ fn Picture.name_shapes(edit self, job: Job) {
 fn Picture.label(edit self, rect: Rect, text: Str, style: Style?) {
   inside = @view.inside(rect)
   middle = inside.middle()
-  if not (0 <= middle.x < @view.columns) or text.size > @view.columns { return }
+  if not (0 <= middle.column < @view.columns) or text.size > @view.columns { return }
 
   // It moves in from the picture's sides, since part of a number would read as another cut's.
-  centered = inside.left + (inside.width() - text.size).floor_div(2)
+  centered = inside.left + (inside.columns() - text.size).floor_div(2)
   left = centered.clamp(0, @view.columns - text.size)
-  for dy in [0, -1, 1] {
-    place = Rect(left, middle.y + dy, text.size, 1)
-    var is_free = inside.top <= place.top < inside.bottom
-    @paint(Rect(place.left - 1, place.top, text.size + 2, 1), spot => if spot.is_label {
+  for row in [middle.row, middle.row - 1, middle.row + 1] {
+    first = Place { column: left, row }
+    block = Block(first, text.size, 1)
+    var is_free = inside.top <= row < inside.bottom
+    @paint(block.grown(1, 0), spot => if spot.is_label { is_free = false })
+    @paint(block, spot => if spot.mark == sliver_mark and style != sliver_number_style {
       is_free = false
     })
 
-    @paint(place, spot => if spot.mark == sliver_mark and style != sliver_number_style {
-      is_free = false
-    })
-
-    @paint(place, spot => if spot.mark == gap_mark { is_free = false })
+    @paint(block, spot => if spot.mark == gap_mark { is_free = false })
     if not is_free { continue }
     for at, letter in text.bytes {
-      @paint(Rect(place.left + at, place.top, 1, 1), spot => {
+      @paint_at(first.toward(:right, at), spot => {
         spot = Spot {
           ..spot,
           mark: Char(letter),
@@ -383,8 +388,10 @@ pub fn draw_stock(job: Job, stock: Stock, columns: Size, rows: Size) -> Frame {
   for offcut in stock.offcuts { picture.paint(view.inside(offcut), spot => spot.fill = '·') }
   for piece in stock.pieces {
     parts = cutting.parts_on_saw(job.layout.cuts[piece.cut], piece)
-    for area in joined_up(view, parts) + picture.filled_by(parts, piece.area) {
-      picture.paint(area, spot => spot = Spot { fill: '░', style: highlight_style })
+    on_piece = Spot { fill: '░', style: highlight_style }
+    for block in joined_up(view, parts) { picture.paint(block, spot => spot = on_piece) }
+    for place in picture.filled_by(parts, piece.area) {
+      picture.paint_at(place, spot => spot = on_piece)
     }
   }
 
@@ -398,30 +405,28 @@ pub fn draw_stock(job: Job, stock: Stock, columns: Size, rows: Size) -> Frame {
 }
 
 // Returns the characters inside each part, and those that join two parts across their seam.
-fn joined_up(view: Viewport, parts: [Rect]) -> List<Rect> {
-  var areas = parts.map(part => view.inside(part))
+fn joined_up(view: Viewport, parts: [Rect]) -> List<Block> {
+  var blocks = parts.map(part => view.inside(part))
   for a in parts {
     for b in parts {
       if a == b { continue }
       if a.moved(0, 1).intersection(b) is some(seam) {
         (top, bottom) = (view.inside(a).bottom - 1, view.inside(b).top + 1)
-        areas.push(Rect { ..view.inside(seam), top, bottom })
+        blocks.push(Block { ..view.inside(seam), top, bottom })
       } else if a.moved(1, 0).intersection(b) is some(seam) {
         (left, right) = (view.inside(a).right - 1, view.inside(b).left + 1)
-        areas.push(Rect { ..view.inside(seam), left, right })
+        blocks.push(Block { ..view.inside(seam), left, right })
       }
     }
   }
 
-  areas
+  blocks
 }
 
 // Returns each character that lies wholly on the parts, which are all within `bounds`.
-fn Picture.filled_by(self, parts: [Rect], bounds: Rect) -> List<Rect> {
-  @places_in(@view.inside(bounds).grown(1)).filter_map(place => {
-    corner = @view.corner_of(place.x, place.y)
-    character = Rect(corner.x, corner.y, @view.scale, @view.row_height())
-    covered = parts.sum(part => part.intersection(character)?.area() else 0)
-    if covered == character.area() { Rect(place.x, place.y, 1, 1) } else { none }
+fn Picture.filled_by(self, parts: [Rect], bounds: Rect) -> List<Place> {
+  @places_in(@view.inside(bounds).grown(1, 1)).filter(place => {
+    character = @view.rect_of(place)
+    parts.sum(part => part.intersection(character)?.area() else 0) == character.area()
   })
 }

@@ -40,14 +40,14 @@ test "a doorway's name doesn't cover its slivers" {
   expect lines.any(line => line.contains("█")) and lines.any(line => line.contains("doorway"))
 }
 
-// Returns the column and row of each character that's a sliver's mark, or part of its number.
-fn marked_as_slivers(frame: Frame) -> Set<(Int, Int)> {
-  var marked = Set<(Int, Int)>()
+// Returns each character that's a sliver's mark, or part of its number.
+fn marked_as_slivers(frame: Frame) -> Set<Place> {
+  var marked = Set<Place>()
   for row, runs in frame.runs() {
     var column = 0
     for run in runs {
       for letter in run.text.chars {
-        if letter == '█' or run.style == sliver_number_style { marked.add((column, row)) }
+        if letter == '█' or run.style == sliver_number_style { marked.add(Place { column, row }) }
         column += 1
       }
     }
@@ -70,9 +70,8 @@ test "all of a sliver's thin part is marked, to within a character, at any scale
   showing = job.layout.cuts.filter(cut => slow_verdict(cut, shapes, min_width) is :sliver)
   expect marked.is_empty() == showing.is_empty()
   for point in showing.flat_map(cut => thin_points(cut, min_width)) {
-    column = (point.x - view.left) / view.scale
-    row = (point.y - view.top) / (2 * view.scale)
-    expect [-1, 0, 1].any(dx => [-1, 0, 1].any(dy => marked.has((column + dx, row + dy))))
+    around = Block(character_at(view, point), 1, 1).grown(1, 1)
+    expect marked.any(place => around.has(place))
   }
 }
 
@@ -93,7 +92,7 @@ test "a number at the edge of the page keeps all of its digits" {
   expect draw(job, Viewport.fitting(job.plan.extent(), 78, 50), []).text().contains("102!")
 }
 
-data Written { text: Text, first_column: Int, row: Int }
+data Written { text: Text, first: Place }
 
 // Returns each run of digits and exclamation marks.
 fn numbers_written(frame: Frame) -> List<Written> {
@@ -104,7 +103,7 @@ fn numbers_written(frame: Frame) -> List<Written> {
       if letter.is_digit() or letter == '!' {
         text.push_char(letter)
       } else if not text.is_empty() {
-        found.push(Written { text, first_column: column - text.size, row })
+        found.push(Written { text, first: Place { column: column - text.size, row } })
         text.clear()
       }
     }
@@ -131,8 +130,10 @@ test "each number is that of a cut that lies there, wherever the tiler looks" (
     expect written.text
       == if job.verdicts[number - 1] is :sliver { "{number}!" } else { "{number}" }
 
-    around = Rect(written.first_column - 1, written.row - 1, written.text.size + 2, 3)
-    expect around.overlaps(view.inside(job.layout.cuts[number - 1].bounds))
+    around = Block(written.first, written.text.size, 1).grown(1, 1)
+    cut = view.inside(job.layout.cuts[number - 1].bounds)
+    expect around.left < cut.right and cut.left < around.right
+    expect around.top < cut.bottom and cut.top < around.bottom
   }
 }
 
@@ -156,10 +157,10 @@ test "lines that start from a piece are drawn through its corner, at any scale" 
 }
 
 // Returns each character by its column and row.
-fn glyphs_of(frame: Frame) -> Map<Point, Char> {
-  var glyphs = Map<Point, Char>()
-  for y, line in frame.text().lines() {
-    for x, glyph in line.char_list() { glyphs[Point { x, y }] = glyph }
+fn glyphs_of(frame: Frame) -> Map<Place, Char> {
+  var glyphs = Map<Place, Char>()
+  for row, line in frame.text().lines() {
+    for column, glyph in line.char_list() { glyphs[Place { column, row }] = glyph }
   }
 
   glyphs
@@ -178,7 +179,7 @@ test "a character that's all gap is drawn as gap, and one with no gap in it isn'
   picture.draw_tiles(job)
   glyphs = glyphs_of(picture.frame())
   tiled = samples.tiled_points(job.plan)
-  var gaps = Map<Point, Int>()
+  var gaps = Map<Place, Int>()
   for point in samples.floor_points(job.plan.shapes) {
     if not tiled.has(point) { gaps.increment(character_at(view, point)) }
   }
@@ -187,8 +188,8 @@ test "a character that's all gap is drawn as gap, and one with no gap in it isn'
   expect glyphs.all((at, glyph) => glyph != '╳' or gaps.has(at))
 }
 
-fn character_at(view: Viewport, point: Point) -> Point {
-  Point { x: (point.x - view.left) / view.scale, y: (point.y - view.top) / (2 * view.scale) }
+fn character_at(view: Viewport, point: Point) -> Place {
+  Place { column: (point.x - view.left) / view.scale, row: (point.y - view.top) / (2 * view.scale) }
 }
 
 data ThinStrip { at: samples.Small, from: samples.Small, length: samples.Small, is_across: Bool }
@@ -221,15 +222,14 @@ test "a strip on the floor shows at any scale, and covers no wall, line, sliver 
   expect marks.all(at => finished.get(at) == '╳')
 
   floor = samples.floor_points(plan.shapes)
-  in_view = Rect(0, 0, view.columns, view.rows)
   for strip in plan.shapes.filter(drawn => drawn.kind is :strip) {
     under = floor.filter(point => strip.rect().has(point)).map(point => character_at(view, point))
     if under.is_empty() { continue }
 
     // It's only drawn further off if some of it is hemmed in on every side.
-    is_near = under.any(at => marks.any(mark => Rect(at.x, at.y, 1, 1).grown(3).has(mark)))
+    is_near = under.any(at => marks.any(mark => Block(at, 1, 1).grown(3, 3).has(mark)))
     is_hemmed_in = under.any(at => {
-      Side.all.all(side => others.has(at.toward(side, 1)) or not in_view.has(at.toward(side, 1)))
+      Side.all.all(side => others.has(at.toward(side, 1)) or not view.has(at.toward(side, 1)))
     })
 
     expect is_near or (is_hemmed_in and not marks.is_empty())
@@ -289,7 +289,7 @@ test "a character that's wholly on a sawn piece shows it, or a number or the out
     view = Viewport.fitting(stock.outline, columns + 3, rows + 3)
     glyphs = glyphs_of(draw_stock(job, stock, view.columns, view.rows))
     for piece in stock.pieces {
-      var areas = Map<Point, Int>()
+      var areas = Map<Place, Int>()
       for part in cutting.parts_on_saw(job.layout.cuts[piece.cut], piece) {
         for y in part.top..part.bottom {
           for x in part.left..part.right { areas.increment(character_at(view, Point { x, y })) }

@@ -1,5 +1,6 @@
 // Maps millimeters to a terminal's characters, which are about twice as tall as they're wide.
 import ./geometry { Point, Rect }
+import ./places { Block, Place }
 
 // `scale` is the millimeters in a column. `left` and `top` are at the first character's corner.
 pub data Viewport { left: Int, top: Int, scale: Int, columns: Size, rows: Size }
@@ -48,26 +49,33 @@ pub fn Camera.view(self, area: Rect, selected: Rect, columns: Size, rows: Size) 
 
 pub fn Viewport.row_height(self) -> Int { 2 * @scale }
 
-pub fn Viewport.corner_of(self, column: Int, row: Int) -> Point {
-  Point { x: @left + column * @scale, y: @top + row * @row_height() }
+pub fn Viewport.all(self) -> Block { Block { left: 0, top: 0, right: @columns, bottom: @rows } }
+
+pub fn Viewport.has(self, place: Place) -> Bool { @all().has(place) }
+
+// Returns the millimeters that a character stands for.
+pub fn Viewport.rect_of(self, place: Place) -> Rect {
+  Rect(@left + place.column * @scale, @top + place.row * @row_height(), @scale, @row_height())
 }
 
-pub fn Viewport.middle_of(self, column: Int, row: Int) -> Point {
-  corner = @corner_of(column, row)
-  Point { x: corner.x + @scale / 2, y: corner.y + @scale }
-}
+pub fn Viewport.middle_of(self, place: Place) -> Point { @rect_of(place).middle() }
 
 // A line at x is drawn in the column whose two corners are on either side of it.
 pub fn Viewport.column_of(self, x: Int) -> Int { (x - @left - 1).floor_div(@scale) }
 pub fn Viewport.row_of(self, y: Int) -> Int { (y - @top - 1).floor_div(@row_height()) }
 
+// Returns where the lines through a point cross.
+pub fn Viewport.place_of(self, point: Point) -> Place {
+  Place { column: @column_of(point.x), row: @row_of(point.y) }
+}
+
 // Returns the characters between the lines along a rectangle's sides. If it's too thin to have any,
 // it gets those that its middle is in, so nothing is too small to be seen.
-pub fn Viewport.inside(self, rect: Rect) -> Rect {
+pub fn Viewport.inside(self, rect: Rect) -> Block {
   middle = rect.middle()
   (left, right) = between(@column_of(rect.left), @column_of(rect.right), @column_of(middle.x))
   (top, bottom) = between(@row_of(rect.top), @row_of(rect.bottom), @row_of(middle.y))
-  Rect { left, top, right, bottom }
+  Block { left, top, right, bottom }
 }
 
 fn between(first: Int, last: Int, middle: Int) -> (Int, Int) {
