@@ -148,12 +148,13 @@ test "lines that start from a piece are drawn through its corner, at any scale" 
 
   // Nothing else is drawn, since a number or a sliver's mark may cover the crossing.
   view = Viewport.fitting(job.plan.extent(), columns + 3, rows + 3)
-  var picture = Picture { view, spots: List.filled(view.columns * view.rows, Spot {}) }
-  picture.draw_starting_lines(job)
-  at = picture.spots.find_where(spot => spot.mark == '╬') else panic("the lines aren't in view")
+  var grid = Grid(view)
+  draw_starting_lines(edit grid, job)
+  at = view.places_in(view.all()).first_where(place => grid.spot_at(place)?.mark == '╬')
+    else panic("the lines aren't in view")
   Point { x, y } = lines.crossing
-  expect at / view.columns == view.row_of(y)
-  expect view.column_of(x - job.plan.pattern.grout) <= at % view.columns <= view.column_of(x)
+  expect at.row == view.row_of(y)
+  expect view.column_of(x - job.plan.pattern.grout) <= at.column <= view.column_of(x)
 }
 
 // Returns each character by its column and row.
@@ -175,9 +176,9 @@ test "a character that's all gap is drawn as gap, and one with no gap in it isn'
   view = Viewport.fitting(job.plan.extent(), columns + 3, rows + 3)
 
   // Walls, lines and numbers are left out, since they may pass over a gap.
-  var picture = Picture { view, spots: List.filled(view.columns * view.rows, Spot {}) }
-  picture.draw_tiles(job)
-  glyphs = glyphs_of(picture.frame())
+  var grid = Grid(view)
+  draw_tiles(edit grid, job)
+  glyphs = glyphs_of(grid.frame())
   tiled = samples.tiled_points(job.plan)
   var gaps = Map<Place, Int>()
   for point in samples.floor_points(job.plan.shapes) {
@@ -210,11 +211,11 @@ test "a strip on the floor shows at any scale, and covers no wall, line, sliver 
   plan.shapes.push(thin.shape())
   job = Job(plan)
   view = Viewport.fitting(plan.extent(), columns + 3, rows + 3)
-  var picture = all_that_a_strip_avoids(job, view)
-  var others = glyphs_of(picture.frame())
+  var grid = all_that_a_strip_avoids(job, view)
+  var others = glyphs_of(grid.frame())
   others.retain((_, glyph) => glyph != ' ')
-  picture.draw_strips(job)
-  glyphs = glyphs_of(picture.frame())
+  draw_strips(edit grid, job)
+  glyphs = glyphs_of(grid.frame())
   expect others.all((at, glyph) => glyphs.get(at) == glyph)
 
   marks = glyphs.keys().filter(at => glyphs.get(at) == '╳')
@@ -236,13 +237,13 @@ test "a strip on the floor shows at any scale, and covers no wall, line, sliver 
   }
 }
 
-fn all_that_a_strip_avoids(job: Job, view: Viewport) -> Picture {
-  var picture = Picture { view, spots: List.filled(view.columns * view.rows, Spot {}) }
-  for edge in job.site.rim { picture.draw_wall(job.site.floor, edge) }
-  picture.draw_starting_lines(job)
-  picture.draw_slivers(job)
-  if shows_joints(job, view) { picture.number_cuts(job) }
-  picture
+fn all_that_a_strip_avoids(job: Job, view: Viewport) -> Grid {
+  var grid = Grid(view)
+  grid.draw_outline(job.site.floor, job.site.rim)
+  draw_starting_lines(edit grid, job)
+  draw_slivers(edit grid, job)
+  if shows_joints(job, view) { number_cuts(edit grid, job) }
+  grid
 }
 
 // Returns a row from the upper half of a room that just holds six tiles and a gap of 6.
@@ -273,9 +274,9 @@ test "a strip doesn't cover a crossing that's drawn apart from its short lines" 
   tile = Tile { length: 32, width: 23 }
   pattern = Pattern { style: :staggered, tile, grout: 2, is_turned: true, start_y: 7 }
   job = Job(Plan { ..gapless, shapes, pattern, min_width: 0 })
-  var picture = all_that_a_strip_avoids(job, Viewport.fitting(job.plan.extent(), 12, 7))
-  picture.draw_strips(job)
-  text = picture.frame().text()
+  var grid = all_that_a_strip_avoids(job, Viewport.fitting(job.plan.extent(), 12, 7))
+  draw_strips(edit grid, job)
+  text = grid.frame().text()
   expect text.contains("╬") and text.contains("╳")
 }
 

@@ -29,6 +29,11 @@ pub fn Block.new(first: Place, columns: Int, rows: Int) -> Block {
   }
 }
 
+// Returns the block with these at its top left and its bottom right.
+pub fn Block.spanning(first: Place, last: Place) -> Block {
+  Block { left: first.column, top: first.row, right: last.column + 1, bottom: last.row + 1 }
+}
+
 pub fn Block.columns(self) -> Int { @right - @left }
 pub fn Block.rows(self) -> Int { @bottom - @top }
 

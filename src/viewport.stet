@@ -53,6 +53,19 @@ pub fn Viewport.all(self) -> Block { Block { left: 0, top: 0, right: @columns, b
 
 pub fn Viewport.has(self, place: Place) -> Bool { @all().has(place) }
 
+// Visits those of a block's characters that are in view, in reading order.
+pub fn Viewport.each_place(self, block: Block, visit: fn(Place)) {
+  for row in max(block.top, 0)..min(block.bottom, @rows) {
+    for column in max(block.left, 0)..min(block.right, @columns) { visit(Place { column, row }) }
+  }
+}
+
+pub fn Viewport.places_in(self, block: Block) -> List<Place> {
+  var places = List<Place>()
+  @each_place(block, place => places.push(place))
+  places
+}
+
 // Returns the millimeters that a character stands for.
 pub fn Viewport.rect_of(self, place: Place) -> Rect {
   Rect(@left + place.column * @scale, @top + place.row * @row_height(), @scale, @row_height())
