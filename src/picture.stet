@@ -1,33 +1,18 @@
-// Draws the floor from above. Everything has its own character as well as its own color, so the
-// picture can also be printed.
-import extra/tui { Frame, Style }
-import ./cutting
-import ./geometry { Point, Rect, Side }
+// Draws the floor from above, for both the screen and the printed sheet.
+import extra/tui { Frame }
+import ./geometry { Point, Rect }
 import ./grid { Arms, Grid, Line, Spot }
 import ./job { Job }
+import ./palette {
+  cut_style, fixture_style, gap_mark, gap_style, hidden_style, highlight_style, line_style,
+  sliver_mark, sliver_number_style, sliver_style, whole_style,
+}
 import ./pattern { Slot }
-import ./places { Block, Place }
-import ./region { Region }
+import ./places { Block }
 import ./slivers
-import ./stock { Stock }
+import ./strips { draw_strips }
 import ./viewport { Viewport }
 import ./widths
-
-pub const whole_style = Style { color: :numbered(248), background: :numbered(238) }
-pub const cut_style = Style { color: :numbered(223), background: :numbered(94) }
-pub const fixture_style = Style { color: :numbered(110), background: :numbered(24) }
-pub const sliver_style = Style { color: :numbered(196), bold: true }
-pub const hidden_style = Style { color: :numbered(174) }
-pub const line_style = Style { color: :cyan, bold: true }
-pub const gap_style = Style { color: :numbered(220) }
-const sliver_number_style = Style { color: :numbered(231), background: :numbered(160), bold: true }
-const highlight_style = Style { color: :numbered(157), background: :numbered(28) }
-
-const sliver_mark: Char = '█'
-const gap_mark: Char = '╳'
-
-// A strip mustn't cover a wall, a starting line or a sliver.
-fn is_taken(spot: Spot) -> Bool { spot.subject is not none or spot.arms.has(:wall) }
 
 pub fn draw(job: Job, view: Viewport, highlighted: [Rect]) -> Frame {
   var grid = Grid(view)
@@ -59,10 +44,6 @@ fn highlight(edit grid: Grid, block: Block) {
 // Joints that are closer than this would only be a blur.
 pub fn shows_joints(job: Job, view: Viewport) -> Bool {
   job.plan.pattern.tile.width + job.plan.pattern.grout >= view.row_height()
-}
-
-fn is_free(grid: Grid, place: Place) -> Bool {
-  grid.spot_at(place) is some(spot) and not is_taken(spot) and not spot.is_label
 }
 
 fn slot_on_floor(job: Job, point: Point) -> Slot? {
@@ -174,65 +155,6 @@ fn number_cuts(edit grid: Grid, job: Job) {
   }
 }
 
-fn draw_strips(edit grid: Grid, job: Job) {
-  floor = job.site.floor
-  for shape in job.plan.shapes {
-    if shape.kind is not :strip { continue }
-    for part in floor.within(shape.rect()).without_seams().parts {
-      for place in places_for_strip(grid, floor, part) {
-        grid.paint_at(place, spot => spot = Spot { mark: gap_mark, style: gap_style })
-      }
-    }
-  }
-}
-
-// A number may interrupt a strip. If no room is left for any of it, it gets the nearest character
-// that's free.
-fn places_for_strip(grid: Grid, floor: Region, strip: Rect) -> List<Place> {
-  own = grid.view.places_in(grid.view.inside(strip))
-  places = own
-    .filter_map(place => step_aside(grid, floor, strip, place))
-    .filter(place => is_free(grid, place))
-  if own.is_empty() or not places.is_empty() { return places }
-
-  middle = own[own.size / 2]
-  free = grid.view.places_in(grid.view.all()).filter(place => is_free(grid, place))
-  nearest = free.min_by(
-    place => (place.steps_to(middle), not floor.has(grid.view.middle_of(place)))
-  ) else return []
-
-  [nearest]
-}
-
-// Where a thin strip's character is taken, it moves sideways over the floor, and if it can, to the
-// side that it's really on.
-fn step_aside(grid: Grid, floor: Region, strip: Rect, place: Place) -> Place? {
-  spot = try grid.spot_at(place)
-  if not is_taken(spot) { return place }
-
-  inside = grid.view.inside(strip)
-  middle = strip.middle()
-  subject = spot.subject else middle
-  var sides = List<Side>()
-  if inside.columns() == 1 {
-    sides.extend(if middle.x < subject.x { [:left, :right] } else { [:right, :left] })
-  }
-
-  if inside.rows() == 1 {
-    sides.extend(if middle.y < subject.y { [:top, :bottom] } else { [:bottom, :top] })
-  }
-
-  for side in sides {
-    for steps in 1..=2 {
-      next = place.toward(side, steps)
-      if not floor.has(grid.view.middle_of(next)) { break }
-      if grid.spot_at(next) is some(other) and not is_taken(other) { return next }
-    }
-  }
-
-  none
-}
-
 fn name_shapes(edit grid: Grid, job: Job) {
   for shape in job.plan.shapes {
     if shape.kind is not (:doorway | :tub | :fixture) { continue }
@@ -243,53 +165,4 @@ fn name_shapes(edit grid: Grid, job: Job) {
     around = Rect { ..rect, top: rect.top - margin, bottom: rect.bottom + margin }
     grid.label(around, shape.kind.name, avoids: [sliver_mark, gap_mark])
   }
-}
-
-// Draws one tile on the saw. What's neither a piece nor an offcut is waste.
-pub fn draw_stock(job: Job, stock: Stock, columns: Size, rows: Size) -> Frame {
-  view = Viewport.fitting(stock.outline, columns, rows)
-  var grid = Grid(view)
-  grid.paint(view.inside(stock.outline), spot => spot = Spot { style: whole_style })
-  for offcut in stock.offcuts { grid.paint(view.inside(offcut), spot => spot.fill = '·') }
-  for piece in stock.pieces {
-    parts = cutting.parts_on_saw(job.layout.cuts[piece.cut], piece)
-    on_piece = Spot { fill: '░', style: highlight_style }
-    for block in joined_up(view, parts) { grid.paint(block, spot => spot = on_piece) }
-    for place in filled_by(grid, parts, piece.area) {
-      grid.paint_at(place, spot => spot = on_piece)
-    }
-  }
-
-  outline = Region().plus(stock.outline)
-  grid.draw_outline(outline, outline.rim())
-  for piece in stock.pieces { grid.label(piece.area, "{piece.cut + 1}", highlight_style) }
-
-  grid.frame()
-}
-
-// Returns the characters inside each part, and those that join two parts across their seam.
-fn joined_up(view: Viewport, parts: [Rect]) -> List<Block> {
-  var blocks = parts.map(part => view.inside(part))
-  for a in parts {
-    for b in parts {
-      if a == b { continue }
-      if a.moved(0, 1).intersection(b) is some(seam) {
-        (top, bottom) = (view.inside(a).bottom - 1, view.inside(b).top + 1)
-        blocks.push(Block { ..view.inside(seam), top, bottom })
-      } else if a.moved(1, 0).intersection(b) is some(seam) {
-        (left, right) = (view.inside(a).right - 1, view.inside(b).left + 1)
-        blocks.push(Block { ..view.inside(seam), left, right })
-      }
-    }
-  }
-
-  blocks
-}
-
-// Returns each character that lies wholly on the parts, which are all within `bounds`.
-fn filled_by(grid: Grid, parts: [Rect], bounds: Rect) -> List<Place> {
-  grid.view.places_in(grid.view.inside(bounds).grown(1, 1)).filter(place => {
-    character = grid.view.rect_of(place)
-    parts.sum(part => part.intersection(character)?.area() else 0) == character.area()
-  })
 }

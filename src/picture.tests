@@ -1,9 +1,11 @@
+import ./geometry { Side }
+import ./glyphs { character_at, glyphs_of }
 import ./measuring { slow_verdict, thin_points }
 import ./pattern { Pattern, Tile }
+import ./places { Place }
 import ./plan { Plan }
 import ./room { Shape }
 import ./samples { SmallPattern, SmallShape, gapless, shape, small_room, squares }
-import ./stock { Placement }
 
 fn drawn(shapes: [Shape], columns: Size, rows: Size) -> List<Text> {
   job = Job(Plan { ..gapless, shapes, pattern: squares })
@@ -157,16 +159,6 @@ test "lines that start from a piece are drawn through its corner, at any scale" 
   expect view.column_of(x - job.plan.pattern.grout) <= at.column <= view.column_of(x)
 }
 
-// Returns each character by its column and row.
-fn glyphs_of(frame: Frame) -> Map<Place, Char> {
-  var glyphs = Map<Place, Char>()
-  for row, line in frame.text().lines() {
-    for column, glyph in line.char_list() { glyphs[Place { column, row }] = glyph }
-  }
-
-  glyphs
-}
-
 test "a character that's all gap is drawn as gap, and one with no gap in it isn't" (
   small: samples.SmallPlan,
   columns: samples.Small,
@@ -187,10 +179,6 @@ test "a character that's all gap is drawn as gap, and one with no gap in it isn'
 
   expect gaps.all((at, area) => area < 2 * view.scale * view.scale or glyphs.get(at) == '╳')
   expect glyphs.all((at, glyph) => glyph != '╳' or gaps.has(at))
-}
-
-fn character_at(view: Viewport, point: Point) -> Place {
-  Place { column: (point.x - view.left) / view.scale, row: (point.y - view.top) / (2 * view.scale) }
 }
 
 data ThinStrip { at: samples.Small, from: samples.Small, length: samples.Small, is_across: Bool }
@@ -278,62 +266,4 @@ test "a strip doesn't cover a crossing that's drawn apart from its short lines" 
   draw_strips(edit grid, job)
   text = grid.frame().text()
   expect text.contains("╬") and text.contains("╳")
-}
-
-test "a character that's wholly on a sawn piece shows it, or a number or the outline" (
-  small: samples.SmallPlan,
-  columns: samples.Small,
-  rows: samples.Small,
-) {
-  job = Job(small.plan())
-  for stock in job.stocks {
-    view = Viewport.fitting(stock.outline, columns + 3, rows + 3)
-    glyphs = glyphs_of(draw_stock(job, stock, view.columns, view.rows))
-    for piece in stock.pieces {
-      var areas = Map<Place, Int>()
-      for part in cutting.parts_on_saw(job.layout.cuts[piece.cut], piece) {
-        for y in part.top..part.bottom {
-          for x in part.left..part.right { areas.increment(character_at(view, Point { x, y })) }
-        }
-      }
-
-      for at, area in areas {
-        if area == 2 * view.scale * view.scale {
-          expect glyphs.get(at) is some('░' | '0'..='9' | '━' | '┃' | '┏' | '┓' | '┗' | '┛')
-        }
-      }
-    }
-  }
-}
-
-test "a sawn piece is drawn in one piece, however thin its parts are" (
-  small: samples.SmallPlan,
-  columns: samples.Small,
-  rows: samples.Small,
-) {
-  job = Job(small.plan())
-  for index, cut in job.layout.cuts {
-    // It's sawn from the middle of a larger tile, so that the outline hides none of it.
-    margin = max(cut.bounds.width(), cut.bounds.height()) + 10
-    var stock = Stock(Tile { length: 3 * margin, width: 3 * margin }, 0)
-    area = Rect(margin, margin, cut.bounds.width(), cut.bounds.height())
-    stock.saw(0, Placement { cut: index, turns: 0, area, part: stock.outline, first: :across })
-
-    var glyphs = glyphs_of(draw_stock(job, stock, columns + 24, rows + 12))
-    glyphs.retain((_, glyph) => glyph == '░' or glyph.is_digit())
-    var reached = glyphs.keys().filter(at => glyphs.get(at) == '░')
-    reached.truncate(1)
-    while reached.pop() is some(at) {
-      if glyphs.swap_remove(at) is not none {
-        reached.append(Side.all.map(side => at.toward(side, 1)))
-      }
-    }
-
-    expect glyphs.all((_, glyph) => glyph != '░')
-  }
-}
-
-test "a sawn tile can be drawn with no room at all" {
-  job = Job(Plan.sample())
-  expect draw_stock(job, job.stocks[0], 0, 0).text().is_empty()
 }

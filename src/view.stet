@@ -5,8 +5,10 @@ import extra/tui { Key, Run, Style }
 import ./app { App, Screen }
 import ./geometry { Rect }
 import ./job { Job }
+import ./palette
 import ./picture
 import ./room { Kind }
+import ./saw_picture
 import ./stock { Stock }
 import ./viewport { Camera }
 
@@ -196,10 +198,10 @@ fn narrowest_text(narrowest: Int?) -> Text {
 }
 
 fn legend() {
-  legend_row("██", picture.sliver_style, "sliver", "▒▒", picture.hidden_style, "hidden sliver")
-  legend_row("12", picture.cut_style, "cut   ", "··", picture.fixture_style, "under fixture")
-  legend_row("  ", picture.whole_style, "whole ", "═╬", picture.line_style, "start lines")
-  legend_row("╳╳", picture.gap_style, "gap or strip", "", dim, "")
+  legend_row("██", palette.sliver_style, "sliver", "▒▒", palette.hidden_style, "hidden sliver")
+  legend_row("12", palette.cut_style, "cut   ", "··", palette.fixture_style, "under fixture")
+  legend_row("  ", palette.whole_style, "whole ", "═╬", palette.line_style, "start lines")
+  legend_row("╳╳", palette.gap_style, "gap or strip", "", dim, "")
 }
 
 fn legend_row(a: Str, a_style: Style, a_name: Str, b: Str, b_style: Style, b_name: Str) {
@@ -313,7 +315,7 @@ fn stock_list(app: App) {
 
 fn stock_details(job: Job, stock: Stock) {
   ui.canvas(height: :fixed(8), (edit frame) => {
-    frame.put_frame(0, 0, picture.draw_stock(job, stock, frame.columns, frame.rows))
+    frame.put_frame(0, 0, saw_picture.draw(job, stock, frame.columns, frame.rows))
   })
 
   for piece in stock.pieces.first_items(4) { fact("░ Cut {piece.cut + 1}", piece.area.size_text()) }
