@@ -1,10 +1,13 @@
 // These tests run the real main on a fake terminal. Time is simulated, so waiting takes no time.
+import json
 import sockets { FakeSignals }
 import system { FakeDisk, FakeEnv, FakeLog, FakeStdin, FakeStdout }
 import tasks
 import unix { FakeTerminal }
 import extra/tui
 import ./pattern { Pattern }
+import ./plan { Plan }
+import ./saving { load, to_json }
 
 with Env = FakeEnv.new(),
   Fs, Disk = FakeDisk.new(),
@@ -13,8 +16,6 @@ with Env = FakeEnv.new(),
   Stdin = FakeStdin { input: [], stays_open: true },
   Stdout, Console = FakeStdout.new(),
   Terminal = FakeTerminal.new()
-
-fn load(path: Path) -> Plan? { from_json(try read(path)) }
 
 test "q quits, and the terminal is put back" {
   // If the q were lost, the program would rightly keep running.

@@ -2,9 +2,10 @@
 import json
 import extra/tui
 import server/scenarios { HostProcess, read_file, remove_file, start_command, write_file }
-import ./main { to_json }
+import ./main
 import ./plan { Plan }
 import ./room
+import ./saving { to_json }
 
 const changed_elsewhere = "Not saved: the file was changed elsewhere"
 const right = "\x1b[C"
