@@ -5,8 +5,9 @@ import ./pattern { Pattern, Tile }
 import ./plan { Plan }
 import ./reading { listed_cuts, numbers_after }
 import ./room { Shape, Site, WallGap }
-import ./samples { SlabPlan, SmallGap, SmallPlan, floor_points, shape, squares, tiled_points }
+import ./samples { SlabPlan, SmallGap, SmallPlan, shape, squares }
 import ./sheet
+import ./slow_floor { floor_points, tiled_points }
 
 // The tiles are square, and start as far across as down.
 fn sheet_for(shapes: [Shape], wall_gap: WallGap = 6, side: Int = 300, start: Int = 6) -> Text {

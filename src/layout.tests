@@ -1,6 +1,7 @@
 import ./geometry { Side }
 import ./room { Shape }
-import ./samples { SmallPlan, high, low, shape, squares, tiled_points }
+import ./samples { SmallPlan, high, low, shape, squares }
+import ./slow_floor { tiled_points }
 
 fn lay(shapes: [Shape]) -> Layout { Layout(Site(shapes), squares) }
 

@@ -1,11 +1,12 @@
 import ./geometry { Side }
 import ./glyphs { character_at, glyphs_of }
-import ./measuring { slow_verdict, thin_points }
 import ./pattern { Pattern, Tile }
 import ./places { Place }
 import ./plan { Plan }
 import ./room { Shape }
 import ./samples { SmallPattern, SmallShape, gapless, shape, small_room, squares }
+import ./slow_floor { floor_points, tiled_points }
+import ./slow_slivers { slow_verdict, thin_points }
 
 fn drawn(shapes: [Shape], columns: Size, rows: Size) -> List<Text> {
   job = Job(Plan { ..gapless, shapes, pattern: squares })
@@ -171,9 +172,9 @@ test "a character that's all gap is drawn as gap, and one with no gap in it isn'
   var grid = Grid(view)
   draw_tiles(edit grid, job)
   glyphs = glyphs_of(grid.frame())
-  tiled = samples.tiled_points(job.plan)
+  tiled = tiled_points(job.plan)
   var gaps = Map<Place, Int>()
-  for point in samples.floor_points(job.plan.shapes) {
+  for point in floor_points(job.plan.shapes) {
     if not tiled.has(point) { gaps.increment(character_at(view, point)) }
   }
 
@@ -210,7 +211,7 @@ test "a strip on the floor shows at any scale, and covers no wall, line, sliver 
   finished = glyphs_of(draw(job, view, []))
   expect marks.all(at => finished.get(at) == '╳')
 
-  floor = samples.floor_points(plan.shapes)
+  floor = floor_points(plan.shapes)
   for strip in plan.shapes.filter(drawn => drawn.kind is :strip) {
     under = floor.filter(point => strip.rect().has(point)).map(point => character_at(view, point))
     if under.is_empty() { continue }

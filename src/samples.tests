@@ -2,7 +2,7 @@
 // square millimeter, and so that walls often meet tiles' edges and each other.
 import ./boxes { SparesPercent, TilesPerBox }
 import ./cutting { Saw }
-import ./geometry { Point, Rect, Side }
+import ./geometry { Rect }
 import ./pattern { Pattern, Style, Tile }
 import ./plan { Plan }
 import ./room { Kind, Shape }
@@ -90,45 +90,6 @@ pub fn enlarged(plan: Plan) -> Plan {
 
 pub fn shape(kind: Kind, left: Int, top: Int, width: Int, depth: Int) -> Shape {
   Shape { kind, left, top, width, depth }
-}
-
-pub fn is_drawn_as_floor(shapes: [Shape], x: Int, y: Int) -> Bool {
-  var is_floor = false
-  for drawn in shapes {
-    if 0 <= x - drawn.left < drawn.width and 0 <= y - drawn.top < drawn.depth {
-      if drawn.kind is :room | :alcove | :doorway { is_floor = true }
-      if drawn.kind is :wall { is_floor = false }
-    }
-  }
-
-  is_floor
-}
-
-// Returns each square millimeter of a small room's floor, in reading order.
-pub fn floor_points(shapes: [Shape]) -> List<Point> {
-  var points = List<Point>()
-  for y in low..high {
-    for x in low..high {
-      if is_drawn_as_floor(shapes, x, y) { points.push(Point { x, y }) }
-    }
-  }
-
-  points
-}
-
-// Returns those that aren't gap. They have only floor as far as the gap reaches across, and so do
-// all that are within its reach above and below them. And no strip is over them.
-pub fn tiled_points(plan: Plan) -> Set<Point> {
-  steps = List.filled_by(2 * plan.wall_gap + 1, at => at - plan.wall_gap)
-  var points = Set.of(floor_points(plan.shapes))
-  for side in [Side.right, Side.bottom] {
-    kept = points.keys().filter(point => steps.all(step => points.has(point.toward(side, step))))
-    points = Set.of(kept)
-  }
-
-  strips = plan.shapes.filter(drawn => drawn.kind is :strip)
-  points.retain(point => not strips.any(strip => strip.rect().has(point)))
-  points
 }
 
 // Says whether the left, top, right and bottom sides of the part lie on the tile's.

@@ -1,7 +1,6 @@
 import ./bands { Way }
 import ./cutting { Saw }
 import ./geometry { Rect }
-import ./measuring { slow_verdict }
 import ./pattern { Pattern, Style, Tile }
 import ./plan { Plan }
 import ./reading {
@@ -9,9 +8,12 @@ import ./reading {
 }
 import ./room { Shape }
 import ./samples {
-  SlabPlan, Small, SmallPattern, SmallPlan, SmallShape, enlarged, factory_edges, floor_points,
-  gapless, high, is_drawn_as_floor, low, shape, small_room, squares, tiled_points,
+  SlabPlan, Small, SmallPattern, SmallPlan, SmallShape, enlarged, factory_edges, gapless, high, low,
+  shape, small_room, squares,
 }
+import ./slow_floor { floor_points, tiled_points }
+import ./slow_slivers { slow_verdict }
+import ./slow_tape { tape, taped_mark }
 
 test "a room that's worked out by hand" {
   // Two columns of whole tiles leave 94 mm, and two rows leave 24. A post takes the first corner.
@@ -647,49 +649,6 @@ fn SmallDoorway.shapes(self) -> List<Shape> {
   }
 }
 
-type Ground = no_floor | doorway | other_floor
-
-fn ground_at(shapes: [Shape], x: Int, y: Int) -> Ground {
-  if not is_drawn_as_floor(shapes, x, y) { return :no_floor }
-  others = shapes.filter(drawn => drawn.kind is not :doorway)
-  if is_drawn_as_floor(others, x, y) { :other_floor } else { :doorway }
-}
-
-// Follows the face between a square and the next one sideways, both ways, to where it ends.
-fn can_find_face(shapes: [Shape], x: Int, y: Int, dx: Int, dy: Int) -> Bool {
-  for way in [-1, 1] {
-    var at_x = x, at_y = y
-    loop {
-      near = is_drawn_as_floor(shapes, at_x, at_y)
-      far = is_drawn_as_floor(shapes, at_x + dx, at_y + dy)
-      if near != far { return true }
-      if not near { break }
-      (at_x, at_y) = (at_x + way * dy, at_y + way * dx)
-    }
-  }
-
-  false
-}
-
-// Runs a tape from the crossing, a millimeter at a time, and says what it stops at.
-fn tape(shapes: [Shape], crossing: Point, side: Str, dx: Int, dy: Int) -> Text {
-  var x = crossing.x, y = crossing.y, here = ground_at(shapes, x, y)
-  loop {
-    next = ground_at(shapes, x + dx, y + dy)
-    if next is :no_floor { break }
-    if here is :other_floor and next is :doorway and can_find_face(shapes, x, y, dx, dy) { break }
-    (x, y, here) = (x + dx, y + dy, next)
-  }
-
-  // The tape ends on the far side of the last square.
-  length = (x + max(dx, 0) - crossing.x).abs() + (y + max(dy, 0) - crossing.y).abs()
-  if here is :doorway {
-    "{length} from the doorway's {side} edge"
-  } else {
-    "{length} from the {side} wall"
-  }
-}
-
 test "a tape from each wall or edge that the sheet names ends at the crossing, or at its mark" (
   slabs: SlabPlan,
   doorways: List<SmallDoorway>,
@@ -719,20 +678,6 @@ fn check_distances(plan: Plan) {
     "║  {tape(shapes, crossing, "left", -1, 0)}, {tape(shapes, crossing, "right", 1, 0)}",
     "═  {tape(shapes, crossing, "top", 0, -1)}, {tape(shapes, crossing, "bottom", 0, 1)}",
   ]
-}
-
-// Walks from the crossing toward an end until that's no more than 100 away, and tapes from there.
-fn taped_mark(shapes: [Shape], crossing: Point, end: Str, dx: Int, dy: Int) -> Text {
-  length = tape(shapes, crossing, end, dx, dy).cut(' ').0.to_int() else panic("it has no length")
-  var mark = crossing
-  for _ in 100..length { mark = Point { x: mark.x + dx, y: mark.y + dy } }
-  beside = if dx == 0 {
-    tape(shapes, mark, "left", -1, 0)
-  } else {
-    tape(shapes, mark, "top", 0, -1)
-  }
-
-  "{beside}, {tape(shapes, mark, end, dx, dy)}"
 }
 
 fn check_marks(plan: Plan) {

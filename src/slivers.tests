@@ -1,8 +1,8 @@
 import ./geometry { Rect }
 import ./layout { Layout }
-import ./measuring { slow_verdict }
 import ./room { Shape, Site }
 import ./samples { SmallPattern, SmallShape, Small, Tiny, shape, small_room, squares }
+import ./slow_slivers { slow_verdict }
 import ./widths
 
 fn score_of(shapes: [Shape]) -> Score {

@@ -1,6 +1,7 @@
 import ./layout { Layout }
 import ./room { Site }
-import ./samples { SlabPlan, enlarged, is_drawn_as_floor, shape, squares }
+import ./samples { SlabPlan, enlarged, shape, squares }
+import ./slow_floor { is_drawn_as_floor }
 
 fn lines_for(site: Site, pattern: Pattern) -> StartingLines? {
   starting_lines(site, pattern, Layout(site, pattern).cuts)
