@@ -1,20 +1,12 @@
 // Movement gaps, from a plan to its printed sheet.
 import ./geometry { Rect, Side }
 import ./job { Job }
-import ./pattern { Pattern, Tile }
 import ./plan { Plan }
 import ./reading { listed_cuts, numbers_after }
 import ./room { Shape, Site, WallGap }
-import ./samples { SlabPlan, SmallGap, SmallPlan, shape, squares }
+import ./samples { SlabPlan, SmallGap, SmallPlan, enlarged, shape, sheet_for }
 import ./sheet
 import ./slow_floor { floor_points, tiled_points }
-
-// The tiles are square, and start as far across as down.
-fn sheet_for(shapes: [Shape], wall_gap: WallGap = 6, side: Int = 300, start: Int = 6) -> Text {
-  tile = Tile { length: side, width: side }
-  pattern = Pattern { ..squares, tile, start_x: start, start_y: start }
-  sheet.sheet(Job(Plan { ..Plan.sample(), shapes, pattern, wall_gap }))
-}
 
 fn cuts_in(text: Str) -> List<Rect> { listed_cuts(text).map(cut => cut.laid) }
 fn whole_tiles_in(text: Str) -> Int { numbers_after(text, "Whole tiles")[0] }
@@ -45,7 +37,7 @@ test "the gap goes around a pillar and along a doorway, and each notch is listed
     shape(:doorway, 200, 1000, 600, 120),
     shape(:wall, 400, 400, 100, 100),
   ]
-  text = sheet_for(shapes, wall_gap: 10, side: 1200, start: -50)
+  text = sheet_for(shapes, wall_gap: 10, side: 1200, start: (-50, -50))
   expect cuts_in(text) == [Rect(10, 10, 980, 1100)]
   expect text.lines().filter_map(line => line.cut_text("remove ").1)
     == ["120 × 120 at 380, 380", "200 × 120 at 0, 980", "200 × 120 at 780, 980"]
@@ -91,7 +83,7 @@ test "a strip with no gap at the walls is counted, and needs no foam" {
 }
 
 test "the lines don't cross at a tile's corner that's in the gap" {
-  text = sheet_for([shape(:room, 0, 0, 400, 400)], side: 600, start: 0)
+  text = sheet_for([shape(:room, 0, 0, 400, 400)], side: 600, start: (0, 0))
   expect cuts_in(text) == [Rect(6, 6, 388, 388)]
   expect numbers_after(text, "They cross at") == [6, 6] and text.contains("Cut 1 touches both")
   expect text.contains("║  6 from the left wall, 394 from the right wall")
@@ -104,7 +96,7 @@ test "nothing is laid in a room that's all gap" {
 }
 
 test "one millimeter between two gaps is tiled" {
-  text = sheet_for([shape(:room, 0, 0, 101, 900)], wall_gap: 50, start: 0)
+  text = sheet_for([shape(:room, 0, 0, 101, 900)], wall_gap: 50, start: (0, 0))
   expect cuts_in(text) == [Rect(50, 50, 1, 250), Rect(50, 303, 1, 300), Rect(50, 606, 1, 244)]
   expect listed_cuts(text).all(cut => cut.remark == "SLIVER")
   expect text.contains("Buy 3 m of edge foam.")
@@ -133,15 +125,11 @@ test "the sheet counts each millimeter once, and only names a gap that's there" 
 }
 
 test "the foam goes along every edge of the floor, and a meter less wouldn't" (small: SmallPlan) {
-  shapes = small.plan().shapes
-  floor = Set.of(floor_points(shapes))
+  floor = Set.of(floor_points(small.plan().shapes))
   edges = Side.all.sum(side => floor.count(point => not floor.has(point.toward(side, 1))))
 
   // The room is drawn 125 times as large, so that 8 of those edges make a meter.
-  large = shapes.map(drawn => {
-    shape(drawn.kind, 125 * drawn.left, 125 * drawn.top, 125 * drawn.width, 125 * drawn.depth)
-  })
-
+  large = enlarged(small.plan(), 125).shapes
   expect sheet_for(large, side: 3600).ends_with("\nBuy {edges.ceil_div(8)} m of edge foam.\n")
 }
 

@@ -1,22 +1,6 @@
 // Chalk marks, from a plan to its printed sheet.
-import ./job { Job }
-import ./pattern { Pattern, Tile }
-import ./plan { Plan }
 import ./reading { mark_rows, numbers_after }
-import ./room { Shape, WallGap }
-import ./samples { shape, squares }
-import ./sheet
-
-fn sheet_for(
-  shapes: [Shape],
-  wall_gap: WallGap = 6,
-  side: Int = 300,
-  start: (Int, Int) = (6, 6),
-) -> Text {
-  tile = Tile { length: side, width: side }
-  pattern = Pattern { ..squares, tile, start_x: start.0, start_y: start.1 }
-  sheet.sheet(Job(Plan { ..Plan.sample(), shapes, pattern, wall_gap }))
-}
+import ./samples { shape, sheet_for }
 
 test "the marks come between the starting lines and the cut list" {
   expect sheet_for([shape(:room, 0, 0, 918, 615)]).contains("""

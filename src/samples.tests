@@ -3,9 +3,11 @@
 import ./boxes { SparesPercent, TilesPerBox }
 import ./cutting { Saw }
 import ./geometry { Rect }
+import ./job { Job }
 import ./pattern { Pattern, Style, Tile }
 import ./plan { Plan }
-import ./room { Kind, Shape }
+import ./room { Kind, Shape, WallGap }
+import ./sheet
 
 pub type Small = Int where 0 <= it <= 60
 pub type Tiny = Int where 0 <= it <= 4
@@ -78,11 +80,16 @@ pub fn SlabPlan.plan(self) -> Plan {
   plan
 }
 
-// A small room is too small for a chalk mark to leave the crossing, so this draws it ten times as
-// large. The tiles stay as they are.
-pub fn enlarged(plan: Plan) -> Plan {
+// Draws the room so many times as large. The tiles stay as they are.
+pub fn enlarged(plan: Plan, times: Int) -> Plan {
   shapes = plan.shapes.map(drawn => {
-    shape(drawn.kind, 10 * drawn.left, 10 * drawn.top, 10 * drawn.width, 10 * drawn.depth)
+    shape(
+      drawn.kind,
+      times * drawn.left,
+      times * drawn.top,
+      times * drawn.width,
+      times * drawn.depth,
+    )
   })
 
   Plan { ..plan, shapes }
@@ -105,5 +112,24 @@ pub fn factory_edges(part: Rect, tile: Rect) -> [Bool; 4] {
 // Tiles of 300 by 300 mm, with 3 mm of grout.
 pub const squares = Pattern { style: :straight, tile: Tile { length: 300, width: 300 }, grout: 3 }
 
+pub fn straight(length: Int, width: Int, start_x: Int, start_y: Int) -> Pattern {
+  Pattern { ..squares, tile: Tile { length, width }, start_x, start_y }
+}
+
 // The sample plan, tiled right up to its walls.
 pub const gapless = Plan { ..Plan.sample(), wall_gap: 0 }
+
+// Returns the sheet for a room in square tiles.
+pub fn sheet_for(
+  shapes: [Shape],
+  wall_gap: WallGap = 6,
+  side: Int = 300,
+  start: (Int, Int) = (6, 6),
+) -> Text {
+  sheet.sheet(Job(Plan {
+    ..Plan.sample(),
+    shapes,
+    pattern: straight(side, side, start.0, start.1),
+    wall_gap,
+  }))
+}

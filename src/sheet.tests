@@ -9,7 +9,7 @@ import ./reading {
 import ./room { Shape }
 import ./samples {
   SlabPlan, Small, SmallPattern, SmallPlan, SmallShape, enlarged, factory_edges, gapless, high, low,
-  shape, small_room, squares,
+  shape, small_room, squares, straight,
 }
 import ./slow_floor { floor_points, tiled_points }
 import ./slow_slivers { slow_verdict }
@@ -494,10 +494,6 @@ test "a staggered pattern's courses are listed until one lines up with the first
     == [(0, 0), (602, 0), (200, 302), (401, 604), (0, 906)]
 }
 
-fn straight(length: Int, width: Int, start_x: Int, start_y: Int) -> Pattern {
-  Pattern { ..squares, tile: Tile { length, width }, start_x, start_y }
-}
-
 test "a room that's narrower than its tiles starts from a cut piece" {
   shapes = [shape(:room, 0, 0, 900, 1400)]
   job = Job(Plan { ..gapless, shapes, pattern: straight(1200, 600, -150, -200) })
@@ -665,7 +661,7 @@ test "a tape from each wall or edge that the sheet names ends at the crossing, o
 
       check_distances(Plan { ..plan, shapes })
       check_marks(Plan { ..plan, shapes })
-      check_marks(enlarged(Plan { ..plan, pattern: slabs.plan().pattern, shapes }))
+      check_marks(enlarged(Plan { ..plan, pattern: slabs.plan().pattern, shapes }, 10))
     }
   }
 }

@@ -99,7 +99,8 @@ fn check_lines(site: Site, pattern: Pattern) {
 
 test "each mark is on the line that's drawn, and on the floor" (slabs: SlabPlan) {
   for small in [slabs.small.plan(), slabs.plan()] {
-    for plan in [small, enlarged(small)] {
+    // A small room is too small for a mark to leave the crossing.
+    for plan in [small, enlarged(small, 10)] {
       site = Site(plan.shapes, plan.wall_gap)
       lines = lines_for(site, plan.pattern) else continue
       for end in Side.all {

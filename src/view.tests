@@ -10,16 +10,25 @@ const down = "\x1b[B"
 const right = "\x1b[C"
 const left = "\x1b[D"
 
-fn render(edit session: ui.Session, edit app: App) -> Text {
-  session.render((edit provider) => with ui.View = edit provider { show(edit app) }).text()
+// The program's state, and a screen that shows it.
+data Window { app: App, session: ui.Session }
+
+fn Window.new(plan: Plan, size: (Size, Size) = (80, 24)) -> Window {
+  Window { app: App(plan), session: ui.Session.new(size) }
+}
+
+fn Window.render(edit self) -> Text {
+  edit app = @app
+  @session.render((edit provider) => with ui.View = edit provider { show(edit app) }).text()
 }
 
 // Returns the state and the screen after these keys are typed at a plan.
-fn after(keys: Str, plan: Plan = Plan.sample()) -> (App, Text) {
-  var app = App(plan), session = ui.Session.new((80, 24))
-  session.send_keys(keys, uses_alt: false)
-  screen = render(edit session, edit app)
-  (app, screen)
+fn after(keys: Str, plan: Plan = Plan.sample(), save_problem: Str = "") -> (App, Text) {
+  var window = Window(plan)
+  window.app.save_problem = save_problem
+  window.session.send_keys(keys, uses_alt: false)
+  screen = window.render()
+  (window.app, screen)
 }
 
 fn plan_after(keys: Str) -> Plan { after(keys).0.job.plan }
@@ -28,6 +37,16 @@ fn plan_after(keys: Str) -> Plan { after(keys).0.job.plan }
 fn shows(keys: Str, text: Str, plan: Plan = Plan.sample()) -> Bool {
   after(keys, plan).1.lines().any(line => line.words().list().join(" ").contains(text))
 }
+
+// Returns what's to the right of the picture, row by row.
+fn side_panel(screen: Str) -> List<Text> {
+  screen.lines().map(
+    line => line.pad_end(80).char_list().last_items(side_width).map(glyph => "{glyph}").join("")
+  )
+}
+
+// Returns the panel's words, as they're read from row to row.
+fn side_text(screen: Str) -> Text { side_panel(screen).join(" ").words().list().join(" ") }
 
 test "the sample bathroom starts with slivers" {
   expect shows("", "Slivers under 60 12") and shows("", "Boxes of 8 5") and shows("", "q quit")
@@ -40,9 +59,7 @@ test "a new plan has a gap, which brings back slivers that a tight floor was rid
 }
 
 test "the whole legend fits, even below a warning" {
-  var app = App(Plan.sample()), session = ui.Session.new((80, 24))
-  app.save_problem = "Not saved"
-  screen = render(edit session, edit app)
+  (_, screen) = after("", save_problem: "Not saved")
   expect ["Pattern", "Boxes of 8", "██ sliver", "╳╳ gap or strip", "q quit"].all(
     text => screen.contains(text)
   )
@@ -78,14 +95,6 @@ test "a suggestion is previewed, and only changes the plan when it's taken" {
   expect shows("s{down}\rs", "No better offset") and plan_after("s\ru") == Plan.sample()
 }
 
-// Returns the words to the right of the picture, as they're read from row to row.
-fn side_text(screen: Str) -> Text {
-  sides = screen.lines().map(
-    line => line.pad_end(80).char_list().last_items(side_width).map(glyph => "{glyph}").join("")
-  )
-  sides.join(" ").words().list().join(" ")
-}
-
 test "both counts of slivers are shown whole, with the suggestion" {
   expect side_text(after("e25\t25\rs").1).contains("Slivers: 121 instead of 268 smallest move")
 }
@@ -94,10 +103,9 @@ test "nothing beside the suggestions is cut off, however many slivers there are"
   length = each(60, 600, 6000, 40_000)
   shapes = [shape(:room, -20_000, 0, length, each(33, 47))]
   pattern = Pattern { ..squares, tile: Tile { length: 20, width: 20 } }
-  var app = App(Plan { ..gapless, shapes, pattern }), session = ui.Session.new((80, 24))
-  app.save_problem = each("", "Not saved: the file was changed elsewhere")
-  session.send_keys("s")
-  side = side_text(render(edit session, edit app))
+  save_problem = each("", "Not saved: the file was changed elsewhere")
+  (app, screen) = after("s", Plan { ..gapless, shapes, pattern }, save_problem)
+  side = side_text(screen)
   expect not side.contains("…")
   expect side.contains("{app.suggestions[0].job.score.slivers} instead of {app.job.score.slivers} ")
   expect app.suggestions.all(suggestion => side.contains(suggestion.merit.title))
@@ -155,13 +163,13 @@ test "z zooms in and then back out, and hjkl look around" {
 type Screenful = Int where 0 <= it <= 120
 
 test "no run of keys panics, at any size" (choices: List<u8>, columns: Screenful, rows: Screenful) {
-  var app = App(Plan.sample()), session = ui.Session.new((columns, rows))
-  _ = render(edit session, edit app)
+  var window = Window(Plan.sample(), (columns, rows))
+  _ = window.render()
   for choice in choices.first_items(25) {
-    events = session.active_events()
-    session.send_event(events[choice % events.size])
-    _ = render(edit session, edit app)
-    expect app.job.plan.shapes.is_empty() or app.shape() is not none
+    events = window.session.active_events()
+    window.session.send_event(events[choice % events.size])
+    _ = window.render()
+    expect window.app.job.plan.shapes.is_empty() or window.app.shape() is not none
   }
 }
 
@@ -196,8 +204,7 @@ test "a tile's first four cuts are listed, and then how many more it gives and w
 
 // Returns the rows inside the outline of the sample's sawn tile with this number.
 fn rows_on_saw(tile: Size) -> List<Text> {
-  lines = after("s\r3" + down.repeat(tile - 1)).1.lines()
-  sides = lines.map(line => line.char_list().last_items(25).map(glyph => "{glyph}").join(""))
+  sides = side_panel(after("s\r3" + down.repeat(tile - 1)).1).map(side => copy side.trim())
   sides.filter(side => side.starts_with("┃") and side.ends_with("┃") and side.count("┃") == 2)
 }
 
@@ -269,9 +276,7 @@ test "the selected room doesn't hide the tub that's in it" {
 test "the advice to zoom in doesn't cover a sliver" {
   // The plan just fills the picture's height, so the alcove's sliver is in the very first row.
   shapes = [shape(:room, 0, 0, 9090, 7748), shape(:alcove, 303, -4, 300, 4)]
-  var app = App(Plan { ..gapless, shapes, pattern: squares })
-  var session = ui.Session.new((80, 24))
-  screen = render(edit session, edit app)
+  (app, screen) = after("", Plan { ..gapless, shapes, pattern: squares })
   expect app.job.score.slivers == 1 and screen.contains("Zoom in to see the joints.")
   expect screen.lines()[1].contains("█")
 }
