@@ -51,8 +51,8 @@ pub fn listed_cuts(sheet: Str) -> List<ListedCut> {
   cuts
 }
 
-// `area` is on the tile, as that lies on the saw. `first` is the way to saw first, if it's given.
-pub data SawnPiece { tile: Int, cut: Int, area: Rect, first: Way?, degrees: Int }
+// `area` is on the tile, as that lies on the saw. `first` is the way to saw first.
+pub data SawnPiece { tile: Int, cut: Int, area: Rect, first: Way, degrees: Int }
 
 pub fn sawn_pieces(sheet: Str) -> List<SawnPiece> {
   var pieces = List<SawnPiece>()
@@ -62,7 +62,8 @@ pub fn sawn_pieces(sheet: Str) -> List<SawnPiece> {
     if not row.ends_with("° from how it's laid") { numbers.push(0) }
     if numbers.size == 6 { numbers.insert(0, pieces[pieces.size - 1].tile) }
     [tile, cut, across, down, x, y, degrees] = numbers else panic("can't read {row}")
-    first = row.words().filter_map(word => Way.from_name(word)).first()
+    first =
+      row.words().filter_map(word => Way.from_name(word)).first() else panic("{row} gives no way")
     pieces.push(SawnPiece { tile, cut, area: Rect(x, y, across, down), first, degrees })
   }
 

@@ -2,7 +2,7 @@
 // square millimeter, and so that walls often meet tiles' edges and each other.
 import ./boxes { SparesPercent, TilesPerBox }
 import ./cutting { Saw }
-import ./geometry { Rect }
+import ./geometry { Point, Rect }
 import ./job { Job }
 import ./pattern { Pattern, Style, Tile }
 import ./plan { Plan }
@@ -133,3 +133,5 @@ pub fn sheet_for(
     wall_gap,
   }))
 }
+
+pub fn tile_at(pattern: Pattern, point: Point) -> Rect { pattern.tile_in(pattern.slot_at(point)) }

@@ -1,15 +1,11 @@
-import ./bands { Way }
-import ./cutting { Saw }
 import ./geometry { Rect }
 import ./pattern { Pattern, Style, Tile }
 import ./plan { Plan }
-import ./reading {
-  ListedCut, SawnPiece, first_tiles, listed_cuts, mark_rows, numbers_after, sawn_pieces,
-}
+import ./reading { ListedCut, first_tiles, listed_cuts, mark_rows, numbers_after }
 import ./room { Shape }
 import ./samples {
-  SlabPlan, Small, SmallPattern, SmallPlan, SmallShape, enlarged, factory_edges, gapless, high, low,
-  shape, small_room, squares, straight,
+  SlabPlan, Small, SmallPattern, SmallPlan, SmallShape, enlarged, gapless, high, low, shape,
+  small_room, squares, straight, tile_at,
 }
 import ./slow_floor { floor_points, tiled_points }
 import ./slow_slivers { slow_verdict }
@@ -83,21 +79,13 @@ test "the sizes in the cut list, less their notches, add up to the floor" (
   small: SmallPattern,
 ) {
   job = Job(Plan { ..gapless, shapes: small_room(extras), pattern: small.pattern() })
-  text = sheet(job)
-  list = (text.cut_text("CUT LIST").1 else panic("no cut list")).cut_text("OFFCUTS").0
-  words = list.words().list()
   var area = job.layout.whole_tiles * job.plan.pattern.tile.length * job.plan.pattern.tile.width
-  for at, word in words {
-    if word != "×" { continue }
-    (some(across), some(down)) =
-      (words[at - 1].to_int(), words[at + 1].to_int()) else panic("{word}")
-    area += if words[at - 2] == "remove" { -across * down } else { across * down }
+  for cut in listed_cuts(sheet(job)) {
+    area += cut.laid.area() - cut.notches.sum(notch => notch.area())
   }
 
   expect area + job.layout.grout_area + job.site.gap_area() == job.site.floor.area()
 }
-
-fn tile_at(pattern: Pattern, point: Point) -> Rect { pattern.tile_in(pattern.slot_at(point)) }
 
 test "pieces that are notched and laid as listed leave just the whole tiles to lay" (
   small: SmallPlan,
@@ -179,159 +167,6 @@ test "a notch is listed in parts if there's no gap, and whole if there is" {
   text = sheet(Job(Plan { ..gapless, shapes, pattern: straight(600, 600, 0, 0), wall_gap }))
   expect listed_cuts(text).size == 1
   expect text.lines().filter_map(line => line.cut_text("remove ").1).join("; ") == notches
-}
-
-// Whether straight cuts, each right through what's on the saw, can part the pieces and touch none.
-fn can_be_parted(pieces: [Rect], kerf: Int) -> Bool {
-  if pieces.size <= 1 { return true }
-  for rects in [copy pieces, pieces.map(piece => piece.transposed())] {
-    for edge in rects.map(rect => rect.right) {
-      near = rects.filter(rect => rect.right <= edge)
-      far = rects.filter(rect => rect.left >= edge + kerf)
-      if not far.is_empty() and near.size + far.size == rects.size {
-        return can_be_parted(near, kerf) and can_be_parted(far, kerf)
-      }
-    }
-  }
-
-  false
-}
-
-expect can_be_parted([Rect(0, 0, 9, 5), Rect(0, 7, 9, 5)], 2)
-expect not can_be_parted([Rect(0, 0, 9, 5), Rect(0, 7, 9, 5)], 3)
-
-expect not can_be_parted(
-  [Rect(0, 0, 2, 1), Rect(2, 0, 1, 2), Rect(1, 2, 2, 1), Rect(0, 1, 1, 2)],
-  0,
-)
-
-// Saws one tile's pieces in their order, and each in its way, keeping every part that comes off.
-fn saw_as_listed(tile: Rect, pieces: [SawnPiece], kerf: Size) {
-  var parts: List<Rect> = [tile]
-  for piece in pieces {
-    area = piece.area
-    holder =
-      parts.find_where(part => part.contains(area)) else panic("cut {piece.cut} has been spoiled")
-    part = parts.remove(holder)
-    strip = if piece.first is some(:down) {
-      Rect { ..area, top: part.top, bottom: part.bottom }
-    } else {
-      Rect { ..area, left: part.left, right: part.right }
-    }
-
-    parts.append(part.minus(strip.grown(kerf)) + strip.minus(area.grown(kerf)))
-
-    // If it only needs sawing one way, out of its part or out of the tile, that's the way given.
-    for whole in [part, tile] {
-      needs_across = area.height() < whole.height()
-      needs_down = area.width() < whole.width()
-      if needs_across != needs_down {
-        expect piece.first == if needs_across { Way.across } else { Way.down }
-      }
-    }
-  }
-
-  expect pieces.all(piece => piece.first is not none)
-}
-
-// Follows the cut list's Tile column and the OFFCUTS table, with the tiles that TO BUY allows for.
-fn check_sawing(plan: Plan) {
-  text = sheet(Job(plan))
-  cuts = listed_cuts(text)
-  sawn = sawn_pieces(text)
-  tiles = numbers_after(text, "Tiles to cut")[0]
-  on_saw = Rect(0, 0, plan.pattern.tile.length, plan.pattern.tile.width)
-  expect cuts.all(cut => 1 <= cut.tile <= tiles)
-  if cuts.size == tiles {
-    expect text.contains("None is reused.")
-  } else {
-    expect numbers_after(text, "which saves") == [cuts.size - tiles]
-  }
-
-  for tile in 1..=tiles {
-    listed = cuts.filter(cut => cut.tile == tile).map(cut => cut.number)
-    pieces = sawn.filter(piece => piece.tile == tile)
-    expect not listed.is_empty()
-    expect pieces.map(piece => piece.cut).sorted() == if listed.size > 1 { listed } else { [] }
-    expect can_be_parted(pieces.map(piece => piece.area), plan.saw.kerf)
-    saw_as_listed(on_saw, pieces, plan.saw.kerf)
-  }
-
-  for piece in sawn {
-    expect cuts[piece.cut - 1].tile == piece.tile and on_saw.contains(piece.area)
-    expect piece.degrees is 0 | 90 | 180 | 270
-
-    // Turning the piece as it says has to lay its tile lengthwise, or the grain would be wrong.
-    laid = cuts[piece.cut - 1].laid
-    wanted = turned_clockwise(laid, piece.degrees)
-    own_tile = turned_clockwise(tile_at(plan.pattern, laid.corner()), piece.degrees)
-    expect wanted.size_text() == piece.area.size_text()
-    expect own_tile.size_text() == on_saw.size_text()
-    for side, is_needed in factory_edges(wanted, own_tile) {
-      if plan.saw.keeps_edges and is_needed { expect factory_edges(piece.area, on_saw)[side] }
-    }
-  }
-}
-
-fn turned_clockwise(rect: Rect, degrees: Int) -> Rect {
-  if degrees == 0 { return rect }
-  turned_clockwise(Rect(-rect.bottom, rect.left, rect.height(), rect.width()), degrees - 90)
-}
-
-test "sawing as the sheet says gives each listed piece, with its grain and factory edges" (
-  small: SmallPlan,
-) {
-  check_sawing(small.plan())
-}
-
-test "the sample bathroom can be sawn as the sheet says, in every pattern" {
-  tile = each(Tile { length: 600, width: 300 }, Tile { length: 450, width: 75 }, squares.tile)
-  pattern = Pattern {
-    style: each(Style.all),
-    tile,
-    grout: 3,
-    is_turned: each(false, true),
-    start_x: -22,
-    start_y: -29,
-  }
-
-  check_sawing(Plan {
-    ..Plan.sample(),
-    pattern,
-    saw: Saw { kerf: 2, keeps_edges: each(true, false) },
-  })
-}
-
-test "the sample's OFFCUTS say which way to saw first" {
-  pattern = Pattern { ..Plan.sample().pattern, start_x: -28, start_y: -35 }
-  text = sheet(Job(Plan { ..Plan.sample(), pattern }))
-  ways = Map.of(sawn_pieces(text), piece => (piece.cut, piece.first))
-  expect ways[6] == :down  // Sawing across would spoil cut 15.
-  expect [20, 19, 21].all(cut => ways[cut] == :across)
-  expect [8, 10, 15, 17].all(cut => ways[cut] == :down)
-  expect text.contains("Buy 5 boxes of 8.")
-}
-
-test "a piece is sawn across first if sawing down would spoil a later one" {
-  shapes = [shape(:room, 0, 0, 700, 250)]
-  text = sheet(Job(Plan { ..gapless, shapes, pattern: straight(600, 300, -200, -200) }))
-  pieces = sawn_pieces(text).filter(piece => piece.tile == 1)
-  expect pieces.map(piece => (piece.cut, piece.area.left, piece.area.top))
-    == [(3, 200, 0), (4, 303, 153), (2, 0, 200)]
-  expect pieces[0].first == :across
-}
-
-test "a piece is sawn across first if either way leaves as large an offcut" {
-  shapes = [shape(:room, 0, 0, 203, 203)]
-  text = sheet(Job(Plan { ..gapless, shapes, pattern: straight(300, 300, -200, -200) }))
-  pieces = sawn_pieces(text)
-  expect pieces.map(piece => (piece.tile, piece.cut, piece.area)) == [
-    (1, 1, Rect(200, 200, 100, 100)),
-    (1, 2, Rect(0, 200, 100, 100)),
-    (1, 3, Rect(200, 0, 100, 100)),
-    (1, 4, Rect(0, 0, 100, 100)),
-  ]
-  expect pieces.map(piece => piece.first) == [:across, :down, :down, :across]
 }
 
 test "the boxes to buy hold the sheet's tiles and the spares, and one fewer wouldn't" (
