@@ -1,6 +1,11 @@
 // Chalk marks, from a plan to its printed sheet.
+import ./doorways { SmallDoorway, with_doorways }
+import ./job { Job }
+import ./plan { Plan }
 import ./reading { mark_rows, numbers_after }
-import ./samples { shape, sheet_for }
+import ./samples { SlabPlan, enlarged, shape, sheet_for }
+import ./sheet { sheet }
+import ./slow_tape { taped_mark }
 
 test "the marks come between the starting lines and the cut list" {
   expect sheet_for([shape(:room, 0, 0, 918, 615)]).contains("""
@@ -96,5 +101,31 @@ test "both of a very short line's marks are the crossing" {
   expect mark_rows(sheet_for([shape(:room, 0, 0, 918, 90)]))[..2] == [
     "║  309 from the left wall, 6 from the top wall",
     "║  309 from the left wall, 84 from the bottom wall",
+  ]
+}
+
+test "a tape from each wall or edge that a mark's row names ends at that mark" (
+  slabs: SlabPlan,
+  doorways: List<SmallDoorway>,
+  are_doorways_last: Bool,
+) {
+  for plan in with_doorways(slabs, doorways, are_doorways_last) {
+    check_marks(plan)
+
+    // A small room is too small for a mark to leave the crossing.
+    check_marks(enlarged(Plan { ..plan, pattern: slabs.plan().pattern }, 10))
+  }
+}
+
+fn check_marks(plan: Plan) {
+  job = Job(plan)
+  text = sheet(job)
+  expect text.contains("CHALK MARKS") == (job.lines is not none)
+  crossing = job.lines?.crossing else return
+  expect mark_rows(text) == [
+    "║  {taped_mark(plan.shapes, crossing, "top", 0, -1)}",
+    "║  {taped_mark(plan.shapes, crossing, "bottom", 0, 1)}",
+    "═  {taped_mark(plan.shapes, crossing, "left", -1, 0)}",
+    "═  {taped_mark(plan.shapes, crossing, "right", 1, 0)}",
   ]
 }

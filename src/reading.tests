@@ -80,6 +80,11 @@ pub fn first_tiles(sheet: Str) -> List<(Text, Rect)> {
   })
 }
 
+// Returns the two rows of distances, for the ║ line and then the ═ line.
+pub fn distance_rows(sheet: Str) -> List<Text> {
+  section(sheet, "STARTING LINES", "CHALK MARKS")[1..3].map(row => copy row)
+}
+
 // Returns the rows under CHALK MARKS and its line of advice.
 pub fn mark_rows(sheet: Str) -> List<Text> {
   section(sheet, "CHALK MARKS", "CUT LIST")[1..].map(row => copy row)

@@ -1,15 +1,14 @@
 import ./geometry { Rect }
 import ./pattern { Pattern, Tile }
 import ./plan { Plan }
-import ./reading { first_tiles, listed_cuts, mark_rows, numbers_after }
+import ./reading { first_tiles, listed_cuts, numbers_after }
 import ./room { Shape }
 import ./samples {
-  SlabPlan, Small, SmallPattern, SmallPlan, SmallShape, enlarged, gapless, high, low, shape,
-  small_room, squares, straight, tile_at,
+  SmallPattern, SmallPlan, SmallShape, gapless, high, low, shape, small_room, squares, straight,
+  tile_at,
 }
 import ./slow_floor { tiled_points }
 import ./slow_slivers { slow_verdict }
-import ./slow_tape { tape, taped_mark }
 
 test "a room that's worked out by hand" {
   // Two columns of whole tiles leave 94 mm, and two rows leave 24. A post takes the first corner.
@@ -218,161 +217,4 @@ test "there are no starting lines with no floor, or with only grout on it" {
   floors: List<List<Shape>> = [[], [shape(:room, 300, 0, 3, 400)]]
   job = Job(Plan { ..gapless, shapes: each(floors), pattern: squares })
   expect starting_lines(job) == "STARTING LINES\nNone, as no tile is laid.\n"
-}
-
-// Returns the sheet's two rows of distances, for the ║ line and then the ═ line.
-fn distance_rows(shapes: [Shape], pattern: Pattern) -> List<Text> {
-  text = starting_lines(Job(Plan { ..gapless, shapes, pattern }))
-  text.lines()[2..4].map(line => copy line)
-}
-
-test "the sample bathroom is measured to its bottom wall, and not through the doorway" {
-  pattern = Pattern { ..Plan.sample().pattern, start_x: -22, start_y: -29 }
-  expect distance_rows(room.sample_bathroom, pattern) == [
-    "║  1787 from the left wall, 1283 from the right wall",
-    "═  880 from the top wall, 970 from the bottom wall",
-  ]
-}
-
-// The lines cross at 909, 606.
-fn rows_after_adding(extras: [Shape]) -> List<Text> {
-  distance_rows([shape(:room, 0, 0, 2000, 1300)] + extras, squares)
-}
-
-test "a doorway in an outer wall changes no distance" {
-  doorways: List<List<Shape>> = [
-    [shape(:doorway, -100, 300, 100, 760), shape(:doorway, 600, -150, 760, 150)],
-    [shape(:doorway, 1200, 1300, 760, 120)],  // Neither line meets this one.
-    [shape(:doorway, 600, 1200, 760, 220)],   // This one overlaps the room.
-  ]
-  expect rows_after_adding(each(doorways)) == [
-    "║  909 from the left wall, 1091 from the right wall",
-    "═  606 from the top wall, 694 from the bottom wall",
-  ]
-}
-
-test "an alcove's walls are walls" {
-  expect rows_after_adding([shape(:alcove, 600, 1300, 760, 120)]) == [
-    "║  909 from the left wall, 1091 from the right wall",
-    "═  606 from the top wall, 814 from the bottom wall",
-  ]
-}
-
-// A wall that's 100 thick, from the top of the room to the bottom, with a doorway through it.
-fn partition(left: Int) -> List<Shape> {
-  [shape(:wall, left, 0, 100, 1300), shape(:doorway, left, 300, 100, 760)]
-}
-
-test "a doorway through a partition stops the distance at its near face" {
-  expect rows_after_adding(partition(1300)) == [
-    "║  909 from the left wall, 391 from the right wall",
-    "═  606 from the top wall, 694 from the bottom wall",
-  ]
-}
-
-test "lines that cross in a doorway are measured from its edges, unless they leave it" {
-  expect rows_after_adding(partition(850)) == [
-    "║  909 from the left wall, 1091 from the right wall",
-    "═  306 from the doorway's top edge, 454 from the doorway's bottom edge",
-  ]
-}
-
-// Returns where the lines cross in a room of 900 × 1400, and the distances for the ═ line.
-fn measured_down(extras: [Shape]) -> Text {
-  shapes = [shape(:room, 0, 0, 900, 1400)] + extras
-  pattern = straight(300, 300, 100, 100)
-  [x, y] = numbers_after(sheet(Job(Plan { ..gapless, shapes, pattern })), "They cross at")
-    else panic("can't read the crossing")
-  "{x}, {y} {distance_rows(shapes, pattern)[1]}"
-}
-
-test "a doorway that takes up its whole wall is measured to its far edge" {
-  expect measured_down([shape(:doorway, 0, 1400, 900, 120)])
-    == "403, 706 ═  706 from the top wall, 814 from the doorway's bottom edge"
-}
-
-test "any wall that's left beside a doorway is measured to" {
-  (left, width) = each((0, 880), (0, 899), (1, 899))
-  expect measured_down([shape(:doorway, left, 1400, width, 120)])
-    == "403, 706 ═  706 from the top wall, 694 from the bottom wall"
-}
-
-test "the tape goes through a doorway that takes up its whole wall, and into the next room" {
-  expect measured_down([shape(:doorway, 0, 1400, 900, 120), shape(:room, 0, 1520, 900, 1000)])
-    == "403, 1312 ═  1312 from the top wall, 1208 from the bottom wall"
-}
-
-// Generated rooms seldom have a doorway in their middle, or one that takes up its whole wall, so
-// these are drawn on purpose.
-type Opening =
-  | in_outer_wall
-  | in_partition_across
-  | in_partition_down
-  | whole_wall_across(Nudge, Nudge)
-  | whole_wall_down(Nudge, Nudge)
-
-// How far each end of a doorway is from the end of its wall.
-type Nudge = Int where -1 <= it <= 1
-
-data SmallDoorway { opening: Opening, left: Small, top: Small, width: Small, depth: Small }
-
-fn SmallDoorway.shapes(self) -> List<Shape> {
-  doorway = shape(:doorway, @left - 10, @top - 10, @width + 20, @depth + 20)
-  match @opening {
-    :in_outer_wall => [doorway]
-    :in_partition_across => [shape(:wall, 0, doorway.top, 70, doorway.depth), doorway]
-    :in_partition_down => [shape(:wall, doorway.left, 0, doorway.width, 55), doorway]
-    :whole_wall_across(start, end) => [
-      shape(:wall, 0, @top - 5, 70, @depth / 4 + 5),
-      shape(:doorway, start, @top - 5, 70 + end - start, @depth / 4 + 5),
-    ]
-    :whole_wall_down(start, end) => [
-      shape(:wall, @left * 5 / 4 - 5, 0, @width / 4 + 5, 55),
-      shape(:doorway, @left * 5 / 4 - 5, start, @width / 4 + 5, 55 + end - start),
-    ]
-  }
-}
-
-test "a tape from each wall or edge that the sheet names ends at the crossing, or at its mark" (
-  slabs: SlabPlan,
-  doorways: List<SmallDoorway>,
-  are_doorways_last: Bool,
-) {
-  for plan in [slabs.small.plan(), slabs.plan()] {
-    // In the plain room, no other shape gets in the way of a doorway's ends.
-    for room in [plan.shapes, small_room([])] {
-      var shapes = copy room
-      for doorway in doorways.first_items(3) {
-        at = if are_doorways_last { shapes.size } else { 1 }
-        shapes = shapes[..at] + doorway.shapes() + shapes[at..]
-      }
-
-      check_distances(Plan { ..plan, shapes })
-      check_marks(Plan { ..plan, shapes })
-      check_marks(enlarged(Plan { ..plan, pattern: slabs.plan().pattern, shapes }, 10))
-    }
-  }
-}
-
-fn check_distances(plan: Plan) {
-  job = Job(plan)
-  shapes = plan.shapes
-  crossing = job.lines?.crossing else return
-  expect starting_lines(job).lines()[2..4].map(line => copy line) == [
-    "║  {tape(shapes, crossing, "left", -1, 0)}, {tape(shapes, crossing, "right", 1, 0)}",
-    "═  {tape(shapes, crossing, "top", 0, -1)}, {tape(shapes, crossing, "bottom", 0, 1)}",
-  ]
-}
-
-fn check_marks(plan: Plan) {
-  job = Job(plan)
-  text = sheet(job)
-  expect text.contains("CHALK MARKS") == (job.lines is not none)
-  crossing = job.lines?.crossing else return
-  expect mark_rows(text) == [
-    "║  {taped_mark(plan.shapes, crossing, "top", 0, -1)}",
-    "║  {taped_mark(plan.shapes, crossing, "bottom", 0, 1)}",
-    "═  {taped_mark(plan.shapes, crossing, "left", -1, 0)}",
-    "═  {taped_mark(plan.shapes, crossing, "right", 1, 0)}",
-  ]
 }
