@@ -119,11 +119,11 @@ pub fn Rect.hull(self, other: Rect) -> Rect {
 }
 
 // A straight cut or joint of this width can pass between the two.
-pub spec fn are_apart(a: Rect, b: Rect, gap: Int) -> Bool {
-  a.right + gap <= b.left
-    or b.right + gap <= a.left
-    or a.bottom + gap <= b.top
-    or b.bottom + gap <= a.top
+pub spec fn are_apart(a: Rect, b: Rect, width: Int) -> Bool {
+  a.right + width <= b.left
+    or b.right + width <= a.left
+    or a.bottom + width <= b.top
+    or b.bottom + width <= a.top
 }
 
 // How many of the rectangles lie on this point.
@@ -135,12 +135,18 @@ pub fn Rect.minus(self, hole: Rect) -> List<Rect> {
     layers(result, point) == if @has(point) and not hole.has(point) { 1 } else { 0 }
   }
 
-  gap = @intersection(hole) else return [self]
+  common = @intersection(hole) else return [self]
   var rest = List<Rect>()
-  if @top < gap.top { rest.push(Rect { ..self, bottom: gap.top }) }
-  if @left < gap.left { rest.push(Rect { ..gap, left: @left, right: gap.left }) }
-  if gap.right < @right { rest.push(Rect { ..gap, left: gap.right, right: @right }) }
-  if gap.bottom < @bottom { rest.push(Rect { ..self, top: gap.bottom }) }
+  if @top < common.top { rest.push(Rect { ..self, bottom: common.top }) }
+  if @left < common.left {
+    rest.push(Rect { ..common, left: @left, right: common.left })
+  }
+
+  if common.right < @right {
+    rest.push(Rect { ..common, left: common.right, right: @right })
+  }
+
+  if common.bottom < @bottom { rest.push(Rect { ..self, top: common.bottom }) }
   rest
 }
 

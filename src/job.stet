@@ -93,7 +93,7 @@ pub fn Job.new(take plan: Plan) -> Job {
 
 // How much edge foam it takes to fill the gap at the walls. The rim has a square millimeter for
 // each millimeter of the floor's edges.
-pub fn Job.foam_meters(self) -> Int { @site.rim.sum(strip => strip.area()).ceil_div(1000) }
+pub fn Job.foam_meters(self) -> Int { @site.rim.sum(segment => segment.area()).ceil_div(1000) }
 
 // How many more tiles it would take to cut every piece from its own.
 pub fn Job.tiles_saved(self) -> Int { @layout.cuts.size - @stocks.size }

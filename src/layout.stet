@@ -170,26 +170,26 @@ pub fn find_cuts(site: Site, pattern: Pattern) -> List<Cut> {
 proof fn rim_finds_overhangs(site: Site, tile: Rect) {
   claim every point: Point {
     if tile.has(point) and site.tiled.has(point) {
-      overhangs(tile, site.tiled) == any strip in site.tiled_rim { tile.overlaps(strip) }
+      overhangs(tile, site.tiled) == any segment in site.tiled_rim { tile.overlaps(segment) }
     }
   }
 
-  prove every strip in site.tiled_rim {
-    if tile.overlaps(strip) { overhangs(tile, site.tiled) }
+  prove every segment in site.tiled_rim {
+    if tile.overlaps(segment) { overhangs(tile, site.tiled) }
   } by {
-    corner = Point { x: max(tile.left, strip.left), y: max(tile.top, strip.top) }
-    prove strip.has(corner) and tile.has(corner)
+    corner = Point { x: max(tile.left, segment.left), y: max(tile.top, segment.top) }
+    prove segment.has(corner) and tile.has(corner)
     prove not site.tiled.has(corner)
   }
 
   prove every inside: Point {
     if tile.has(inside) and site.tiled.has(inside) and overhangs(tile, site.tiled) {
-      any strip in site.tiled_rim { tile.overlaps(strip) }
+      any segment in site.tiled_rim { tile.overlaps(segment) }
     }
   } by {
     prove every outside: Point {
       if tile.has(outside) and not site.tiled.has(outside) {
-        any strip in site.tiled_rim { tile.overlaps(strip) }
+        any segment in site.tiled_rim { tile.overlaps(segment) }
       }
     } by {
       region.crosses_rim(site.tiled, site.tiled_rim, tile, inside, outside)

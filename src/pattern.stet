@@ -138,7 +138,7 @@ pub fn Pattern.tile_in(self, slot: Slot) -> Rect {
 }
 
 pub fn Pattern.slot_at(self, point: Point) -> Slot {
-  // The pattern has no gaps.
+  // The cells leave no point bare.
   claim @cell(result).has(point)
 
   flat = @to_flat(Rect(point.x, point.y, 1, 1))

@@ -133,10 +133,10 @@ fn draw_slivers(edit grid: Grid, job: Job) {
   ] {
     for index, cut in job.layout.cuts {
       if job.verdicts[index] != verdict { continue }
-      for strip in widths.strips_of(cut) {
-        if strip.width >= job.plan.min_width { continue }
-        grid.paint(grid.view.inside(strip.rect), spot => {
-          (spot.mark, spot.style, spot.subject) = (mark, style, strip.rect.middle())
+      for measurement in widths.measurements_of(cut) {
+        if measurement.width >= job.plan.min_width { continue }
+        grid.paint(grid.view.inside(measurement.rect), spot => {
+          (spot.mark, spot.style, spot.subject) = (mark, style, measurement.rect.middle())
         })
       }
     }

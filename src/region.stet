@@ -97,8 +97,8 @@ pub fn Region.covers(self, rect: Rect) -> Bool {
   }
 
   rest = @missing_from(rect)
-  gap = rest.parts.first() else return true
-  prove rest.has(Point { x: gap.left, y: gap.top })
+  uncovered = rest.parts.first() else return true
+  prove rest.has(Point { x: uncovered.left, y: uncovered.top })
   false
 }
 
@@ -116,25 +116,25 @@ pub fn Region.steps_out(self, from: Point, side: Side, taken: Int = 0) -> Int {
   }
 }
 
-// The strips are all outside the region, and any step out of it lands on one.
-pub spec fn Region.is_ringed_by(self, strips: [Rect]) -> Bool {
+// The segments are all outside the region, and any step out of it lands on one.
+pub spec fn Region.is_ringed_by(self, segments: [Rect]) -> Bool {
   every point: Point {
     if @has(point) {
-      layers(strips, point) == 0
+      layers(segments, point) == 0
     } else if any part in @parts { part.is_beside(point) } {
-      layers(strips, point) > 0
+      layers(segments, point) > 0
     }
   }
 }
 
-// Returns the strips, a millimeter thick, that lie just outside the region.
+// Returns the segments, a millimeter thick, that lie just outside the region.
 pub fn Region.rim(self) -> List<Rect> {
   claim @is_ringed_by(result)
 
-  var strips = List<Rect>()
-  for part in @parts { strips.append(@rim_beside(part)) }
+  var segments = List<Rect>()
+  for part in @parts { segments.append(@rim_beside(part)) }
 
-  strips
+  segments
 }
 
 fn Region.rim_beside(self, part: Rect) -> List<Rect> {
@@ -158,7 +158,7 @@ pub proof fn crosses_rim(region: Region, rim: [Rect], rect: Rect, inside: Point,
   require rect.has(outside) and not region.has(outside)
   decreases (inside.x - outside.x).abs() + (inside.y - outside.y).abs()
 
-  claim any strip in rim { rect.overlaps(strip) }
+  claim any segment in rim { rect.overlaps(segment) }
 
   next = if inside.x != outside.x {
     Point { ..inside, x: inside.x + (outside.x - inside.x).sign() }
@@ -170,7 +170,7 @@ pub proof fn crosses_rim(region: Region, rim: [Rect], rect: Rect, inside: Point,
     crosses_rim(region, rim, rect, next, outside)
   } else {
     // On a walk from one point to the other, the first step out of the region is onto its rim.
-    prove any strip in rim { strip.has(next) }
+    prove any segment in rim { segment.has(next) }
   }
 }
 

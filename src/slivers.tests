@@ -60,11 +60,11 @@ test "between two posts, a piece is as narrow as a ruler says, at any angle" (po
   (a, b) = (posts.0.rect(), posts.1.rect())
   across = max(max(a.left - b.right, b.left - a.right), 0)
   down = max(max(a.top - b.bottom, b.top - a.bottom), 0)
-  gap = F64(across * across + down * down).sqrt()
+  distance = F64(across * across + down * down).sqrt()
   walls = [a, b].map(post => shape(:wall, post.left, post.top, post.width(), post.height()))
   total = score_of([shape(:room, 0, 0, 300, 300)] + walls)
-  expect total.slivers == Int(0.0 < gap < 50.0)
-  if gap > 0.0 { expect total.narrowest == gap.floor().to_int() }
+  expect total.slivers == Int(0.0 < distance < 50.0)
+  if distance > 0.0 { expect total.narrowest == distance.floor().to_int() }
 }
 
 test "each verdict matches measuring through every millimeter of the piece" (
@@ -75,7 +75,7 @@ test "each verdict matches measuring through every millimeter of the piece" (
   shapes = small_room(extras)
   site = Site(shapes)
   for cut in Layout(site, small.pattern()).cuts {
-    expect judge(widths.strips_of(cut), site.fixtures, min_width)
+    expect judge(widths.measurements_of(cut), site.fixtures, min_width)
       == slow_verdict(cut, shapes, min_width)
   }
 }

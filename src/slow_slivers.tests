@@ -41,8 +41,8 @@ fn pinched_points(cut: Cut, min_width: Int) -> List<Point> {
   var points = List<Point>()
   for a in tips {
     for b in tips.filter(tip => tip.x != a.x and tip.y > a.y) {
-      gap_squared = ((b.x - a.x).abs() - 1).pow(2) + (b.y - a.y - 1).pow(2)
-      if not (0 < gap_squared < limit * limit) { continue }
+      width_squared = ((b.x - a.x).abs() - 1).pow(2) + (b.y - a.y - 1).pow(2)
+      if not (0 < width_squared < limit * limit) { continue }
       between = points_in(Rect(a.x, a.y, 1, 1).hull(Rect(b.x, b.y, 1, 1)))
       if between.count(point => not cut.shape.has(point)) == 2 { points.append(between) }
     }

@@ -161,7 +161,7 @@ test "whenever anything is laid, the lines cross at the nearest corner of a tile
   check_crossing(slabs.plan())
 }
 
-fn gap_between(a: Rect, b: Rect) -> Int {
+fn space_between(a: Rect, b: Rect) -> Int {
   max(max(a.left - b.right, b.left - a.right), max(a.top - b.bottom, b.top - a.bottom))
 }
 
@@ -189,7 +189,7 @@ fn check_first_tiles(plan: Plan) {
   }
 
   for tile in [first, next, beside] { expect tile == tile_at(pattern, tile.corner()) }
-  for tile in [next, beside] { expect gap_between(first, tile) == pattern.grout }
+  for tile in [next, beside] { expect space_between(first, tile) == pattern.grout }
 
   expect next.size_text() == first.size_text()
   if pattern.style is :herringbone {

@@ -15,15 +15,15 @@ pub type QuarterTurns = Int where 0 <= it <= 3
 // `first` way, and then the piece's other sides are trimmed.
 pub data Placement { cut: Size, turns: QuarterTurns, area: Rect, part: Rect, first: Way }
 
-// Sawing the piece leaves `other` whole. It's clear of the strip that the first cuts take off, or
-// else it's in that strip, and clear of the trimming.
-spec fn spares(piece: Placement, other: Rect, kerf: Int) -> Bool {
-  strip = match piece.first {
+// Sawing the piece leaves `other` whole. It's clear of the slice that the first cuts take off, or
+// else it's in that slice, and clear of the trimming.
+spec fn leaves_whole(piece: Placement, other: Rect, kerf: Int) -> Bool {
+  slice = match piece.first {
     :across => Rect { ..piece.area, left: piece.part.left, right: piece.part.right }
     :down => Rect { ..piece.area, top: piece.part.top, bottom: piece.part.bottom }
   }
 
-  are_apart(other, strip, kerf) or (strip.contains(other) and are_apart(other, piece.area, kerf))
+  are_apart(other, slice, kerf) or (slice.contains(other) and are_apart(other, piece.area, kerf))
 }
 
 pub type Stock {
@@ -42,10 +42,10 @@ pub type Stock {
 
   // Sawing them in order, each in its way, spoils no later piece and no offcut.
   claim every i, piece in @pieces {
-    every j, later in @pieces { j <= i or spares(piece, later.area, @kerf) }
+    every j, later in @pieces { j <= i or leaves_whole(piece, later.area, @kerf) }
   }
   claim every piece in @pieces {
-    every offcut in @offcuts { spares(piece, offcut, @kerf) }
+    every offcut in @offcuts { leaves_whole(piece, offcut, @kerf) }
   }
 
   // The offcuts are really left over, after the saw has taken its share.
@@ -126,7 +126,7 @@ fn saw_across_first(source: Rect, piece: Rect, kerf: Kerf) -> List<Rect> {
   rests
 }
 
-test "the saw takes its width from the offcuts, and spares the largest" {
+test "the saw takes its width from the offcuts, and keeps the largest whole" {
   var stock = Stock(Tile { length: 600, width: 300 }, 3)
   (part, area) = (stock.outline, Rect(0, 0, 100, 100))
   stock.saw(0, Placement { cut: 0, turns: 0, area, part, first: stock.first_way(part, area) })
