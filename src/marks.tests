@@ -1,11 +1,47 @@
 // Chalk marks, from a plan to its printed sheet.
 import ./doorways { SmallDoorway, with_doorways }
+import ./geometry { Point, Side }
 import ./job { Job }
 import ./plan { Plan }
 import ./reading { mark_rows, numbers_after }
+import ./room { Site }
 import ./samples { SlabPlan, enlarged, shape, sheet_for }
 import ./sheet { sheet }
+import ./slow_floor { is_drawn_as_floor }
 import ./slow_tape { taped_mark }
+import ./tape { ChalkMark, Distance, chalk_mark }
+
+test "a mark is 100 in from its end, unless the crossing is nearer" {
+  site = Site([shape(:room, 0, 0, 1000, 1000)])
+  (near, inset) = each((1, 1), (99, 99), (100, 100), (101, 100), (999, 100))
+  crossing = Point { x: near, y: 1000 - near }
+  expect chalk_mark(site, crossing, :left).point == Point { ..crossing, x: inset }
+  expect chalk_mark(site, crossing, :bottom).point == Point { ..crossing, y: 1000 - inset }
+}
+
+test "a mark is measured from the wall that's beside it" {
+  site = Site([shape(:room, 0, 0, 2000, 1300), shape(:wall, 0, 0, 500, 400)])
+  expect chalk_mark(site, Point { x: 909, y: 606 }, :top) == ChalkMark {
+    point: Point { x: 909, y: 100 },
+    from_side: Distance { length: 409, landmark: :wall },
+    from_end: Distance { length: 100, landmark: :wall },
+  }
+}
+
+test "each mark is on the line that's drawn, and on the floor" (slabs: SlabPlan) {
+  for small in [slabs.small.plan(), slabs.plan()] {
+    // A small room is too small for a mark to leave the crossing.
+    for plan in [small, enlarged(small, 10)] {
+      job = Job(plan)
+      lines = job.lines else continue
+      for end in Side.all {
+        point = chalk_mark(job.site, lines.crossing, end).point
+        line = if end is :top | :bottom { lines.down } else { lines.across }
+        expect line.has(point) and is_drawn_as_floor(plan.shapes, point.x, point.y)
+      }
+    }
+  }
+}
 
 test "the marks come between the starting lines and the cut list" {
   expect sheet_for([shape(:room, 0, 0, 918, 615)]).contains("""

@@ -6,7 +6,7 @@ import ./layout { Cut }
 import ./pattern { Slot, Style, courses_per_repeat }
 import ./picture
 import ./slivers { Score, Verdict }
-import ./starting { Distance }
+import ./tape { Distance }
 import ./viewport { Viewport }
 
 const page_columns = 78
@@ -98,10 +98,10 @@ fn starting_lines(job: Job) -> Text {
   }
 
   first = if lines.cut is some(index) { "Cut {index + 1}" } else { "The first tile" }
-  left = distance_text(starting.measure(job.site, lines.crossing, :left), :left)
-  right = distance_text(starting.measure(job.site, lines.crossing, :right), :right)
-  top = distance_text(starting.measure(job.site, lines.crossing, :top), :top)
-  bottom = distance_text(starting.measure(job.site, lines.crossing, :bottom), :bottom)
+  left = distance_text(tape.measure(job.site, lines.crossing, :left), :left)
+  right = distance_text(tape.measure(job.site, lines.crossing, :right), :right)
+  top = distance_text(tape.measure(job.site, lines.crossing, :top), :top)
+  bottom = distance_text(tape.measure(job.site, lines.crossing, :bottom), :bottom)
   """
     STARTING LINES
     They cross at {point_text(lines.crossing)}. Measure to each along the other.
@@ -119,8 +119,8 @@ fn chalk_marks(job: Job) -> Text {
   lines = job.lines else return ""
   var text = "\nCHALK MARKS\nSnap each line between its two marks.\n"
   for (line, end) in [("║", Side.top), ("║", Side.bottom), ("═", Side.left), ("═", Side.right)] {
-    mark = starting.chalk_mark(job.site, lines.crossing, end)
-    from_side = distance_text(mark.from_side, starting.side_for(end))
+    mark = tape.chalk_mark(job.site, lines.crossing, end)
+    from_side = distance_text(mark.from_side, tape.side_for(end))
     text.add("{line}  {from_side}, {distance_text(mark.from_end, end)}\n")
   }
 

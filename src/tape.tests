@@ -1,4 +1,4 @@
-// The distances to the starting lines, from a plan to its printed sheet.
+// The distances to the starting lines. The marks are tested in marks.tests.
 import ./doorways { SmallDoorway, with_doorways }
 import ./job { Job }
 import ./pattern { Pattern }
@@ -8,6 +8,39 @@ import ./room { Shape }
 import ./samples { SlabPlan, gapless, shape, squares, straight }
 import ./sheet { sheet }
 import ./slow_tape { tape }
+
+// To the left, right, top and bottom.
+fn lengths(site: Site, crossing: Point) -> List<Int> {
+  Side.all.map(side => measure(site, crossing, side).length)
+}
+
+test "the lines are measured to the nearest walls, and not past a partition" {
+  shapes = [shape(:room, 0, 0, 2000, 1300), shape(:wall, 200, 0, 100, 1000)]
+  job = Job(Plan { ..gapless, shapes, pattern: squares })
+  lines = job.lines else panic("there are whole tiles")
+  expect lengths(job.site, lines.crossing) == [609, 1091, 606, 694]
+}
+
+test "a crossing on a wall's face is 0 from it, unless its square is in the doorway" {
+  site = Site([
+    shape(:room, 0, 0, 300, 100),
+    shape(:wall, 100, 0, 10, 100),
+    shape(:doorway, 100, 20, 10, 60),
+  ])
+  expect lengths(site, Point { x: 110, y: 20 }) == [0, 190, 20, 80]
+  expect lengths(site, Point { x: 100, y: 20 }) == [100, 200, 0, 60]
+}
+
+test "a tape that has left one doorway stops at the next" {
+  site = Site([
+    shape(:room, 0, 0, 300, 100),
+    shape(:doorway, -10, 20, 10, 60),
+    shape(:doorway, 300, 20, 10, 60),
+  ])
+  crossing = Point { x: -4, y: 50 }
+  expect measure(site, crossing, :left) == Distance { length: 6, landmark: :doorway_edge }
+  expect measure(site, crossing, :right) == Distance { length: 304, landmark: :wall }
+}
 
 fn distances_for(shapes: [Shape], pattern: Pattern) -> List<Text> {
   distance_rows(sheet(Job(Plan { ..gapless, shapes, pattern })))
