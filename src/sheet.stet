@@ -12,43 +12,29 @@ import ./viewport { Viewport }
 const page_columns = 78
 const max_plan_rows = 50
 
-pub fn sheet(job: Job) -> Text {
-  [
-    overview(job),
-    floor_plan(job),
-    starting_lines(job) + chalk_marks(job),
-    cut_list(job),
-    shared_tiles(job),
-    to_buy(job) + edge_foam(job),
-  ].join("\n")
+type Medium = paper | screen
+
+pub fn sheet(job: Job) -> Text { written_for(:paper, job) }
+
+pub fn screen_rows(job: Job) -> List<Text> {
+  written_for(:screen, job).lines().map(row => copy row)
 }
 
-// A large floor's areas don't fit on one row of the screen, so the last of them goes on the next.
-pub fn screen_rows(job: Job) -> List<Text> {
-  var rows = List<Text>()
-  for line in sheet(job).lines() {
-    if line.cut_last('+') is (start, some(last)) and line.char_count() > page_columns {
-      rows.append([copy start.trim_end(), "         +{last}"])
-    } else {
-      rows.push(line)
-    }
-  }
-
-  rows
+// Each section ends its own last line, and a blank one goes between any two.
+fn written_for(medium: Medium, job: Job) -> Text {
+  var sections: List<Text> = [overview(job, medium), floor_plan(job), starting_lines(job)]
+  if job.lines is some(lines) { sections.push(chalk_marks(job, lines.crossing)) }
+  sections.append([cut_list(job), shared_tiles(job), to_buy(job)])
+  sections.join("\n")
 }
 
 fn point_text(point: Point) -> Text { "{point.x}, {point.y}" }
 
-fn overview(job: Job) -> Text {
+fn overview(job: Job, medium: Medium) -> Text {
   pattern = job.plan.pattern
   size = "{pattern.tile.length} × {pattern.tile.width}"
   turned = if pattern.is_turned { ", turned 90°" } else { "" }
   wall_gap = if job.plan.wall_gap > 0 { ", gap at walls {job.plan.wall_gap}" } else { "" }
-  floor_area = job.site.floor.area().with_commas()
-  tile_area = job.layout.tile_area.with_commas()
-  grout_area = job.layout.grout_area.with_commas()
-  gap_area = job.site.gap_area()
-  gap = if gap_area > 0 { " + {gap_area.with_commas()} of gap" } else { "" }
   Score { slivers, hidden_slivers, .. } = job.score
   """
     FLOOR TILE LAYOUT
@@ -56,10 +42,27 @@ fn overview(job: Job) -> Text {
 
     Pattern  {pattern.style.title}{turned}, starting at {pattern.start_x}, {pattern.start_y}
     Tile     {size}, grout {pattern.grout}, saw cut {job.plan.saw.kerf}{wall_gap}
-    Floor    {floor_area} mm² = {tile_area} of tile + {grout_area} of grout{gap}
+    {floor_line(job, medium)}
     Slivers  {slivers} showing (█) and {hidden_slivers} hidden (▒), under {job.plan.min_width} wide
 
     """
+}
+
+// A large floor's areas don't fit on one row of the screen, so the gap's goes on the next.
+fn floor_line(job: Job, medium: Medium) -> Text {
+  floor_area = job.site.floor.area().with_commas()
+  tile_area = job.layout.tile_area.with_commas()
+  grout_area = job.layout.grout_area.with_commas()
+  start = "Floor    {floor_area} mm² = {tile_area} of tile + {grout_area} of grout"
+  if job.site.gap_area() == 0 { return start }
+
+  gap = "+ {job.site.gap_area().with_commas()} of gap"
+  line = "{start} {gap}"
+  if medium is :screen and line.char_count() > page_columns {
+    "{start}\n         {gap}"
+  } else {
+    line
+  }
 }
 
 fn floor_plan(job: Job) -> Text {
@@ -74,6 +77,11 @@ fn distance_text(distance: Distance, side: Side) -> Text {
     :wall => "{distance.length} from the {side.name} wall"
     :doorway_edge => "{distance.length} from the doorway's {side.name} edge"
   }
+}
+
+// Gives the crossing's distance from each of these sides.
+fn distances_text(job: Job, crossing: Point, sides: [Side]) -> Text {
+  sides.map(side => distance_text(tape.measure(job.site, crossing, side), side)).join(", ")
 }
 
 // Returns the tiles that show how the pattern goes, as far as the one that starts it again.
@@ -98,15 +106,11 @@ fn starting_lines(job: Job) -> Text {
   }
 
   first = if lines.cut is some(index) { "Cut {index + 1}" } else { "The first tile" }
-  left = distance_text(tape.measure(job.site, lines.crossing, :left), :left)
-  right = distance_text(tape.measure(job.site, lines.crossing, :right), :right)
-  top = distance_text(tape.measure(job.site, lines.crossing, :top), :top)
-  bottom = distance_text(tape.measure(job.site, lines.crossing, :bottom), :bottom)
   """
     STARTING LINES
     They cross at {point_text(lines.crossing)}. Measure to each along the other.
-    ║  {left}, {right}
-    ═  {top}, {bottom}
+    ║  {distances_text(job, lines.crossing, [:left, :right])}
+    ═  {distances_text(job, lines.crossing, [:top, :bottom])}
     {first} touches both, to the right of ║ and below ═.
     The pattern starts again from the last tile in this table.
 
@@ -114,12 +118,10 @@ fn starting_lines(job: Job) -> Text {
     """
 }
 
-// It starts with its own blank line, since a floor with no lines has no such section.
-fn chalk_marks(job: Job) -> Text {
-  lines = job.lines else return ""
-  var text = "\nCHALK MARKS\nSnap each line between its two marks.\n"
+fn chalk_marks(job: Job, crossing: Point) -> Text {
+  var text = "CHALK MARKS\nSnap each line between its two marks.\n"
   for (line, end) in [("║", Side.top), ("║", Side.bottom), ("═", Side.left), ("═", Side.right)] {
-    mark = tape.chalk_mark(job.site, lines.crossing, end)
+    mark = tape.chalk_mark(job.site, crossing, end)
     from_side = distance_text(mark.from_side, tape.side_for(end))
     text.add("{line}  {from_side}, {distance_text(mark.from_end, end)}\n")
   }
@@ -213,14 +215,12 @@ fn to_buy(job: Job) -> Text {
     ["Spares, {job.plan.spares_percent}%", "{order.spares}"],
     ["Total", "{order.tiles + order.spares}"],
   ]
-  """
+  var text = """
     TO BUY
     {unicode.format_table(rows, [:left, :right])}
     Buy {order.boxes.with_noun("box", "boxes")} of {job.plan.tiles_per_box}.
 
     """
-}
-
-fn edge_foam(job: Job) -> Text {
-  if job.plan.wall_gap > 0 { "Buy {job.foam_meters()} m of edge foam.\n" } else { "" }
+  if job.plan.wall_gap > 0 { text.add("Buy {job.foam_meters()} m of edge foam.\n") }
+  text
 }
