@@ -66,6 +66,32 @@ test "p on the sheet prints it once the screen has closed" {
   expect main() == 0 and Stdout.out.ends_with("Buy 5 boxes of 8.\nBuy 11 m of edge foam.\n")
 }
 
+test "the example in README.md runs as shown" {
+  run_as_written()
+  Env.arguments = ["bath.json"]
+  Stdin.after(1s, "2xxxxre2450\t1850\rtd1e300\t300\r")
+  Stdin.after(2s, "s")
+  Stdin.after(3s, "\r4p")
+  ending = """
+    TO BUY
+    Whole tiles   35
+    Tiles to cut  21
+    Spares, 10%    6
+    Total         62
+
+    Buy 8 boxes of 8.
+    Buy 9 m of edge foam.
+
+    """
+  expect main() == 0 and Stdout.out.contains("Slivers: 0 instead of 13")
+  expect Stdout.out.ends_with(ending)
+
+  Stdout.out.clear()
+  Env.arguments = ["bath.json", "--print"]
+  expect main() == 0 and Stdout.out.contains("0 showing (█) and 0 hidden")
+  expect Stdout.out.ends_with(ending)
+}
+
 test "a plan is saved, and opened again as it was left" {
   run_as_written()
   Stdin.after(1s, "ptq")
