@@ -40,7 +40,7 @@ None.
 - The edge foam is the length of all the floor's edges, added up and then rounded up to whole meters. Strips add no foam.
 
 ### Starting lines and marks
-- The starting lines cross at the top left corner of a tile, if any tile has that corner on the floor and not in a gap. A whole tile is preferred, and then the corner that's nearest to the middle of the whole floor, adding the distances across and down. Otherwise they cross at the nearest corner of a cut piece, or on a tie at the one with the lower number, and the sheet names that cut.
+- The starting lines cross at the top left corner of a tile, if any tile has that corner on the floor and not in a gap. A whole tile is preferred, and then the corner that's nearest to the middle of the whole floor, adding the distances across and down. Otherwise they cross at the left end of a cut piece's top row: the nearest, and on a tie the lower number. The sheet then names that cut.
 - Floor is in a doorway if it wouldn't be floor with no doorway drawn. So the part of a doorway that overlaps a room isn't, and doorways that touch count as one.
 - A tape that steps from other floor into a doorway stops at that face of the doorway's wall, however little of the wall is left, unless nothing marks the face. To tell, follow the face sideways, both ways, while there's floor on both sides of it. Nothing marks it if, at both ends, the floor ends on both sides at once. So a doorway that's wider than its room stops the tape, and that face is called a wall.
 - A distance is given from "the doorway's top edge", or its left, right or bottom one, just if the tape's last millimeter is in a doorway. Any other is given from a wall. A distance of 0 goes by the square millimeter to the right of and below the crossing.
